@@ -1,0 +1,38 @@
+// The roles that a tutor can give a word, and what each may belong to.
+
+// The places on a line that a noun can fill.
+pub type Slot = subject | object | complement | object_complement
+
+pub type Role =
+  | verb  // a main verb
+  | noun(Slot)
+  | part  // shares its owner's line, as a helping verb or half of a name does
+
+pub table Role.named(name: Str) -> Role? {
+  "verb"              => :verb
+  "subject"           => :noun(:subject)
+  "object"            => :noun(:object)
+  "complement"        => :noun(:complement)
+  "object-complement" => :noun(:object_complement)
+  "part" or "helper"  => :part
+  else                => none
+}
+
+pub fn Role.needs_owner(self) -> Bool { self is not :verb }
+
+pub fn Role.can_belong_to(self, owner: Role) -> Bool {
+  match self {
+    :verb => false
+    :noun(_) => owner is :verb
+    :part => owner is not :part
+  }
+}
+
+// Says in a tutor's words what `can_belong_to` allows.
+pub fn Role.possible_owners(self) -> Str {
+  match self {
+    :verb => "no other word"
+    :noun(_) => "a verb"
+    :part => "the chief word on its line"
+  }
+}

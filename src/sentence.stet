@@ -1,0 +1,137 @@
+// Reads a marked sentence, which has a line for each word: the word, its role and its owner, which
+// is the word that it belongs to.
+import unicode
+import ./roles { Role }
+import ./word { Word, name_of }
+
+// A word's position in its sentence, from 0.
+pub type WordId = Int
+
+// Something that the tutor has to mend.
+pub data Mistake { line_number: Int, message: Text }
+
+data Mark { line_number: Int, word: Word, role: Role, role_name: Text, owner_name: Text? }
+
+// Every word is a root or has one owner that suits its role, and owners never form a circle.
+pub type Sentence { marks: List<Mark>, owned: List<List<WordId>>, pub readonly roots: List<WordId> }
+
+pub fn Sentence.words(self) -> List<Word> { @marks.map(mark => mark.word) }
+
+pub fn Sentence.role(self, id: WordId) -> Role { @marks[id].role }
+
+// Returns the words that belong to `id`, in the sentence's order.
+pub fn Sentence.dependents(self, id: WordId) -> [WordId] { @owned[id] }
+
+// `problem` finishes a sentence that begins with the word.
+pub fn Sentence.mistake(self, id: WordId, problem: Str) -> Mistake { @marks[id].mistake(problem) }
+
+fn Mark.mistake(self, problem: Str) -> Mistake {
+  Mistake { line_number: @line_number, message: "\"{@word.shown()}\" {problem}" }
+}
+
+pub fn parse(text: Str) -> Sentence {
+  marks = parse_marks(text.trim_prefix("\u{feff}"))
+  if marks.is_empty() {
+    fail Mistake { line_number: 1, message: "there are no words to draw" }
+  }
+
+  var names = Map<Text, List<WordId>>()
+  for id, mark in marks { names.get_or_insert(name_of(mark.word.written), []).push(id) }
+
+  var owned = List.filled(marks.size, List<WordId>()), roots = List<WordId>()
+  for id, mark in marks {
+    match find_owner(mark, marks, names) {
+      some(owner) => owned[owner].push(id)
+      none => roots.push(id)
+    }
+  }
+
+  sentence = Sentence { marks, owned, roots }
+  sentence.reject_circles()
+  sentence
+}
+
+fn parse_marks(text: Str) -> List<Mark> {
+  lines = text.lines()
+  last = lines.find_last_where(is_mark)
+  var marks = List<Mark>()
+  for index, line in lines {
+    if is_mark(line) { marks.push(parse_mark(line, index + 1, index == last)) }
+  }
+
+  marks
+}
+
+// The other lines are blank, or comments. A word such as #1 doesn't begin a comment.
+fn is_mark(line: Str) -> Bool { unicode.words(line).first() is some(first) and first != "#" }
+
+// An SVG file can't hold these, so the word would lose its spelling.
+fn is_unprintable(c: Char) -> Bool { unicode.category(c) is :control or Int(c) is 0xfffe | 0xffff }
+
+fn parse_mark(line: Str, line_number: Int, ends_sentence: Bool) -> Mark {
+  fields = unicode.words(line)
+  if fields.any(field => field.chars.any(is_unprintable)) {
+    fail Mistake { line_number, message: "there's a character that can't be printed" }
+  }
+
+  if not 2 <= fields.size <= 3 {
+    fail Mistake { line_number, message: "expected a word, its role and the word it belongs to" }
+  }
+
+  word = Word.parse(fields[0], ends_sentence) else fail Mistake {
+    line_number,
+    message: "punctuation goes on the word beside it, as in \"dog,\"",
+  }
+
+  role_name = fields[1].lower_ascii()
+  role = Role.named(role_name)
+    else fail Mistake { line_number, message: "\"{fields[1]}\" isn't a role; --help lists them" }
+
+  Mark { line_number, word, role, role_name, owner_name: fields.get(2) }
+}
+
+fn find_owner(mark: Mark, marks: [Mark], names: Map<Text, List<WordId>>) -> WordId? {
+  rule = "is marked {mark.role_name}, so it belongs to {mark.role.possible_owners()}"
+  name = mark.owner_name else {
+    if mark.role.needs_owner() { fail mark.mistake("{rule}; name that word after the role") }
+    return none
+  }
+
+  id = look_up(mark, name, names)
+  if not mark.role.can_belong_to(marks[id].role) {
+    fail mark.mistake("{rule}, but \"{name}\" is marked {marks[id].role_name}")
+  }
+
+  id
+}
+
+// Finds the word that `mark` calls `name`. The second "dog" in a sentence is dog#2.
+fn look_up(mark: Mark, name: Str, names: Map<Text, List<WordId>>) -> WordId {
+  if names.get(name_of(name)) is some(ids) {
+    if ids.size == 1 { return ids[0] }
+    fail mark.mistake(
+      "belongs to \"{name}\", which is there {ids.size} times; say which, as in {name}#2"
+    )
+  }
+
+  (base, suffix) = name.cut_last('#')
+  if suffix?.to_int() is some(number)
+      and names.get(name_of(base)) is some(ids)
+      and 1 <= number <= ids.size {
+    return ids[number - 1]
+  }
+
+  fail mark.mistake("belongs to \"{name}\", which isn't in the sentence")
+}
+
+fn Sentence.reject_circles(self) {
+  var is_reached = List.filled(@marks.size, false), pending = copy @roots
+  while pending.pop() is some(id) {
+    is_reached[id] = true
+    pending.extend(@owned[id])
+  }
+
+  if is_reached.find(false) is some(id) {
+    fail @mistake(id, "never leads to a main verb, since words belong to each other in a circle")
+  }
+}

@@ -1,0 +1,40 @@
+// Takes the lines with a slash between them, and returns the mistake as the tutor would see it.
+fn mistake_in(marks: Str) -> Text {
+  _ = parse(marks.replace(" / ", "\n")) catch e { return "{e.line_number}: {e.message}" }
+  "none"
+}
+
+test "each word is listed under its owner" {
+  sentence = parse("\u{feff}# Monday\r\nDogs\tSubject  BARK\r\n\r\nwill helper bark\nbark. verb\n")
+  expect sentence.words().map(word => word.shown()) == ["Dogs", "will", "bark"]
+  expect sentence.roots == [2]
+  expect sentence.dependents(2) == [0, 1]
+  expect sentence.role(0) == :noun(:subject)
+}
+
+test "a repeated word is named by its number" {
+  expect parse("She subject had#2\nhad helper had#2\nhad verb\n#1 object had#2").dependents(2)
+    == [0, 1, 3]
+  expect mistake_in("She subject had / had helper had#2 / had verb")
+    == `1: "She" belongs to "had", which is there 2 times; say which, as in had#2`
+  name = each("go#0", "go#2", "go#x", "went")
+  expect mistake_in("I subject {name} / go verb")
+    == "1: \"I\" belongs to \"{name}\", which isn't in the sentence"
+}
+
+test "a line that can't be read is named" {
+  expect mistake_in("# nothing") == "1: there are no words to draw"
+  expect mistake_in(each("go verb / I", "go verb / New York subject go"))
+    == "2: expected a word, its role and the word it belongs to"
+  expect mistake_in("go vreb") == `1: "vreb" isn't a role; --help lists them`
+  expect mistake_in("g\u{7}o verb") == "1: there's a character that can't be printed"
+  expect mistake_in("go verb / . part go")
+    == `2: punctuation goes on the word beside it, as in "dog,"`
+}
+
+test "an owner has to suit the role" {
+  expect mistake_in("I subject / go verb")
+    == `1: "I" is marked subject, so it belongs to a verb; name that word after the role`
+  expect mistake_in("I subject go / go verb I")
+    == `2: "go" is marked verb, so it belongs to no other word, but "I" is marked subject`
+}

@@ -1,0 +1,24 @@
+fn shown(written: Str, ends_sentence: Bool = false) -> Text? {
+  Word.parse(written, ends_sentence).map(word => word.shown())
+}
+
+test "the learner's spelling is kept" {
+  written = each("becuz", "tHe", "dogs'", "'cause", "x-ray", "Mr.", "café", ".5", "R&B", "<3")
+  expect shown(written) == written
+}
+
+test "the sentence's punctuation is left off" {
+  expect shown("“Well,") == "Well"
+  expect shown("home.”", ends_sentence: true) == "home"
+  expect shown("U.S.", ends_sentence: true) == "U.S."
+  expect shown(each("?", "...", "()")) is none
+}
+
+test "only an implied word has parentheses" {
+  expect shown("(you)") == "(you)"
+  expect shown("(is).") == "(is)"
+  expect shown("(maybe") == "maybe"
+  expect shown("later).", ends_sentence: true) == "later"
+}
+
+expect name_of("Dog,") == name_of("(dog)")
