@@ -1,0 +1,91 @@
+// A drawing that's made of straight strokes and the boxes that words go in.
+import ./geometry { Outline, Point, point }
+import ./sentence { WordId }
+
+pub type Pen = solid | dashed
+
+pub data Stroke { from: Point, to: Point, pen: Pen }
+
+// The ways that words can run. A step is (dx, dy), and a word's box reaches from `near` to `far`
+// steps above its line. A diagonal step is longer, so both come to a box about 26 pixels tall.
+pub table Direction | dx: Int | dy: Int | degrees: Int | near: Int | far: Int {
+  level             | 1       | 0       | 0            | 3         | 29
+  slant             | 1       | 1       | 45           | 2         | 21
+  down              | 0       | 1       | 90           | 3         | 29
+  up                | 0       | -1      | -90          | 3         | 29
+}
+
+pub fn Direction.step(self, from: Point, steps: Int) -> Point {
+  from.moved(@dx * steps, @dy * steps)
+}
+
+// Returns enough steps to cover a length in pixels. 7/5 is just under the square root of 2.
+pub fn Direction.steps_for(self, pixels: Int) -> Int {
+  if self is :slant { (pixels * 5).ceil_div(7) } else { pixels }
+}
+
+// A word's box. It stands on a line, from `start` onward.
+pub data Label { word: WordId, start: Point, direction: Direction, steps: Int }
+
+pub fn Label.corners(self) -> [Point; 4] {
+  end = @direction.step(@start, @steps)
+  [
+    @above(@start, @direction.near),
+    @above(end, @direction.near),
+    @above(end, @direction.far),
+    @above(@start, @direction.far),
+  ]
+}
+
+fn Label.above(self, place: Point, steps: Int) -> Point {
+  place.moved(@direction.dy * steps, -@direction.dx * steps)
+}
+
+pub fn Label.outline(self) -> Outline {
+  [a, b, c, d] = @corners()
+  Outline.at(a).union(Outline.at(b)).union(Outline.at(c)).union(Outline.at(d))
+}
+
+pub fn Stroke.outline(self) -> Outline { Outline.at(@from).union(Outline.at(@to)) }
+
+// A figure is drawn around its origin, which is where it's attached to a larger one.
+pub data Figure { strokes: List<Stroke> = [], labels: List<Label> = [] }
+
+pub const origin = point(0, 0)
+
+pub fn Figure.draw(edit self, from: Point, to: Point, pen: Pen = :solid) {
+  if from != to { @strokes.push(Stroke { from, to, pen }) }
+}
+
+// Adds `other`, with its origin at `place`.
+pub fn Figure.add(edit self, other: Figure, place: Point) {
+  for stroke in other.strokes {
+    @draw(stroke.from.moved(place.x, place.y), stroke.to.moved(place.x, place.y), stroke.pen)
+  }
+
+  for label in other.labels {
+    @labels.push(Label { ..label, start: label.start.moved(place.x, place.y) })
+  }
+}
+
+pub fn Figure.moved(self, dx: Int, dy: Int) -> Figure {
+  var moved = Figure {}
+  moved.add(self, point(dx, dy))
+  moved
+}
+
+pub fn Figure.outlines(self) -> List<Outline> {
+  @strokes.map(stroke => stroke.outline()) + @labels.map(label => label.outline())
+}
+
+// Returns an outline around the whole figure and its origin.
+pub fn Figure.bounds(self) -> Outline {
+  var bounds = Outline.at(origin)
+  for outline in @outlines() { bounds = bounds.union(outline) }
+  bounds
+}
+
+// Returns the first x, from `least` on, where `other` would be clear to the right of this figure.
+pub fn Figure.room_for(self, other: Figure, least: Int) -> Int {
+  geometry.clearance(@outlines(), other.outlines(), least)
+}
