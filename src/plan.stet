@@ -1,0 +1,19 @@
+// What a diagram is made of, before anything has a size or a position. The grammar module decides
+// it from the words' roles, and the layout module draws it.
+import ./sentence { WordId }
+
+// Words that are written side by side, such as "has been running".
+pub type Words = List<WordId>
+
+// A level line, from left to right.
+pub type Line = List<Item>
+
+pub type Item = place(Place) | divider(Divider)
+
+// A stretch of a line, with its words.
+pub data Place { words: Words = [] }
+
+pub type Divider =
+  | crossing  // before a verb
+  | upright   // before an object
+  | leaning   // before a complement
