@@ -1,0 +1,53 @@
+// These tests find each word in the figure, and look at the strokes around it.
+import ./figure { Stroke }
+import ./geometry { Point }
+
+fn drawn(marks: Str) -> Diagram { of(marks.replace(" / ", "\n")) }
+
+fn Diagram.label(self, shown: Str) -> Label {
+  @figure.labels.first_where(label => @words[label.word].shown() == shown) else panic("no {shown}")
+}
+
+fn passes_through(stroke: Stroke, place: Point) -> Bool {
+  not stroke.outline().is_apart_from(geometry.Outline.at(place))
+}
+
+// Returns the stroke that runs under the whole of a word.
+fn Diagram.line_of(self, shown: Str) -> Stroke {
+  label = @label(shown)
+  end = label.direction.step(label.start, label.steps)
+  @figure.strokes.first_where(
+    stroke => passes_through(stroke, label.start) and passes_through(stroke, end)
+  ) else panic("{shown} has no line")
+}
+
+// Describes each stroke that ends on a level line between two of its words, by the signs of the way
+// to its other end. So (0, -1) is straight up.
+fn Diagram.dividers(self, left: Str, right: Str) -> List<(Int, Int)> {
+  from = @label(left).start
+  to = @label(right).start
+  var found = List<(Int, Int)>()
+  for stroke in @figure.strokes {
+    for (near, far) in [(stroke.from, stroke.to), (stroke.to, stroke.from)] {
+      if near.y == from.y and from.x + @label(left).steps < near.x < to.x {
+        found.push(((far.x - near.x).sign(), (far.y - near.y).sign()))
+      }
+    }
+  }
+
+  found
+}
+
+test "each place on the baseline has its own divider" {
+  diagram = drawn("We subject call / call verb / him object call / Al object-complement call")
+  expect diagram.line_of("We") == diagram.line_of("Al")
+  expect diagram.dividers("We", "call") == [(0, -1), (0, 1)]
+  expect diagram.dividers("call", "him") == [(0, -1)]
+  expect diagram.dividers("him", "Al") == [(-1, -1)]
+}
+
+test "the word check refuses a lost word, a repeated one and a stray one" {
+  ids = each(List<Int>(), [0], [0, 0], [0, 1, 1], [0, 2], [0, 1, 2])
+  labels = ids.map(word => Label { word, start: figure.origin, direction: :level, steps: 1 })
+  expect not has_each_word_once(labels, 2)
+}
