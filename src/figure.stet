@@ -27,6 +27,11 @@ pub fn Direction.steps_for(self, pixels: Int) -> Int {
 // A word's box. It stands on a line, from `start` onward.
 pub data Label { word: WordId, start: Point, direction: Direction, steps: Int }
 
+// The box's length in pixels, rounded down.
+pub fn Label.length(self) -> Int {
+  if @direction is :slant { @steps * 1414 / 1000 } else { @steps }
+}
+
 pub fn Label.corners(self) -> [Point; 4] {
   end = @direction.step(@start, @steps)
   [
