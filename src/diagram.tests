@@ -51,3 +51,28 @@ test "the word check refuses a lost word, a repeated one and a stray one" {
   labels = ids.map(word => Label { word, start: figure.origin, direction: :level, steps: 1 })
   expect not has_each_word_once(labels, 2)
 }
+
+test "a describing word is on a slant from its owner's line" {
+  diagram = drawn("The article dog / old adjective dog / dog subject sat / sat verb")
+  word = each("The", "old")
+  slant = diagram.line_of(word)
+  expect diagram.label(word).direction == :slant
+  expect passes_through(diagram.line_of("dog"), slant.from) and slant.to.y > slant.from.y
+  expect slant.from.x < diagram.label("sat").start.x
+}
+
+test "a word that describes a describing word is on a hook from its slant" {
+  diagram = drawn("I subject ran / ran verb / very adverb fast / fast adverb ran")
+  expect diagram.label("very").direction == :slant
+  expect diagram.figure.strokes.any(hook => {
+    passes_through(diagram.line_of("fast"), hook.from) and hook.to == diagram.line_of("very").from
+  })
+}
+
+test "a line is stretched to clear what hangs beneath it" {
+  diagram = drawn("Men subject sang / in preposition Men / Wolverhampton object in / sang verb")
+  expect diagram.label("in").direction == :slant
+  expect diagram.label("Wolverhampton").direction == :level
+  expect diagram.label("Wolverhampton").start.y > diagram.label("Men").start.y
+  expect diagram.label("sang").start.x > diagram.line_of("Wolverhampton").to.x
+}

@@ -68,7 +68,7 @@ pub fn Outline.is_apart_from(self, other: Outline) -> Bool {
 }
 
 // The space that sliding leaves between neighbors, measured sideways.
-pub const gap = 10
+pub const gap = 14
 
 // Things that are closer than this vertically can't slide past each other.
 pub const vertical_gap = 3

@@ -1,5 +1,5 @@
 // Decides the shape of each word's line from its role.
-import ./plan { Divider, Item, Line, Place, Words }
+import ./plan { Divider, Hanger, Item, Line, Place, Shape, Words }
 import ./roles { Role, Slot }
 import ./sentence { Sentence, WordId }
 
@@ -17,7 +17,39 @@ fn words_of(marked: Sentence, id: WordId) -> Words {
   (with_role(marked, id, :part) + [id]).sorted()
 }
 
-fn place_of(marked: Sentence, id: WordId) -> Item { :place(Place { words: words_of(marked, id) }) }
+fn place_of(marked: Sentence, id: WordId) -> Place {
+  Place { words: words_of(marked, id), hangers: hangers_of(marked, id) }
+}
+
+fn hangers_of(marked: Sentence, owner: WordId) -> List<Hanger> {
+  var hangers = List<Hanger>()
+  for id in marked.dependents(owner) {
+    if shape_of(marked, owner, id) is some(shape) { hangers.push(Hanger { shape }) }
+  }
+
+  hangers
+}
+
+// Returns none for a word that doesn't hang beneath its owner.
+fn shape_of(marked: Sentence, owner: WordId, id: WordId) -> Shape? {
+  match marked.role(id) {
+    :modifier => :slant(place_of(marked, id))
+    :preposition => {
+      object = slot_line(marked, id, :object)
+      if object.is_empty() {
+        fail marked.mistake(id, "has no object; if it needs none, mark it as an adverb")
+      }
+
+      :phrase(place_of(marked, id), object)
+    }
+    :noun(:indirect_object) => {
+      // All of a verb's indirect objects share one slant.
+      if with_role(marked, owner, marked.role(id))[0] != id { return none }
+      :phrase(Place {}, slot_line(marked, owner, :indirect_object))
+    }
+    :verb | :noun(_) | :part => none
+  }
+}
 
 fn clause_line(marked: Sentence, verb: WordId) -> Line {
   subject = slot_line(marked, verb, :subject)
@@ -36,7 +68,7 @@ const completions: List<(Slot, Divider)> = [
 ]
 
 fn verb_line(marked: Sentence, verb: WordId) -> Line {
-  [place_of(marked, verb)] + completion_line(marked, verb)
+  [Item.place(place_of(marked, verb))] + completion_line(marked, verb)
 }
 
 fn completion_line(marked: Sentence, owner: WordId) -> Line {
@@ -51,5 +83,5 @@ fn completion_line(marked: Sentence, owner: WordId) -> Line {
 
 // Returns an empty line if nothing of the owner's is in that slot.
 fn slot_line(marked: Sentence, owner: WordId, slot: Slot) -> Line {
-  with_role(marked, owner, :noun(slot)).map(id => place_of(marked, id))
+  with_role(marked, owner, :noun(slot)).map(id => Item.place(place_of(marked, id)))
 }

@@ -17,9 +17,21 @@ fn sketch_line(shown: [Text], line: Line) -> Text {
   line.map(item => sketch_item(shown, item)).join(" ")
 }
 
+fn sketch_place(shown: [Text], place: Place) -> Text {
+  hangers = place.hangers.map(hanger => sketch_hanger(shown, hanger)).join(", ")
+  sketch_words(shown, place.words) + (if hangers.is_empty() { "" } else { "[{hangers}]" })
+}
+
+fn sketch_hanger(shown: [Text], hanger: Hanger) -> Text {
+  match hanger.shape {
+    :slant(place) => sketch_place(shown, place)
+    :phrase(place, line) => "{sketch_place(shown, place)}_{sketch_line(shown, line)}"
+  }
+}
+
 fn sketch_item(shown: [Text], item: Item) -> Text {
   match item {
-    :place(place) => sketch_words(shown, place.words)
+    :place(place) => sketch_place(shown, place)
     :divider(:crossing) => "+"
     :divider(:upright) => "|"
     :divider(:leaning) => `\`
@@ -41,4 +53,18 @@ test "a complement follows a leaning divider" {
 test "a main verb needs a subject" {
   expect sketch("Stop verb")
     == `1: "Stop" has no subject; if it's implied, add it in parentheses, as (you)`
+}
+
+test "describing words hang from what they describe" {
+  expect sketch("A article dog / very adverb old / old adjective dog / dog subject sat / sat verb")
+    == "dog[A, old[very]] + sat"
+}
+
+test "a preposition carries its object, and an indirect object has a bare slant" {
+  expect sketch("I subject go / go verb / out preposition go / of part out / town object out")
+    == "I + go[out of_town]"
+  expect sketch("I subject gave / gave verb / Al indirect-object gave / tea object gave")
+    == "I + gave[_Al] | tea"
+  expect sketch("I subject gave / gave verb / up preposition gave")
+    == `3: "up" has no object; if it needs none, mark it as an adverb`
 }

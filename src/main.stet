@@ -18,7 +18,8 @@ import ./svg
 // Put an implied word in parentheses, as (you). Call the second "dog" dog#2.
 //
 // Roles:
-//   verb, subject, object, complement, object-complement, helper, part
+//   verb, subject, object, complement, object-complement, indirect-object
+//   article, adjective, adverb, preposition, helper, part
 data Options {
   file: cli.File?,      // the marked sentence, if it isn't on standard input
   finished: cli.File?,  // save the finished diagram here

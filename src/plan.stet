@@ -10,8 +10,14 @@ pub type Line = List<Item>
 
 pub type Item = place(Place) | divider(Divider)
 
-// A stretch of a line, with its words.
-pub data Place { words: Words = [] }
+// A stretch of a line, with its words and whatever hangs beneath them.
+pub data Place { words: Words = [], hangers: List<Hanger> = [] }
+
+pub data Hanger { shape: Shape }
+
+pub type Shape =
+  | slant(Place)
+  | phrase(Place, Line)  // a slant with a level line near its foot
 
 pub type Divider =
   | crossing  // before a verb

@@ -1,21 +1,26 @@
 // The roles that a tutor can give a word, and what each may belong to.
 
 // The places on a line that a noun can fill.
-pub type Slot = subject | object | complement | object_complement
+pub type Slot = subject | object | complement | object_complement | indirect_object
 
 pub type Role =
   | verb  // a main verb
   | noun(Slot)
+  | modifier
+  | preposition
   | part  // shares its owner's line, as a helping verb or half of a name does
 
 pub table Role.named(name: Str) -> Role? {
-  "verb"              => :verb
-  "subject"           => :noun(:subject)
-  "object"            => :noun(:object)
-  "complement"        => :noun(:complement)
-  "object-complement" => :noun(:object_complement)
-  "part" or "helper"  => :part
-  else                => none
+  "verb"                               => :verb
+  "subject"                            => :noun(:subject)
+  "object"                             => :noun(:object)
+  "complement"                         => :noun(:complement)
+  "object-complement"                  => :noun(:object_complement)
+  "indirect-object"                    => :noun(:indirect_object)
+  "adjective" or "adverb" or "article" => :modifier
+  "preposition"                        => :preposition
+  "part" or "helper"                   => :part
+  else                                 => none
 }
 
 pub fn Role.needs_owner(self) -> Bool { self is not :verb }
@@ -23,7 +28,9 @@ pub fn Role.needs_owner(self) -> Bool { self is not :verb }
 pub fn Role.can_belong_to(self, owner: Role) -> Bool {
   match self {
     :verb => false
+    :noun(:object) => owner is :verb | :preposition
     :noun(_) => owner is :verb
+    :modifier | :preposition => owner is not :part
     :part => owner is not :part
   }
 }
@@ -32,7 +39,9 @@ pub fn Role.can_belong_to(self, owner: Role) -> Bool {
 pub fn Role.possible_owners(self) -> Str {
   match self {
     :verb => "no other word"
+    :noun(:object) => "a verb or a preposition"
     :noun(_) => "a verb"
+    :modifier | :preposition => "the chief word of what it describes"
     :part => "the chief word on its line"
   }
 }
