@@ -76,3 +76,14 @@ test "a line is stretched to clear what hangs beneath it" {
   expect diagram.label("Wolverhampton").start.y > diagram.label("Men").start.y
   expect diagram.label("sang").start.x > diagram.line_of("Wolverhampton").to.x
 }
+
+test "joined words are on the branches of a fork, and their conjunction is on a dashed line" {
+  diagram = drawn("Al subject ran / and conjunction Jo / Jo subject ran / ran verb")
+  baseline = diagram.line_of("ran")
+  dashed = diagram.line_of("and")
+  expect dashed.pen == :dashed
+  expect [dashed.to.y, dashed.from.y] == [diagram.label("Al").start.y, diagram.label("Jo").start.y]
+  for tip in [dashed.from, dashed.to] {
+    expect diagram.figure.strokes.has(Stroke { from: tip, to: baseline.from, pen: :solid })
+  }
+}

@@ -13,6 +13,10 @@ fn sketch(marks: Str) -> Text {
 
 fn sketch_words(shown: [Text], words: Words) -> Text { words.map(id => shown[id]).join(" ") }
 
+fn joined(shown: [Text], conjunction: Words, rest: Str) -> Text {
+  if conjunction.is_empty() { rest } else { "{sketch_words(shown, conjunction)}: {rest}" }
+}
+
 fn sketch_line(shown: [Text], line: Line) -> Text {
   line.map(item => sketch_item(shown, item)).join(" ")
 }
@@ -32,6 +36,11 @@ fn sketch_hanger(shown: [Text], hanger: Hanger) -> Text {
 fn sketch_item(shown: [Text], item: Item) -> Text {
   match item {
     :place(place) => sketch_place(shown, place)
+    :fork(branches) => {
+      parts =
+        branches.map(branch => joined(shown, branch.conjunction, sketch_line(shown, branch.line)))
+      "<{parts.join("; ")}>"
+    }
     :divider(:crossing) => "+"
     :divider(:upright) => "|"
     :divider(:leaning) => `\`
@@ -67,4 +76,26 @@ test "a preposition carries its object, and an indirect object has a bare slant"
     == "I + gave[_Al] | tea"
   expect sketch("I subject gave / gave verb / up preposition gave")
     == `3: "up" has no object; if it needs none, mark it as an adverb`
+}
+
+test "joined nouns go on a fork, with what they share on its stem" {
+  expect sketch(
+    "Old adjective and / men subject sat / and conjunction women / women subject sat / sat verb"
+  ) == "<men; and: women> [Old] + sat"
+  expect sketch(
+    "I subject eat / eat verb / either part or / ham object eat / or conjunction jam / jam object eat"
+  ) == "I + eat |  <ham; either or: jam>"
+}
+
+test "verbs that share a subject go on a fork, which closes for an object that they share" {
+  expect sketch(
+    "I subject wash / wash verb / and conjunction dry / dry verb / cups object and / daily adverb and"
+  ) == "I + [daily] <wash; and: dry> | cups"
+}
+
+test "a conjunction has to join something" {
+  expect sketch("Al subject ran / and conjunction Al / Jo subject ran / ran verb")
+    == `2: "and" has nothing before it to join; it belongs to the second of two words with the same role`
+  expect sketch("Al subject ran / and conjunction Jo / Jo subject ran / ran verb / it object and")
+    == `5: "it" can't be shared by those words; give it to one of them`
 }

@@ -1,9 +1,9 @@
 // Turns a plan into a figure. Each piece is drawn by itself, and then slid right until it clears
 // what's already there, and the line that it's on is stretched to reach it.
 import ./figure { Direction, Figure, Label, origin }
-import ./geometry { gap, point }
+import ./geometry { Point, gap, point }
 import ./lettering
-import ./plan { Divider, Hanger, Item, Line, Place, Words }
+import ./plan { Branch, Divider, Hanger, Item, Line, Place, Words }
 import ./word { Word }
 
 const word_space = 6  // between the boxes of words that share a line
@@ -14,6 +14,8 @@ const slant_lead = 25  // steps down a slant to its words, so that their boxes c
 const slant_tail = 12  // steps that a phrase's slant goes on past its level line
 const hook_start = 14  // steps down a slant to where its own hangers branch off
 const headroom = 12  // between a line and the top of a line that hangs beneath it
+const fork_spread = 68  // the least distance between a fork's branches
+const conjunction_room = 34  // beside a fork's dashed line
 const line_spacing = 20  // between lines that aren't attached to each other
 
 // Draws the lines one below another.
@@ -21,7 +23,7 @@ pub fn draw(words: [Word], lines: [Line]) -> Figure {
   layout = Layout { rooms: words.map(word => lettering.room_to_write(word.shown())) }
   var drawing = Figure {}
   for line in lines {
-    row = layout.row(line).figure
+    row = layout.row(line, Ends {}).figure
     drawing.add(row, point(0, drawing.bounds().y.high + line_spacing - row.bounds().y.low))
   }
 
@@ -47,23 +49,37 @@ fn Layout.write(self, words: Words, direction: Direction) -> Writing {
 }
 
 // One item of a line, drawn but not yet placed. It takes up at least `width` of the line.
-type Cell { body: Figure, width: Int, hangers: List<Figure> = [] }
+type Cell { body: Figure, width: Int, hangers: List<Figure> = [], replaces_line: Bool = false }
 
 // A finished line, which starts at the origin.
 type Row { figure: Figure, width: Int }
 
-fn Layout.row(self, line: Line) -> Row {
-  var drawing = Figure {}, x = 0
-  for item in line { x = add_cell(edit drawing, @cell(item), x) }
+// The ends of a line at which something else is attached. A fork closes toward those.
+type Ends { left: Bool = false, right: Bool = false }
 
-  // The line goes in last, since everything else is meant to touch it.
-  drawing.draw(origin, point(x, 0))
+fn Layout.row(self, line: Line, ends: Ends) -> Row {
+  var drawing = Figure {}, x = 0
+
+  // The line itself is kept apart until the end, since everything else is meant to touch it.
+  var baseline = Figure {}, baseline_start = 0
+  for index, item in line {
+    cell =
+      @cell(item, Ends { left: ends.left or index > 0, right: ends.right or index < line.size - 1 })
+    start = drawing.room_for(cell.body, x)
+    x = add_cell(edit drawing, cell, start)
+    if cell.replaces_line {
+      baseline.draw(point(baseline_start, 0), point(start, 0))
+      baseline_start = x
+    }
+  }
+
+  baseline.draw(point(baseline_start, 0), point(x, 0))
+  drawing.add(baseline, origin)
   Row { figure: drawing, width: x }
 }
 
-// Puts a cell at `least` or further right, and returns where its stretch of the line ends.
-fn add_cell(edit drawing: Figure, cell: Cell, least: Int) -> Int {
-  start = drawing.room_for(cell.body, least)
+// Adds a cell whose body is clear from `start` on, and returns where its stretch of the line ends.
+fn add_cell(edit drawing: Figure, cell: Cell, start: Int) -> Int {
   var end = start + cell.width, last_joint = start
   for hanger in cell.hangers {
     last_joint = drawing.room_for(hanger, max(start + hanger_inset, last_joint))
@@ -77,10 +93,11 @@ fn add_cell(edit drawing: Figure, cell: Cell, least: Int) -> Int {
   end
 }
 
-fn Layout.cell(self, item: Item) -> Cell {
+fn Layout.cell(self, item: Item, ends: Ends) -> Cell {
   match item {
     :place(place) => @place_cell(place)
     :divider(divider) => divider_cell(divider)
+    :fork(branches) => @fork_cell(branches, ends)
   }
 }
 
@@ -88,7 +105,7 @@ fn Layout.place_cell(self, place: Place) -> Cell {
   writing = @write(place.words, :level)
   Cell {
     body: writing.figure.moved(padding, 0),
-    width: writing.steps + 2 * padding,
+    width: max(writing.steps + 2 * padding, 2 * hanger_inset),
     hangers: place.hangers.map(hanger => @hang(hanger)),
   }
 }
@@ -106,6 +123,78 @@ fn divider_cell(divider: Divider) -> Cell {
   }
 
   Cell { body, width: 0 }
+}
+
+// A fork's branch, with its line's start measured from that of the top branch.
+type Tine { row: Row, start: Point }
+
+// Stacks the branches so that each clears the one above, with room between for its conjunction.
+fn Layout.stack(self, branches: [Branch], ends: Ends) -> List<Tine> {
+  var tines = List<Tine>()
+  for branch in branches {
+    row = @row(branch.line, ends)
+    bounds = row.figure.bounds()
+    var y = 0
+    if tines.last() is some(above) {
+      to_clear = above.row.figure.bounds().y.high + headroom - bounds.y.low
+      to_write = @write(branch.conjunction, :down).steps + 2 * padding
+
+      // An even height keeps the fork's point on a whole pixel.
+      y = above.start.y + max(max(to_clear, to_write), fork_spread).round_up(2)
+    }
+
+    tines.push(Tine { row, start: point(-bounds.x.low, y) })
+  }
+
+  tines
+}
+
+// The branches meet in a point at each end that's attached. The first such end has a dashed line
+// across it, which carries the conjunctions.
+fn Layout.fork_cell(self, branches: [Branch], ends: Ends) -> Cell {
+  tines = @stack(branches, ends)
+  half = tines[tines.size - 1].start.y / 2
+  left = if ends.left { half + conjunction_room } else { 0 }
+  widest = tines.map(tine => tine.start.x + tine.row.figure.bounds().x.high).max()
+    else panic("a fork has branches")
+  right = left + widest + (if ends.left { padding } else { conjunction_room })
+  width = if ends.right { right + half } else { right }
+
+  var body = Figure {}
+  for index, tine in tines {
+    y = tine.start.y - half
+    start = point(left + tine.start.x, y)
+    body.add(tine.row.figure, start)
+    body.draw(point(if ends.left { y.abs() } else { 0 }, y), start)
+    if ends.right {
+      body.draw(start.moved(tine.row.width, 0), point(width - y.abs(), y))
+    }
+
+    if index == 0 { continue }
+
+    // The conjunction stands on the side of the dashed line that's toward the branches.
+    above = tines[index - 1].start.y - half
+    body.add(
+      @dashed_line(branches[index].conjunction, if ends.left { :down } else { :up }, y - above),
+      if ends.left { point(half, above) } else { point(right, y) },
+    )
+  }
+
+  for y in [-half, half] {
+    if ends.left { body.draw(origin, point(half, y)) }
+    if ends.right { body.draw(point(right, y), point(width, 0)) }
+  }
+
+  Cell { body, width, replaces_line: true }
+}
+
+// Draws a dashed line from the origin, with the words in the middle of it.
+fn Layout.dashed_line(self, words: Words, direction: Direction, steps: Int) -> Figure {
+  writing = @write(words, direction)
+  var drawing = Figure {}
+  drawing.add(writing.figure, direction.step(origin, (steps - writing.steps) / 2))
+  drawing.draw(origin, direction.step(origin, steps), :dashed)
+  drawing
 }
 
 // Draws something that hangs from the origin. None of it is any higher than that.
@@ -148,7 +237,7 @@ fn hook(load: Figure) -> Figure {
 }
 
 fn Layout.phrase(self, place: Place, line: Line) -> Figure {
-  row = @row(line).figure
+  row = @row(line, Ends { left: true }).figure
   slant = @slant_words(place)
   depth = max(slant.steps, headroom - row.bounds().y.low)
   var drawing = slant.figure

@@ -19,7 +19,7 @@ import ./svg
 //
 // Roles:
 //   verb, subject, object, complement, object-complement, indirect-object
-//   article, adjective, adverb, preposition, helper, part
+//   article, adjective, adverb, preposition, conjunction, helper, part
 data Options {
   file: cli.File?,      // the marked sentence, if it isn't on standard input
   finished: cli.File?,  // save the finished diagram here

@@ -8,7 +8,10 @@ pub type Words = List<WordId>
 // A level line, from left to right.
 pub type Line = List<Item>
 
-pub type Item = place(Place) | divider(Divider)
+pub type Item = place(Place) | divider(Divider) | fork(List<Branch>)
+
+// The conjunction, if there is one, goes between this branch and the one above.
+pub data Branch { conjunction: Words, line: Line }
 
 // A stretch of a line, with its words and whatever hangs beneath them.
 pub data Place { words: Words = [], hangers: List<Hanger> = [] }

@@ -8,7 +8,8 @@ pub type Role =
   | noun(Slot)
   | modifier
   | preposition
-  | part  // shares its owner's line, as a helping verb or half of a name does
+  | conjunction  // joins its owner to the word before it that has the same role
+  | part         // shares its owner's line, as a helping verb or half of a name does
 
 pub table Role.named(name: Str) -> Role? {
   "verb"                               => :verb
@@ -19,19 +20,22 @@ pub table Role.named(name: Str) -> Role? {
   "indirect-object"                    => :noun(:indirect_object)
   "adjective" or "adverb" or "article" => :modifier
   "preposition"                        => :preposition
+  "conjunction"                        => :conjunction
   "part" or "helper"                   => :part
   else                                 => none
 }
 
 pub fn Role.needs_owner(self) -> Bool { self is not :verb }
 
+// What belongs to a conjunction is shared by all the words that it joins.
 pub fn Role.can_belong_to(self, owner: Role) -> Bool {
   match self {
     :verb => false
-    :noun(:object) => owner is :verb | :preposition
-    :noun(_) => owner is :verb
-    :modifier | :preposition => owner is not :part
-    :part => owner is not :part
+    :noun(:subject) => owner is :verb
+    :noun(:object) => owner is :verb | :conjunction | :preposition
+    :noun(_) => owner is :verb | :conjunction
+    :modifier | :preposition | :part => owner is not :part
+    :conjunction => owner is not :part | :conjunction
   }
 }
 
@@ -42,6 +46,7 @@ pub fn Role.possible_owners(self) -> Str {
     :noun(:object) => "a verb or a preposition"
     :noun(_) => "a verb"
     :modifier | :preposition => "the chief word of what it describes"
+    :conjunction => "the word after it that it joins on"
     :part => "the chief word on its line"
   }
 }
