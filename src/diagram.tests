@@ -87,3 +87,11 @@ test "joined words are on the branches of a fork, and their conjunction is on a 
     expect diagram.figure.strokes.has(Stroke { from: tip, to: baseline.from, pen: :solid })
   }
 }
+
+test "joined describing words have a dashed line between their slants" {
+  diagram =
+    drawn("I subject go / go verb / slowly adverb go / but conjunction surely / surely adverb go")
+  tie = diagram.line_of("but")
+  expect tie.pen == :dashed and tie.from.y == tie.to.y
+  expect [tie.from, tie.to] == [diagram.line_of("slowly").from, diagram.line_of("surely").from]
+}

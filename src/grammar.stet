@@ -60,8 +60,9 @@ fn hangers_of(marked: Sentence, owners: [WordId]) -> List<Hanger> {
   siblings = dependents_of(marked, owners)
   for id in siblings {
     if shape_of(marked, siblings, id) is some(shape) {
-      require_unjoined(marked, id)
-      hangers.push(Hanger { shape })
+      if hangers.is_empty() { require_unjoined(marked, id) }
+      require_shareable(marked, id, _ => false)
+      hangers.push(Hanger { conjunction: conjunction_words(marked, id), shape })
     }
   }
 

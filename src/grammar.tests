@@ -22,7 +22,9 @@ fn sketch_line(shown: [Text], line: Line) -> Text {
 }
 
 fn sketch_place(shown: [Text], place: Place) -> Text {
-  hangers = place.hangers.map(hanger => sketch_hanger(shown, hanger)).join(", ")
+  hangers = place.hangers
+    .map(hanger => joined(shown, hanger.conjunction, sketch_hanger(shown, hanger)))
+    .join(", ")
   sketch_words(shown, place.words) + (if hangers.is_empty() { "" } else { "[{hangers}]" })
 }
 
@@ -98,4 +100,12 @@ test "a conjunction has to join something" {
     == `2: "and" has nothing before it to join; it belongs to the second of two words with the same role`
   expect sketch("Al subject ran / and conjunction Jo / Jo subject ran / ran verb / it object and")
     == `5: "it" can't be shared by those words; give it to one of them`
+}
+
+test "joined describing words are tied together" {
+  marks =
+    "I subject read / read verb / slowly adverb read / but conjunction with / with preposition read"
+  expect sketch("{marks} / care object with") == "I + read[slowly, but: with_care]"
+  expect sketch("{marks} / care object with / very adverb but")
+    == `7: "very" can't be shared by those words; give it to one of them`
 }

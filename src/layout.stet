@@ -12,6 +12,7 @@ const divider_height = 30
 const hanger_inset = 16  // from the start of a place to the first thing that hangs from it
 const slant_lead = 25  // steps down a slant to its words, so that their boxes clear the line above
 const slant_tail = 12  // steps that a phrase's slant goes on past its level line
+const tie_depth = 38  // from a line down to the dashed tie between two of its hangers
 const hook_start = 14  // steps down a slant to where its own hangers branch off
 const headroom = 12  // between a line and the top of a line that hangs beneath it
 const fork_spread = 68  // the least distance between a fork's branches
@@ -49,7 +50,17 @@ fn Layout.write(self, words: Words, direction: Direction) -> Writing {
 }
 
 // One item of a line, drawn but not yet placed. It takes up at least `width` of the line.
-type Cell { body: Figure, width: Int, hangers: List<Figure> = [], replaces_line: Bool = false }
+type Cell { body: Figure, width: Int, hangers: List<Hung> = [], replaces_line: Bool = false }
+
+// A hanger that's drawn but not yet placed. `tie` is the conjunction that joins it to the one
+// before.
+type Hung { figure: Figure, tie: Writing? = none }
+
+// Lengthens the stroke that it hangs by.
+fn Hung.lower(edit self, steps: Int) {
+  @figure = @figure.moved(steps, steps)
+  @figure.draw(origin, point(steps, steps))
+}
 
 // A finished line, which starts at the origin.
 type Row { figure: Figure, width: Int }
@@ -81,10 +92,25 @@ fn Layout.row(self, line: Line, ends: Ends) -> Row {
 // Adds a cell whose body is clear from `start` on, and returns where its stretch of the line ends.
 fn add_cell(edit drawing: Figure, cell: Cell, start: Int) -> Int {
   var end = start + cell.width, last_joint = start
-  for hanger in cell.hangers {
-    last_joint = drawing.room_for(hanger, max(start + hanger_inset, last_joint))
-    drawing.add(hanger, point(last_joint, 0))
-    end = max(end, last_joint + hanger.bounds().x.high)
+  for hung in cell.hangers {
+    least = if hung.tie is some(tie) {
+      last_joint + tie_depth + tie.steps + padding
+    } else {
+      last_joint
+    }
+
+    joint = drawing.room_for(hung.figure, max(start + hanger_inset, least))
+    drawing.add(hung.figure, point(joint, 0))
+    if hung.tie is some(tie) {
+      left = point(last_joint + tie_depth, tie_depth)
+      drawing.draw(left, point(joint + tie_depth, tie_depth), :dashed)
+
+      // The second slant leans over the tie's right end, so the words keep to the left of its top.
+      drawing.add(tie.figure, left.moved((joint - left.x - tie.steps) / 2, 0))
+    }
+
+    end = max(end, joint + hung.figure.bounds().x.high)
+    last_joint = joint
   }
 
   // The words are centered over the places that things hang from.
@@ -106,8 +132,21 @@ fn Layout.place_cell(self, place: Place) -> Cell {
   Cell {
     body: writing.figure.moved(padding, 0),
     width: max(writing.steps + 2 * padding, 2 * hanger_inset),
-    hangers: place.hangers.map(hanger => @hang(hanger)),
+    hangers: @hang_all(place.hangers),
   }
+}
+
+// Hangers that are tied together are lowered, so that the tie passes above their words.
+fn Layout.hang_all(self, hangers: [Hanger]) -> List<Hung> {
+  var all = List<Hung>()
+  for index, hanger in hangers {
+    var hung = Hung { figure: @hang(hanger) }
+    if hanger.is_tied() { hung.tie = @write(hanger.conjunction, :level) }
+    if hangers[index..].first_items(2).any(each => each.is_tied()) { hung.lower(tie_depth) }
+    all.push(hung)
+  }
+
+  all
 }
 
 fn divider_cell(divider: Divider) -> Cell {
@@ -213,8 +252,13 @@ fn Layout.hang(self, hanger: Hanger) -> Figure {
 // Draws all that goes on a slant but the slant itself, which has to be at least `steps` long.
 fn Layout.slant_words(self, place: Place) -> Writing {
   var drawing = Figure {}, joint = hook_start
-  for hanger in place.hangers {
-    hooked = hook(@hang(hanger))
+  for group in tied_groups(place.hangers) {
+    // A tie needs a level line above it.
+    hooked = hook(match group {
+      [only] => @hang(only)
+      else => @row([:place(Place { hangers: group })], Ends {}).figure
+    })
+
     if not drawing.strokes.is_empty() {
       joint = (drawing.bounds().sum.high + gap - hooked.bounds().sum.low).ceil_div(2)
     }
@@ -225,6 +269,15 @@ fn Layout.slant_words(self, place: Place) -> Writing {
   writing = @write(place.words, :slant)
   drawing.add(writing.figure, point(slant_lead, slant_lead))
   Writing { figure: drawing, steps: max(slant_lead + writing.steps, joint) + padding / 2 }
+}
+
+fn tied_groups(hangers: [Hanger]) -> List<List<Hanger>> {
+  var groups = List<List<Hanger>>()
+  for hanger in hangers {
+    if hanger.is_tied() { groups[groups.size - 1].push(hanger) } else { groups.push([hanger]) }
+  }
+
+  groups
 }
 
 // What describes a word on a slant hangs from a hook, which leaves the slant at a right angle and

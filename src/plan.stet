@@ -16,7 +16,10 @@ pub data Branch { conjunction: Words, line: Line }
 // A stretch of a line, with its words and whatever hangs beneath them.
 pub data Place { words: Words = [], hangers: List<Hanger> = [] }
 
-pub data Hanger { shape: Shape }
+// The conjunction, if there is one, ties this hanger to the one before it.
+pub data Hanger { conjunction: Words = [], shape: Shape }
+
+pub fn Hanger.is_tied(self) -> Bool { not @conjunction.is_empty() }
 
 pub type Shape =
   | slant(Place)
