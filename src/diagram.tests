@@ -95,3 +95,21 @@ test "joined describing words have a dashed line between their slants" {
   expect tie.pen == :dashed and tie.from.y == tie.to.y
   expect [tie.from, tie.to] == [diagram.line_of("slowly").from, diagram.line_of("surely").from]
 }
+
+test "a noun clause stands on a stilt, above the words of its baseline" {
+  diagram =
+    drawn("I subject know / know verb / you subject try / try object-clause know / hard adverb try")
+  raised = diagram.line_of("try")
+  expect diagram.dividers("you", "try") == [(0, -1), (0, 1)]
+  expect diagram.line_of("hard").to.y < diagram.label("know").outline().y.low
+
+  post = diagram.figure.strokes.max_by(stroke => if passes_through(raised, stroke.from) {
+    stroke.to.y
+  } else {
+    0
+  }) else panic("no strokes")
+
+  feet = diagram.figure.strokes.filter(stroke => stroke.from == post.to)
+  expect post.from.x == post.to.x and feet.size == 2
+  expect feet.all(foot => passes_through(diagram.line_of("know"), foot.to))
+}

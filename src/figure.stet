@@ -53,8 +53,9 @@ pub fn Label.outline(self) -> Outline {
 
 pub fn Stroke.outline(self) -> Outline { Outline.at(@from).union(Outline.at(@to)) }
 
-// A figure is drawn around its origin, which is where it's attached to a larger one.
-pub data Figure { strokes: List<Stroke> = [], labels: List<Label> = [] }
+// A figure is drawn around its origin, which is where it's attached to a larger one. If it has a
+// `loose_end`, that's the end of a stroke by which it has yet to be attached.
+pub data Figure { strokes: List<Stroke> = [], labels: List<Label> = [], loose_end: Point? = none }
 
 pub const origin = point(0, 0)
 
@@ -71,12 +72,20 @@ pub fn Figure.add(edit self, other: Figure, place: Point) {
   for label in other.labels {
     @labels.push(Label { ..label, start: label.start.moved(place.x, place.y) })
   }
+
+  if other.loose_end is some(end) { @loose_end = end.moved(place.x, place.y) }
 }
 
 pub fn Figure.moved(self, dx: Int, dy: Int) -> Figure {
   var moved = Figure {}
   moved.add(self, point(dx, dy))
   moved
+}
+
+// Moves the figure so that its loose end is the origin.
+pub fn Figure.by_loose_end(self) -> Figure {
+  end = @loose_end else panic("the figure has no loose end")
+  Figure { ..@moved(-end.x, -end.y), loose_end: none }
 }
 
 pub fn Figure.outlines(self) -> List<Outline> {

@@ -5,7 +5,10 @@ import ./sentence { Sentence, WordId }
 
 // Returns the diagram's separate lines, from top to bottom.
 pub fn arrange(marked: Sentence) -> List<Line> {
-  split_into_clauses(marked, marked.roots).map(verbs => clause_line(marked, verbs))
+  split_into_units(marked, marked.roots).map(verbs => {
+    require_unjoined(marked, verbs[0])
+    clause_of(marked, verbs).line()
+  })
 }
 
 fn with_role(marked: Sentence, owner: WordId, role: Role) -> List<WordId> {
@@ -22,8 +25,16 @@ fn conjunctions_of(marked: Sentence, id: WordId) -> List<WordId> {
   with_role(marked, id, :conjunction)
 }
 
+// Returns the words in that role which belong to any of the owners, with their parts.
+fn words_in_role(marked: Sentence, owners: [WordId], role: Role) -> Words {
+  owners
+    .flat_map(owner => with_role(marked, owner, role))
+    .flat_map(id => words_of(marked, id))
+    .sorted()
+}
+
 fn conjunction_words(marked: Sentence, id: WordId) -> Words {
-  conjunctions_of(marked, id).flat_map(conjunction => words_of(marked, conjunction)).sorted()
+  words_in_role(marked, [id], :conjunction)
 }
 
 fn require_unjoined(marked: Sentence, id: WordId) {
@@ -56,21 +67,30 @@ fn dependents_of(marked: Sentence, owners: [WordId]) -> List<WordId> {
 }
 
 fn hangers_of(marked: Sentence, owners: [WordId]) -> List<Hanger> {
+  hanging = dependents_of(marked, owners).filter(id => marked.role(id).hangs())
+  indirect_objects = in_slot(marked, hanging, :indirect_object)
   var hangers = List<Hanger>()
-  siblings = dependents_of(marked, owners)
-  for id in siblings {
-    if shape_of(marked, siblings, id) is some(shape) {
+  for unit in split_into_units(marked, hanging) {
+    id = unit[0]
+    if marked.role(id).slot() is not :indirect_object {
       if hangers.is_empty() { require_unjoined(marked, id) }
       require_shareable(marked, id, _ => false)
-      hangers.push(Hanger { conjunction: conjunction_words(marked, id), shape })
+      hangers.push(Hanger {
+        conjunction: conjunction_words(marked, id),
+        shape: shape_of(marked, unit),
+      })
+    } else if id == indirect_objects[0] {
+      // All of a verb's indirect objects share one slant.
+      line = nouns_line(marked, indirect_objects, :indirect_object)
+      hangers.push(Hanger { shape: :phrase(Place {}, line) })
     }
   }
 
   hangers
 }
 
-// Returns none for a word that doesn't hang beneath its owner.
-fn shape_of(marked: Sentence, siblings: [WordId], id: WordId) -> Shape? {
+fn shape_of(marked: Sentence, unit: [WordId]) -> Shape {
+  id = unit[0]
   match marked.role(id) {
     :modifier => :slant(place_of(marked, id))
     :preposition => {
@@ -81,52 +101,59 @@ fn shape_of(marked: Sentence, siblings: [WordId], id: WordId) -> Shape? {
 
       :phrase(place_of(marked, id), object)
     }
-    :noun(:indirect_object) => {
-      // All of a verb's indirect objects share one slant.
-      nouns = in_slot(marked, siblings, :indirect_object)
-      if nouns[0] != id { return none }
-      :phrase(Place {}, nouns_line(marked, nouns, :indirect_object))
-    }
-    :verb | :noun(_) | :conjunction | :part => none
+    else => panic("that role has no hanger of its own")
   }
 }
 
-// A verb that has no subject of its own shares the one before it, and so is in the same clause.
-fn split_into_clauses(marked: Sentence, verbs: [WordId]) -> List<List<WordId>> {
-  var clauses = List<List<WordId>>()
-  for verb in verbs {
-    if not in_slot(marked, marked.dependents(verb), :subject).is_empty() {
-      clauses.push([verb])
-    } else if clauses.is_empty() {
-      fail marked.mistake(verb, "has no subject; if it's implied, add it in parentheses, as (you)")
+// A unit is a word, or the verbs of one clause. A verb that has no subject of its own shares that
+// of the verb before it.
+fn split_into_units(marked: Sentence, ids: [WordId]) -> List<List<WordId>> {
+  var units = List<List<WordId>>()
+  for id in ids {
+    role = marked.role(id)
+    if not role.heads_clause() or not in_slot(marked, marked.dependents(id), :subject).is_empty() {
+      units.push([id])
+    } else if units.last() is some(unit) and marked.role(unit[0]) == role {
+      units[units.size - 1].push(id)
     } else {
-      clauses[clauses.size - 1].push(verb)
+      fail marked.mistake(id, "has no subject; if it's implied, add it in parentheses, as (you)")
     }
   }
 
-  clauses
+  units
 }
 
-fn clause_line(marked: Sentence, verbs: [WordId]) -> Line {
-  require_unjoined(marked, verbs[0])
-  slot_line(marked, verbs[..1], :subject)
-    + [Item.divider(:crossing)]
-    + predicate_line(marked, verbs)
+// `verb` is the place of the verb, or the stem of a fork of verbs, and `rest` is what follows it.
+type Predicate { verb: Place, rest: Line }
+
+fn Predicate.line(self) -> Line { [Item.place(@verb)] + @rest }
+
+type Clause { subject: Line, predicate: Predicate }
+
+fn Clause.line(self) -> Line { @subject + [Item.divider(:crossing)] + @predicate.line() }
+
+fn clause_of(marked: Sentence, verbs: [WordId]) -> Clause {
+  Clause {
+    subject: slot_line(marked, verbs[..1], :subject),
+    predicate: predicate_of(marked, verbs),
+  }
 }
 
 // Several verbs go on a fork. What they share hangs from its stem, or follows it.
-fn predicate_line(marked: Sentence, verbs: [WordId]) -> Line {
-  if verbs.size == 1 { return verb_line(marked, verbs[0]) }
+fn predicate_of(marked: Sentence, verbs: [WordId]) -> Predicate {
+  if verbs is [verb] {
+    return Predicate { verb: place_of(marked, verb), rest: completion_line(marked, verbs) }
+  }
 
   var branches = List<Branch>()
   for index, verb in verbs {
     conjunction = if index == 0 { [] } else { conjunction_words(marked, verb) }
-    branches.push(Branch { conjunction, line: verb_line(marked, verb) })
+    branches.push(Branch { conjunction, line: predicate_of(marked, [verb]).line() })
   }
 
   conjunctions = verbs[1..].flat_map(verb => conjunctions_of(marked, verb))
   stem = Place { hangers: hangers_of(marked, conjunctions) }
-  [Item.place(stem), Item.fork(branches)] + completion_line(marked, conjunctions)
+  Predicate { verb: stem, rest: [Item.fork(branches)] + completion_line(marked, conjunctions) }
 }
 
 // What follows a verb, in the order that it's drawn.
@@ -135,10 +162,6 @@ const completions: List<(Slot, Divider)> = [
   (:complement, :leaning),
   (:object_complement, :leaning),
 ]
-
-fn verb_line(marked: Sentence, verb: WordId) -> Line {
-  [Item.place(place_of(marked, verb))] + completion_line(marked, [verb])
-}
 
 fn completion_line(marked: Sentence, owners: [WordId]) -> Line {
   var line: Line = []
@@ -151,7 +174,7 @@ fn completion_line(marked: Sentence, owners: [WordId]) -> Line {
 }
 
 fn in_slot(marked: Sentence, ids: [WordId], slot: Slot) -> List<WordId> {
-  ids.filter(id => marked.role(id) == :noun(slot))
+  ids.filter(id => marked.role(id).slot() == slot)
 }
 
 // Returns an empty line if nothing of the owners' is in that slot.
@@ -163,20 +186,32 @@ fn slot_line(marked: Sentence, owners: [WordId], slot: Slot) -> Line {
 // Several nouns go on a fork, whose stem points toward their verb or preposition.
 fn nouns_line(marked: Sentence, nouns: [WordId], slot: Slot) -> Line {
   require_unjoined(marked, nouns[0])
-  if nouns.size == 1 { return noun_line(marked, nouns[0]) }
+  units = split_into_units(marked, nouns)
+  if units is [only] { return noun_line(marked, only) }
 
   var branches = List<Branch>()
-  for id in nouns {
-    require_shareable(marked, id, role => role is not :noun(_))
+  for unit in units {
+    require_shareable(marked, unit[0], role => role.hangs() and role.slot() is none)
     branches.push(Branch {
-      conjunction: conjunction_words(marked, id),
-      line: noun_line(marked, id),
+      conjunction: conjunction_words(marked, unit[0]),
+      line: noun_line(marked, unit),
     })
   }
 
-  conjunctions = nouns.flat_map(id => conjunctions_of(marked, id))
+  conjunctions = units.flat_map(unit => conjunctions_of(marked, unit[0]))
   stem = Item.place(Place { hangers: hangers_of(marked, conjunctions) })
   if slot is :subject { [:fork(branches), stem] } else { [stem, :fork(branches)] }
 }
 
-fn noun_line(marked: Sentence, id: WordId) -> Line { [:place(place_of(marked, id))] }
+fn noun_line(marked: Sentence, unit: [WordId]) -> Line {
+  :noun(_, form) = marked.role(unit[0]) else panic("only nouns are in slots")
+  match form {
+    :word => [:place(place_of(marked, unit[0]))]
+    :clause => {
+      var clause = clause_of(marked, unit)
+      clause.predicate.verb.anchor = :post
+      clause.predicate.verb.introduction = words_in_role(marked, unit, :subordinator)
+      [:stilt(clause.line())]
+    }
+  }
+}

@@ -25,7 +25,9 @@ fn sketch_place(shown: [Text], place: Place) -> Text {
   hangers = place.hangers
     .map(hanger => joined(shown, hanger.conjunction, sketch_hanger(shown, hanger)))
     .join(", ")
-  sketch_words(shown, place.words) + (if hangers.is_empty() { "" } else { "[{hangers}]" })
+  joined(shown, place.introduction, sketch_words(shown, place.words))
+    + (if place.anchor is none { "" } else { "*" })
+    + (if hangers.is_empty() { "" } else { "[{hangers}]" })
 }
 
 fn sketch_hanger(shown: [Text], hanger: Hanger) -> Text {
@@ -43,6 +45,7 @@ fn sketch_item(shown: [Text], item: Item) -> Text {
         branches.map(branch => joined(shown, branch.conjunction, sketch_line(shown, branch.line)))
       "<{parts.join("; ")}>"
     }
+    :stilt(line) => "^({sketch_line(shown, line)})"
     :divider(:crossing) => "+"
     :divider(:upright) => "|"
     :divider(:leaning) => `\`
@@ -108,4 +111,15 @@ test "joined describing words are tied together" {
   expect sketch("{marks} / care object with") == "I + read[slowly, but: with_care]"
   expect sketch("{marks} / care object with / very adverb but")
     == `7: "very" can't be shared by those words; give it to one of them`
+}
+
+test "a clause that fills a slot is raised on a stilt" {
+  expect sketch(
+    "I subject know / know verb / that subordinator can / you subject can / can object-clause know"
+  ) == "I + know | ^(you + that: can*)"
+  expect sketch(
+    "Who subject eats / eats subject-clause pays / or conjunction drinks / drinks subject-clause pays / pays verb"
+  ) == "^(Who + * <eats; or: drinks>) + pays"
+  expect sketch("I subject know / know verb / it object know / can object-clause know")
+    == `4: "can" has no subject; if it's implied, add it in parentheses, as (you)`
 }

@@ -5,7 +5,7 @@ part forks, hangers
 import ./figure { Direction, Figure, Label, origin }
 import ./geometry { Point, gap, point }
 import ./lettering
-import ./plan { Branch, Divider, Hanger, Item, Line, Place, Words }
+import ./plan { Anchor, Branch, Divider, Hanger, Item, Line, Place, Words }
 import ./word { Word }
 
 const word_space = 6  // between the boxes of words that share a line
@@ -13,7 +13,11 @@ const padding = 10    // at each end of a place's words
 const divider_height = 30
 const hanger_inset = 16  // from the start of a place to the first thing that hangs from it
 const headroom = 12      // between a line and the top of a line that hangs beneath it
-const line_spacing = 20  // between lines that aren't attached to each other
+const word_top = 33      // from a line up to where a dashed line that points at its word ends
+const introduction_height = 62
+const stilt_foot = 14
+const stilt_clearance = 36  // of post below all that hangs from a raised line
+const line_spacing = 20     // between lines that aren't attached to each other
 
 // Draws the lines one below another.
 pub fn draw(words: [Word], lines: [Line]) -> Figure {
@@ -46,7 +50,13 @@ fn Layout.write(self, words: Words, direction: Direction) -> Writing {
 }
 
 // One item of a line, drawn but not yet placed. It takes up at least `width` of the line.
-type Cell { body: Figure, width: Int, hangers: List<Hung> = [], replaces_line: Bool = false }
+type Cell {
+  body: Figure,
+  width: Int,
+  hangers: List<Hung> = [],
+  replaces_line: Bool = false,
+  anchor: Anchor? = none,
+}
 
 // A finished line, which starts at the origin.
 type Row { figure: Figure, width: Int }
@@ -55,13 +65,18 @@ type Row { figure: Figure, width: Int }
 type Ends { left: Bool = false, right: Bool = false }
 
 fn Layout.row(self, line: Line, ends: Ends) -> Row {
+  var cells = List<Cell>()
+  for index, item in line {
+    left = ends.left or index > 0
+    cells.push(@cell(item, Ends { left, right: ends.right or index < line.size - 1 }))
+  }
+
+  settle_heights(edit cells)
   var drawing = Figure {}, x = 0
 
   // The line itself is kept apart until the end, since everything else is meant to touch it.
   var baseline = Figure {}, baseline_start = 0
-  for index, item in line {
-    cell =
-      @cell(item, Ends { left: ends.left or index > 0, right: ends.right or index < line.size - 1 })
+  for cell in cells {
     start = drawing.room_for(cell.body, x)
     x = add_cell(edit drawing, cell, start)
     if cell.replaces_line {
@@ -73,6 +88,31 @@ fn Layout.row(self, line: Line, ends: Ends) -> Row {
   baseline.draw(point(baseline_start, 0), point(x, 0))
   drawing.add(baseline, origin)
   Row { figure: drawing, width: x }
+}
+
+// Draws the strokes that have to pass everything else on a line. Sliding changes no heights, so
+// their lengths can be settled before it.
+fn settle_heights(edit cells: List<Cell>) {
+  depth = depth_of(cells)
+  for edit cell in cells {
+    if cell.anchor is :post {
+      foot = point(0, depth + stilt_clearance)
+      var post = Figure { loose_end: foot }
+      post.draw(origin, foot)
+      cell.hangers.insert(0, Hung { figure: post })
+    }
+  }
+}
+
+// How far the cells reach below their line.
+fn depth_of(cells: [Cell]) -> Int {
+  var depth = 0
+  for cell in cells {
+    depth = max(depth, cell.body.bounds().y.high)
+    for hung in cell.hangers { depth = max(depth, hung.figure.bounds().y.high) }
+  }
+
+  depth
 }
 
 // Adds a cell whose body is clear from `start` on, and returns where its stretch of the line ends.
@@ -95,12 +135,12 @@ fn add_cell(edit drawing: Figure, cell: Cell, start: Int) -> Int {
       drawing.add(tie.figure, left.moved((joint - left.x - tie.steps) / 2, 0))
     }
 
-    end = max(end, joint + hung.figure.bounds().x.high)
+    end = max(end, joint + max(hung.figure.bounds().x.high, hanger_inset))
     last_joint = joint
   }
 
   // The words are centered over the places that things hang from.
-  body_x = start + max(0, last_joint + hanger_inset - start - cell.width) / 2
+  body_x = start + max(0, last_joint + hanger_inset - start - max(cell.width, hanger_inset)) / 2
   drawing.add(cell.body, point(body_x, 0))
   end
 }
@@ -110,16 +150,42 @@ fn Layout.cell(self, item: Item, ends: Ends) -> Cell {
     :place(place) => @place_cell(place)
     :divider(divider) => divider_cell(divider)
     :fork(branches) => @fork_cell(branches, ends)
+    :stilt(line) => @stilt_cell(line)
   }
 }
 
 fn Layout.place_cell(self, place: Place) -> Cell {
   writing = @write(place.words, :level)
-  Cell {
-    body: writing.figure.moved(padding, 0),
-    width: max(writing.steps + 2 * padding, 2 * hanger_inset),
-    hangers: @hang_all(place.hangers),
+  width = max(writing.steps + 2 * padding, 2 * hanger_inset)
+  var body = writing.figure.moved(padding, 0)
+  top = point(width / 2, if place.words.is_empty() { 0 } else { -word_top })
+  if not place.introduction.is_empty() {
+    shelf = @shelf(place.introduction)
+    body.add(shelf.figure, point(top.x - shelf.steps / 2, -introduction_height))
+    body.draw(point(top.x, -introduction_height), top, :dashed)
   }
+
+  Cell { body, width, hangers: @hang_all(place.hangers), anchor: place.anchor }
+}
+
+// Draws words on a level line of their own.
+fn Layout.shelf(self, words: Words) -> Writing {
+  writing = @write(words, :level)
+  steps = writing.steps + 2 * padding
+  var drawing = writing.figure.moved(padding, 0)
+  drawing.draw(origin, point(steps, 0))
+  Writing { figure: drawing, steps }
+}
+
+// The post is long enough to lift the whole raised line over its neighbors' words.
+fn Layout.stilt_cell(self, line: Line) -> Cell {
+  middle = padding + stilt_foot
+  var body = @row(line, Ends {}).figure.by_loose_end().moved(middle, -stilt_foot)
+  for x in [middle - stilt_foot, middle + stilt_foot] {
+    body.draw(point(middle, -stilt_foot), point(x, 0))
+  }
+
+  Cell { body, width: 2 * middle }
 }
 
 fn divider_cell(divider: Divider) -> Cell {

@@ -19,7 +19,8 @@ import ./svg
 //
 // Roles:
 //   verb, subject, object, complement, object-complement, indirect-object
-//   article, adjective, adverb, preposition, conjunction, helper, part
+//   article, adjective, adverb, preposition, conjunction, subordinator, helper, part
+//   subject-clause, object-clause, complement-clause and so on, for a clause's verb
 data Options {
   file: cli.File?,      // the marked sentence, if it isn't on standard input
   finished: cli.File?,  // save the finished diagram here

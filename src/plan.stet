@@ -8,13 +8,25 @@ pub type Words = List<WordId>
 // A level line, from left to right.
 pub type Line = List<Item>
 
-pub type Item = place(Place) | divider(Divider) | fork(List<Branch>)
+pub type Item =
+  | place(Place)
+  | divider(Divider)
+  | fork(List<Branch>)
+  | stilt(Line)  // a raised line, one of whose places has a post
 
 // The conjunction, if there is one, goes between this branch and the one above.
 pub data Branch { conjunction: Words, line: Line }
 
 // A stretch of a line, with its words and whatever hangs beneath them.
-pub data Place { words: Words = [], hangers: List<Hanger> = [] }
+pub data Place {
+  words: Words = [],
+  hangers: List<Hanger> = [],
+  introduction: Words = [],  // on a small line overhead
+  anchor: Anchor? = none,
+}
+
+// What attaches a place's whole line to another line.
+pub type Anchor = | post
 
 // The conjunction, if there is one, ties this hanger to the one before it.
 pub data Hanger { conjunction: Words = [], shape: Shape }

@@ -3,26 +3,56 @@
 // The places on a line that a noun can fill.
 pub type Slot = subject | object | complement | object_complement | indirect_object
 
+// What fills a slot. A clause is marked on its verb.
+pub type Form = word | clause
+
 pub type Role =
   | verb  // a main verb
-  | noun(Slot)
+  | noun(Slot, Form)
   | modifier
   | preposition
-  | conjunction  // joins its owner to the word before it that has the same role
-  | part         // shares its owner's line, as a helping verb or half of a name does
+  | conjunction   // joins its owner to the word before it that has the same role
+  | subordinator  // begins a clause, as "that" does
+  | part          // shares its owner's line, as a helping verb or half of a name does
 
-pub table Role.named(name: Str) -> Role? {
+// A slot's name may have a form's after it, as in object-clause.
+pub fn Role.named(name: Str) -> Role? {
+  (first, last) = name.cut_last('-')
+  if last is some(suffix) and Form.from_name(suffix) is some(form) and form is not :word {
+    return :noun(try slot_named(first), form)
+  }
+
+  if slot_named(name) is some(slot) { :noun(slot, :word) } else { other_role_named(name) }
+}
+
+table slot_named(name: Str) -> Slot? {
+  "subject"           => :subject
+  "object"            => :object
+  "complement"        => :complement
+  "object-complement" => :object_complement
+  "indirect-object"   => :indirect_object
+  else                => none
+}
+
+table other_role_named(name: Str) -> Role? {
   "verb"                               => :verb
-  "subject"                            => :noun(:subject)
-  "object"                             => :noun(:object)
-  "complement"                         => :noun(:complement)
-  "object-complement"                  => :noun(:object_complement)
-  "indirect-object"                    => :noun(:indirect_object)
   "adjective" or "adverb" or "article" => :modifier
   "preposition"                        => :preposition
   "conjunction"                        => :conjunction
+  "subordinator"                       => :subordinator
   "part" or "helper"                   => :part
   else                                 => none
+}
+
+pub fn Role.slot(self) -> Slot? {
+  if self is :noun(slot, _) { slot } else { none }
+}
+
+// Whether a word in this role is the verb of a clause, and so goes with a subject.
+pub fn Role.heads_clause(self) -> Bool { self is :verb | :noun(_, :clause) }
+
+pub fn Role.hangs(self) -> Bool {
+  self is :modifier | :preposition | :noun(:indirect_object, _)
 }
 
 pub fn Role.needs_owner(self) -> Bool { self is not :verb }
@@ -31,11 +61,13 @@ pub fn Role.needs_owner(self) -> Bool { self is not :verb }
 pub fn Role.can_belong_to(self, owner: Role) -> Bool {
   match self {
     :verb => false
-    :noun(:subject) => owner is :verb
-    :noun(:object) => owner is :verb | :conjunction | :preposition
-    :noun(_) => owner is :verb | :conjunction
-    :modifier | :preposition | :part => owner is not :part
-    :conjunction => owner is not :part | :conjunction
+    :noun(:subject, _) => owner.heads_clause()
+    :noun(:object, _) => owner.heads_clause() or owner is :conjunction | :preposition
+    :noun(_, _) => owner.heads_clause() or owner is :conjunction
+    :modifier | :preposition => owner is not :part | :subordinator
+    :conjunction => owner is not :part | :subordinator | :conjunction
+    :subordinator => owner.heads_clause() and owner is not :verb
+    :part => owner is not :part
   }
 }
 
@@ -43,10 +75,11 @@ pub fn Role.can_belong_to(self, owner: Role) -> Bool {
 pub fn Role.possible_owners(self) -> Str {
   match self {
     :verb => "no other word"
-    :noun(:object) => "a verb or a preposition"
-    :noun(_) => "a verb"
+    :noun(:object, _) => "a verb or a preposition"
+    :noun(_, _) => "a verb"
     :modifier | :preposition => "the chief word of what it describes"
     :conjunction => "the word after it that it joins on"
+    :subordinator => "the verb of a clause other than the main one"
     :part => "the chief word on its line"
   }
 }

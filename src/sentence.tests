@@ -9,7 +9,7 @@ test "each word is listed under its owner" {
   expect sentence.words().map(word => word.shown()) == ["Dogs", "will", "bark"]
   expect sentence.roots == [2]
   expect sentence.dependents(2) == [0, 1]
-  expect sentence.role(0) == :noun(:subject)
+  expect sentence.role(0) == :noun(:subject, :word)
 }
 
 test "a repeated word is named by its number" {
