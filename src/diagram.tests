@@ -113,3 +113,14 @@ test "a noun clause stands on a stilt, above the words of its baseline" {
   expect post.from.x == post.to.x and feet.size == 2
   expect feet.all(foot => passes_through(diagram.line_of("know"), foot.to))
 }
+
+test "a gerund is on a step, and an infinitive's marker is on a slant" {
+  diagram = drawn(
+    "Reading subject-gerund helps / maps object Reading / helps verb / to marker plan / plan object-infinitive helps"
+  )
+  expect diagram.label("Reading").start.y < diagram.label("maps").start.y
+  expect diagram.label("maps").start.y < diagram.label("helps").start.y
+  expect diagram.label("to").direction == :slant
+  expect passes_through(diagram.line_of("to"), diagram.line_of("plan").from)
+  expect diagram.label("plan").start.y < diagram.label("helps").start.y
+}

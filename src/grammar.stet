@@ -101,6 +101,11 @@ fn shape_of(marked: Sentence, unit: [WordId]) -> Shape {
 
       :phrase(place_of(marked, id), object)
     }
+    :participle => :bend(predicate_of(marked, unit).line())
+    :infinitive => {
+      marker = Place { words: words_in_role(marked, unit, :marker) }
+      :phrase(marker, predicate_of(marked, unit).line())
+    }
     else => panic("that role has no hanger of its own")
   }
 }
@@ -212,6 +217,16 @@ fn noun_line(marked: Sentence, unit: [WordId]) -> Line {
       clause.predicate.verb.anchor = :post
       clause.predicate.verb.introduction = words_in_role(marked, unit, :subordinator)
       [:stilt(clause.line())]
+    }
+    :gerund => {
+      Predicate { verb, rest } = predicate_of(marked, unit)
+      foot = Place { hangers: verb.hangers, anchor: :post }
+      [:stilt([Item.step(verb.words), Item.place(foot)] + rest)]
+    }
+    :infinitive => {
+      var predicate = predicate_of(marked, unit)
+      predicate.verb.anchor = :post
+      [:stilt([Item.ramp(words_in_role(marked, unit, :marker))] + predicate.line())]
     }
   }
 }

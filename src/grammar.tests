@@ -33,6 +33,7 @@ fn sketch_place(shown: [Text], place: Place) -> Text {
 fn sketch_hanger(shown: [Text], hanger: Hanger) -> Text {
   match hanger.shape {
     :slant(place) => sketch_place(shown, place)
+    :bend(line) => "~{sketch_line(shown, line)}"
     :phrase(place, line) => "{sketch_place(shown, place)}_{sketch_line(shown, line)}"
   }
 }
@@ -46,6 +47,8 @@ fn sketch_item(shown: [Text], item: Item) -> Text {
       "<{parts.join("; ")}>"
     }
     :stilt(line) => "^({sketch_line(shown, line)})"
+    :step(words) => "{sketch_words(shown, words)}~"
+    :ramp(words) => "{sketch_words(shown, words)}_"
     :divider(:crossing) => "+"
     :divider(:upright) => "|"
     :divider(:leaning) => `\`
@@ -122,4 +125,18 @@ test "a clause that fills a slot is raised on a stilt" {
   ) == "^(Who + * <eats; or: drinks>) + pays"
   expect sketch("I subject know / know verb / it object know / can object-clause know")
     == `4: "can" has no subject; if it's implied, add it in parentheses, as (you)`
+}
+
+test "a gerund or an infinitive that fills a slot is raised on a stilt" {
+  expect sketch("Reading subject-gerund helps / maps object Reading / helps verb")
+    == "^(Reading~ * | maps) + helps"
+  expect sketch("I subject want / want verb / to marker read / read object-infinitive want")
+    == "I + want | ^(to_ read*)"
+}
+
+test "a participle or an infinitive that describes a word hangs from it" {
+  expect sketch("Men subject left / holding participle Men / hats object holding / left verb")
+    == "Men[~holding | hats] + left"
+  expect sketch("I subject came / came verb / to marker learn / learn infinitive came")
+    == "I + came[to_learn]"
 }

@@ -38,7 +38,8 @@ fn Layout.hang(self, hanger: Hanger) -> Figure {
       drawing.draw(origin, point(steps, steps))
       drawing
     }
-    :phrase(place, line) => @phrase(place, line)
+    :phrase(place, line) => @phrase(place, line, slant_tail)
+    :bend(line) => @phrase(Place {}, line, 0)
   }
 }
 
@@ -82,12 +83,12 @@ fn hook(load: Figure) -> Figure {
   drawing
 }
 
-fn Layout.phrase(self, place: Place, line: Line) -> Figure {
+fn Layout.phrase(self, place: Place, line: Line, tail: Int) -> Figure {
   row = @row(line, Ends { left: true }).figure
   slant = @slant_words(place)
   depth = max(slant.steps, headroom - row.bounds().y.low)
   var drawing = slant.figure
-  drawing.draw(origin, point(depth + slant_tail, depth + slant_tail))
+  drawing.draw(origin, point(depth + tail, depth + tail))
 
   x = drawing.room_for(row.moved(0, depth), depth)
   drawing.add(row, point(x, depth))

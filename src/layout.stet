@@ -15,6 +15,7 @@ const hanger_inset = 16  // from the start of a place to the first thing that ha
 const headroom = 12      // between a line and the top of a line that hangs beneath it
 const word_top = 33      // from a line up to where a dashed line that points at its word ends
 const introduction_height = 62
+const step_height = 16
 const stilt_foot = 14
 const stilt_clearance = 36  // of post below all that hangs from a raised line
 const line_spacing = 20     // between lines that aren't attached to each other
@@ -151,6 +152,8 @@ fn Layout.cell(self, item: Item, ends: Ends) -> Cell {
     :divider(divider) => divider_cell(divider)
     :fork(branches) => @fork_cell(branches, ends)
     :stilt(line) => @stilt_cell(line)
+    :step(words) => @step_cell(words)
+    :ramp(words) => @ramp_cell(words)
   }
 }
 
@@ -186,6 +189,21 @@ fn Layout.stilt_cell(self, line: Line) -> Cell {
   }
 
   Cell { body, width: 2 * middle }
+}
+
+fn Layout.step_cell(self, words: Words) -> Cell {
+  tread = @shelf(words)
+  var body = tread.figure.moved(0, -step_height)
+  body.draw(point(tread.steps, -step_height), point(tread.steps, 0))
+  Cell { body, width: tread.steps, replaces_line: true }
+}
+
+fn Layout.ramp_cell(self, words: Words) -> Cell {
+  writing = @write(words, :slant)
+  steps = writing.steps + 2 * padding
+  var body = writing.figure.moved(padding, padding - steps)
+  body.draw(point(0, -steps), point(steps + slant_tail, slant_tail))
+  Cell { body, width: steps, replaces_line: true }
 }
 
 fn divider_cell(divider: Divider) -> Cell {

@@ -13,6 +13,8 @@ pub type Item =
   | divider(Divider)
   | fork(List<Branch>)
   | stilt(Line)  // a raised line, one of whose places has a post
+  | step(Words)  // a gerund, which steps down to the rest of its line
+  | ramp(Words)  // an infinitive's "to", which slants down to the rest of its line
 
 // The conjunction, if there is one, goes between this branch and the one above.
 pub data Branch { conjunction: Words, line: Line }
@@ -36,6 +38,7 @@ pub fn Hanger.is_tied(self) -> Bool { not @conjunction.is_empty() }
 pub type Shape =
   | slant(Place)
   | phrase(Place, Line)  // a slant with a level line near its foot
+  | bend(Line)           // a bare slant that turns into a level line
 
 pub type Divider =
   | crossing  // before a verb

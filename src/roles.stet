@@ -4,13 +4,16 @@
 pub type Slot = subject | object | complement | object_complement | indirect_object
 
 // What fills a slot. A clause is marked on its verb.
-pub type Form = word | clause
+pub type Form = word | clause | gerund | infinitive
 
 pub type Role =
   | verb  // a main verb
   | noun(Slot, Form)
   | modifier
   | preposition
+  | participle
+  | infinitive    // one that describes something, where a noun's has a slot
+  | marker        // an infinitive's "to"
   | conjunction   // joins its owner to the word before it that has the same role
   | subordinator  // begins a clause, as "that" does
   | part          // shares its owner's line, as a helping verb or half of a name does
@@ -38,6 +41,9 @@ table other_role_named(name: Str) -> Role? {
   "verb"                               => :verb
   "adjective" or "adverb" or "article" => :modifier
   "preposition"                        => :preposition
+  "participle"                         => :participle
+  "infinitive"                         => :infinitive
+  "marker"                             => :marker
   "conjunction"                        => :conjunction
   "subordinator"                       => :subordinator
   "part" or "helper"                   => :part
@@ -51,8 +57,18 @@ pub fn Role.slot(self) -> Slot? {
 // Whether a word in this role is the verb of a clause, and so goes with a subject.
 pub fn Role.heads_clause(self) -> Bool { self is :verb | :noun(_, :clause) }
 
+fn Role.is_infinitive(self) -> Bool { self is :infinitive | :noun(_, :infinitive) }
+
+// Whether a word in this role is some form of a verb, and so may have objects and complements.
+fn Role.is_verb_form(self) -> Bool {
+  @heads_clause() or @is_infinitive() or self is :participle | :noun(_, :gerund)
+}
+
+// Whether a word in this role can only have parts.
+fn Role.is_bare(self) -> Bool { self is :subordinator | :marker | :part }
+
 pub fn Role.hangs(self) -> Bool {
-  self is :modifier | :preposition | :noun(:indirect_object, _)
+  self is :modifier | :preposition | :participle | :infinitive | :noun(:indirect_object, _)
 }
 
 pub fn Role.needs_owner(self) -> Bool { self is not :verb }
@@ -62,10 +78,11 @@ pub fn Role.can_belong_to(self, owner: Role) -> Bool {
   match self {
     :verb => false
     :noun(:subject, _) => owner.heads_clause()
-    :noun(:object, _) => owner.heads_clause() or owner is :conjunction | :preposition
-    :noun(_, _) => owner.heads_clause() or owner is :conjunction
-    :modifier | :preposition => owner is not :part | :subordinator
-    :conjunction => owner is not :part | :subordinator | :conjunction
+    :noun(:object, _) => owner.is_verb_form() or owner is :conjunction | :preposition
+    :noun(_, _) => owner.is_verb_form() or owner is :conjunction
+    :modifier | :preposition | :participle | :infinitive => not owner.is_bare()
+    :marker => owner.is_infinitive()
+    :conjunction => not owner.is_bare() and owner is not :conjunction
     :subordinator => owner.heads_clause() and owner is not :verb
     :part => owner is not :part
   }
@@ -75,9 +92,11 @@ pub fn Role.can_belong_to(self, owner: Role) -> Bool {
 pub fn Role.possible_owners(self) -> Str {
   match self {
     :verb => "no other word"
+    :noun(:subject, _) => "the verb of a clause"
     :noun(:object, _) => "a verb or a preposition"
     :noun(_, _) => "a verb"
-    :modifier | :preposition => "the chief word of what it describes"
+    :modifier | :preposition | :participle | :infinitive => "the chief word of what it describes"
+    :marker => "an infinitive"
     :conjunction => "the word after it that it joins on"
     :subordinator => "the verb of a clause other than the main one"
     :part => "the chief word on its line"

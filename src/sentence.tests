@@ -34,7 +34,7 @@ test "a line that can't be read is named" {
 
 test "an owner has to suit the role" {
   expect mistake_in("I subject / go verb")
-    == `1: "I" is marked subject, so it belongs to a verb; name that word after the role`
+    == `1: "I" is marked subject, so it belongs to the verb of a clause; name that word after the role`
   expect mistake_in("I subject go / go verb I")
     == `2: "go" is marked verb, so it belongs to no other word, but "I" is marked subject`
 }
