@@ -124,3 +124,20 @@ test "a gerund is on a step, and an infinitive's marker is on a slant" {
   expect passes_through(diagram.line_of("to"), diagram.line_of("plan").from)
   expect diagram.label("plan").start.y < diagram.label("helps").start.y
 }
+
+test "a describing clause hangs by a dashed line, below everything on its baseline" {
+  diagram = drawn(
+    "I subject ran / ran verb / because subordinator rained / it subject rained / rained adverb-clause ran / to preposition ran / my adjective car / car object to"
+  )
+  expect diagram.line_of("because").pen == :dashed and diagram.label("because").direction == :slant
+  expect diagram.label("rained").outline().y.low > diagram.line_of("my").to.y
+  expect diagram.dividers("it", "rained") == [(0, -1), (0, 1)]
+
+  // The link leaves the baseline, and ends just above the middle of the lower verb.
+  links = diagram.figure.strokes.filter(stroke => stroke.pen is :dashed)
+  verb = diagram.label("rained").outline()
+  expect links.any(link => passes_through(diagram.line_of("ran"), link.from))
+  expect links.any(
+    link => link.to.x == (verb.x.low + verb.x.high) / 2 and 0 < verb.y.low - link.to.y < 9
+  )
+}

@@ -1,14 +1,32 @@
 // Decides the shape of each word's line from its role.
-import ./plan { Branch, Divider, Hanger, Item, Line, Place, Shape, Words }
+import ./plan { Branch, Divider, Hanger, Item, Line, Link, Place, Shape, Words }
 import ./roles { Role, Slot }
 import ./sentence { Sentence, WordId }
 
 // Returns the diagram's separate lines, from top to bottom.
 pub fn arrange(marked: Sentence) -> List<Line> {
-  split_into_units(marked, marked.roots).map(verbs => {
-    require_unjoined(marked, verbs[0])
-    clause_of(marked, verbs).line()
-  })
+  [main_line(marked, split_into_units(marked, marked.roots))]
+}
+
+// Each main clause after the first hangs from the verb of the one before, by a step that carries
+// their conjunction. A conjunction that begins the sentence goes above the first verb.
+fn main_line(marked: Sentence, units: [List<WordId>]) -> Line {
+  var next: Hanger? = none, line: Line = []
+  for index, verbs in reverse units {
+    require_shareable(marked, verbs[0], _ => false)
+    conjunction = conjunction_words(marked, verbs[0])
+    var clause = clause_of(marked, verbs)
+    if next.take() is some(hanger) { clause.predicate.verb.hangers.push(hanger) }
+    if index == 0 {
+      clause.predicate.verb.introduction = conjunction
+      line = clause.line()
+    } else {
+      clause.predicate.verb.anchor = :link(:stepped)
+      next = Hanger { shape: :clause(:stepped, conjunction, clause.line()) }
+    }
+  }
+
+  line
 }
 
 fn with_role(marked: Sentence, owner: WordId, role: Role) -> List<WordId> {
@@ -106,8 +124,34 @@ fn shape_of(marked: Sentence, unit: [WordId]) -> Shape {
       marker = Place { words: words_in_role(marked, unit, :marker) }
       :phrase(marker, predicate_of(marked, unit).line())
     }
+    :adverb_clause => hanging_clause(marked, unit, :slanted, none)
+    :adjective_clause => hanging_clause(marked, unit, :straight, opening_word(marked, unit))
     else => panic("that role has no hanger of its own")
   }
+}
+
+// The link points at `target` if that's on the clause's own line, and otherwise at its verb.
+fn hanging_clause(marked: Sentence, verbs: [WordId], link: Link, target: WordId?) -> Shape {
+  clause = clause_of(marked, verbs)
+  var line = clause.line()
+  at = line.find_where(item => item is :place(place) and target is some(id) and place.words.has(id))
+    else clause.subject.size + 1
+  :place(place) = edit line[at] else panic("a verb follows the subject's divider")
+  place.anchor = :link(link)
+  :clause(link, words_in_role(marked, verbs, :subordinator), line)
+}
+
+// Of the words that belong to these verbs, returns the one whose phrase comes first. In an
+// adjective clause that phrase holds the "who" or "which", however the learner spelled it.
+fn opening_word(marked: Sentence, verbs: [WordId]) -> WordId? {
+  candidates = dependents_of(marked, verbs).filter(id => marked.role(id) is not :conjunction)
+  candidates.min_by(id => first_word(marked, id))
+}
+
+fn first_word(marked: Sentence, id: WordId) -> WordId {
+  var first = id
+  for dependent in marked.dependents(id) { first = min(first, first_word(marked, dependent)) }
+  first
 }
 
 // A unit is a word, or the verbs of one clause. A verb that has no subject of its own shares that
@@ -196,7 +240,7 @@ fn nouns_line(marked: Sentence, nouns: [WordId], slot: Slot) -> Line {
 
   var branches = List<Branch>()
   for unit in units {
-    require_shareable(marked, unit[0], role => role.hangs() and role.slot() is none)
+    require_shareable(marked, unit[0], role => role.describes())
     branches.push(Branch {
       conjunction: conjunction_words(marked, unit[0]),
       line: noun_line(marked, unit),

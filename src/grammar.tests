@@ -34,6 +34,7 @@ fn sketch_hanger(shown: [Text], hanger: Hanger) -> Text {
   match hanger.shape {
     :slant(place) => sketch_place(shown, place)
     :bend(line) => "~{sketch_line(shown, line)}"
+    :clause(link, words, line) => "{link.name}({joined(shown, words, sketch_line(shown, line))})"
     :phrase(place, line) => "{sketch_place(shown, place)}_{sketch_line(shown, line)}"
   }
 }
@@ -139,4 +140,28 @@ test "a participle or an infinitive that describes a word hangs from it" {
     == "Men[~holding | hats] + left"
   expect sketch("I subject came / came verb / to marker learn / learn infinitive came")
     == "I + came[to_learn]"
+}
+
+test "an adverb clause hangs by its verb" {
+  expect sketch(
+    "I subject ran / ran verb / as subordinator rained / it subject rained / rained adverb-clause ran"
+  ) == "I + ran[slanted(as: it + rained*)]"
+}
+
+test "an adjective clause hangs by the word that opens it" {
+  start = "Men subject left / left verb"
+  expect sketch("{start} / hoo subject ate / ate adjective-clause Men")
+    == "Men[straight(hoo* + ate)] + left"
+  expect sketch(
+    "{start} / whose adjective dogs / dogs object fed / I subject fed / fed adjective-clause Men"
+  ) == "Men[straight(I + fed | dogs*[whose])] + left"
+  expect sketch(
+    "{start} / to preposition spoke / whom object to / I subject spoke / spoke adjective-clause Men"
+  ) == "Men[straight(I + spoke*[to_whom])] + left"
+}
+
+test "main clauses are joined by a step, and an opening conjunction goes overhead" {
+  expect sketch(
+    "But conjunction ran / I subject ran / ran verb / and conjunction sat / he subject sat / sat verb"
+  ) == "I + But: ran[stepped(and: he + sat*)]"
 }

@@ -6,21 +6,48 @@ const slant_tail = 12  // steps that a phrase's slant goes on past its level lin
 const tie_depth = 38   // from a line down to the dashed tie between two of its hangers
 const hook_start = 14  // steps down a slant to where its own hangers branch off
 
-// A hanger that's drawn but not yet placed. `tie` is the conjunction that joins it to the one
-// before.
-type Hung { figure: Figure, tie: Writing? = none }
+// A hanger that's drawn but not yet placed. It hangs from the origin, and none of it is higher.
+type Hung {
+  figure: Figure,
+  direction: Direction = :slant,  // of the stroke that it hangs by
+  tie: Writing? = none,           // the conjunction that joins it to the hanger before
+  link_depth: Int? = none,        // if it's a clause, how far down there's nothing but its link
+}
 
 // Lengthens the stroke that it hangs by.
 fn Hung.lower(edit self, steps: Int) {
-  @figure = @figure.moved(steps, steps)
-  @figure.draw(origin, point(steps, steps))
+  end = @direction.step(origin, steps)
+  @figure = @figure.moved(end.x, end.y)
+  @figure.draw(origin, end, if @link_depth is none { :solid } else { :dashed })
+  @link_depth = @link_depth.map(depth => depth + steps)
+}
+
+// How far past its joint the line above has to stretch. A clause is too low to be in the line's
+// way.
+fn Hung.reach(self) -> Int {
+  if @link_depth is none { max(@figure.bounds().x.high, hanger_inset) } else { hanger_inset }
+}
+
+// How far its joint has to be from the one before.
+fn Hung.tie_room(self) -> Int {
+  if @tie is some(words) {
+    words.steps + tie_depth + padding + tie_depth * (1 - @direction.dx)
+  } else {
+    0
+  }
+}
+
+// A slant leans over the tie's right end, so the words keep to the left of its top.
+fn add_tie(edit drawing: Figure, words: Writing, left: Point, right: Point) {
+  drawing.draw(left, right, :dashed)
+  drawing.add(words.figure, left.moved((right.x - tie_depth - left.x - words.steps) / 2, 0))
 }
 
 // Hangers that are tied together are lowered, so that the tie passes above their words.
 fn Layout.hang_all(self, hangers: [Hanger]) -> List<Hung> {
   var all = List<Hung>()
   for index, hanger in hangers {
-    var hung = Hung { figure: @hang(hanger) }
+    var hung = @hang(hanger.shape)
     if hanger.is_tied() { hung.tie = @write(hanger.conjunction, :level) }
     if hangers[index..].first_items(2).any(each => each.is_tied()) { hung.lower(tie_depth) }
     all.push(hung)
@@ -29,27 +56,51 @@ fn Layout.hang_all(self, hangers: [Hanger]) -> List<Hung> {
   all
 }
 
-// Draws something that hangs from the origin. None of it is any higher than that.
-fn Layout.hang(self, hanger: Hanger) -> Figure {
-  match hanger.shape {
+fn Layout.hang(self, shape: Shape) -> Hung {
+  match shape {
     :slant(place) => {
       Writing { figure, steps } = @slant_words(place)
       var drawing = figure
       drawing.draw(origin, point(steps, steps))
-      drawing
+      Hung { figure: drawing }
     }
-    :phrase(place, line) => @phrase(place, line, slant_tail)
-    :bend(line) => @phrase(Place {}, line, 0)
+    :phrase(place, line) => Hung { figure: @phrase(place, line, slant_tail) }
+    :bend(line) => Hung { figure: @phrase(Place {}, line, 0) }
+    :clause(link, words, line) => @hang_clause(link, words, line)
   }
+}
+
+table direction_of(link: Link) -> Direction {
+  :slanted              => :slant
+  :straight or :stepped => :down
+}
+
+fn Layout.hang_clause(self, link: Link, words: Words, line: Line) -> Hung {
+  direction = direction_of(link)
+  var drawing = Figure {}, end = origin
+  if link is :stepped {
+    tread = @shelf(words)
+    drawing.draw(origin, point(0, tie_depth), :dashed)
+    drawing.add(tread.figure, point(0, tie_depth))
+    end = point(tread.steps, tie_depth)
+  } else {
+    writing = @write(words, direction)
+    end = direction.step(origin, slant_lead + writing.steps)
+    drawing.add(writing.figure, direction.step(origin, slant_lead))
+    drawing.draw(origin, end, :dashed)
+  }
+
+  drawing.add(@row(line, Ends {}).figure.by_loose_end(), end)
+  Hung { figure: drawing, direction, link_depth: end.y }
 }
 
 // Draws all that goes on a slant but the slant itself, which has to be at least `steps` long.
 fn Layout.slant_words(self, place: Place) -> Writing {
   var drawing = Figure {}, joint = hook_start
   for group in tied_groups(place.hangers) {
-    // A tie needs a level line above it.
+    // A tie needs a level line above it, and so does a link.
     hooked = hook(match group {
-      [only] => @hang(only)
+      [only] if only.shape is not :clause(_, _, _) => @hang(only.shape).figure
       else => @row([:place(Place { hangers: group })], Ends {}).figure
     })
 

@@ -5,7 +5,7 @@ part forks, hangers
 import ./figure { Direction, Figure, Label, origin }
 import ./geometry { Point, gap, point }
 import ./lettering
-import ./plan { Anchor, Branch, Divider, Hanger, Item, Line, Place, Words }
+import ./plan { Anchor, Branch, Divider, Hanger, Item, Line, Link, Place, Shape, Words }
 import ./word { Word }
 
 const word_space = 6  // between the boxes of words that share a line
@@ -17,8 +17,9 @@ const word_top = 33      // from a line up to where a dashed line that points at
 const introduction_height = 62
 const step_height = 16
 const stilt_foot = 14
-const stilt_clearance = 36  // of post below all that hangs from a raised line
-const line_spacing = 20     // between lines that aren't attached to each other
+const stilt_clearance = 36   // of post below all that hangs from a raised line
+const clause_clearance = 24  // above a clause that hangs by a link
+const line_spacing = 20      // between lines that aren't attached to each other
 
 // Draws the lines one below another.
 pub fn draw(words: [Word], lines: [Line]) -> Figure {
@@ -57,6 +58,7 @@ type Cell {
   hangers: List<Hung> = [],
   replaces_line: Bool = false,
   anchor: Anchor? = none,
+  top: Point = origin,  // where a dashed line from above ends
 }
 
 // A finished line, which starts at the origin.
@@ -94,55 +96,63 @@ fn Layout.row(self, line: Line, ends: Ends) -> Row {
 // Draws the strokes that have to pass everything else on a line. Sliding changes no heights, so
 // their lengths can be settled before it.
 fn settle_heights(edit cells: List<Cell>) {
-  depth = depth_of(cells)
-  for edit cell in cells {
-    if cell.anchor is :post {
-      foot = point(0, depth + stilt_clearance)
-      var post = Figure { loose_end: foot }
-      post.draw(origin, foot)
-      cell.hangers.insert(0, Hung { figure: post })
+  var top = 0, depth = 0
+  for cell in cells {
+    bounds = cell.body.bounds()
+    top = min(top, bounds.y.low)
+    depth = max(depth, bounds.y.high)
+    for hung in cell.hangers {
+      if hung.link_depth is none { depth = max(depth, hung.figure.bounds().y.high) }
     }
   }
-}
 
-// How far the cells reach below their line.
-fn depth_of(cells: [Cell]) -> Int {
-  var depth = 0
-  for cell in cells {
-    depth = max(depth, cell.body.bounds().y.high)
-    for hung in cell.hangers { depth = max(depth, hung.figure.bounds().y.high) }
+  // Each clause goes below all the rest, so that it can spread out under the whole line.
+  for edit cell in cells {
+    for edit hung in cell.hangers {
+      link_depth = hung.link_depth else continue
+      hung.lower(max(depth - link_depth, 0))
+      depth = hung.figure.bounds().y.high
+    }
   }
 
-  depth
+  for edit cell in cells {
+    match cell.anchor {
+      some(:post) => {
+        foot = point(0, depth + stilt_clearance)
+        var post = Figure { loose_end: foot }
+        post.draw(origin, foot)
+        cell.hangers.insert(0, Hung { figure: post, direction: :down })
+      }
+      some(:link(link)) => {
+        end = direction_of(link).step(cell.top, top - clause_clearance - cell.top.y)
+        cell.body.draw(end, cell.top, :dashed)
+        cell.body.loose_end = end
+      }
+      none => {}
+    }
+  }
 }
 
 // Adds a cell whose body is clear from `start` on, and returns where its stretch of the line ends.
 fn add_cell(edit drawing: Figure, cell: Cell, start: Int) -> Int {
   var end = start + cell.width, last_joint = start
-  for hung in cell.hangers {
-    least = if hung.tie is some(tie) {
-      last_joint + tie_depth + tie.steps + padding
-    } else {
-      last_joint
-    }
-
-    joint = drawing.room_for(hung.figure, max(start + hanger_inset, least))
+  for index, hung in cell.hangers {
+    least = max(start + hanger_inset, last_joint + hung.tie_room())
+    joint = drawing.room_for(hung.figure, least)
     drawing.add(hung.figure, point(joint, 0))
-    if hung.tie is some(tie) {
-      left = point(last_joint + tie_depth, tie_depth)
-      drawing.draw(left, point(joint + tie_depth, tie_depth), :dashed)
-
-      // The second slant leans over the tie's right end, so the words keep to the left of its top.
-      drawing.add(tie.figure, left.moved((joint - left.x - tie.steps) / 2, 0))
+    if hung.tie is some(words) {
+      left = cell.hangers[index - 1].direction.step(point(last_joint, 0), tie_depth)
+      add_tie(edit drawing, words, left, hung.direction.step(point(joint, 0), tie_depth))
     }
 
-    end = max(end, joint + max(hung.figure.bounds().x.high, hanger_inset))
+    end = max(end, joint + hung.reach())
     last_joint = joint
   }
 
-  // The words are centered over the places that things hang from.
-  body_x = start + max(0, last_joint + hanger_inset - start - max(cell.width, hanger_inset)) / 2
-  drawing.add(cell.body, point(body_x, 0))
+  // The words are centered over the places that things hang from. The body is all above the line if
+  // there are any, and what's clear at `start` is clear further right.
+  spare = if cell.hangers.is_empty() { 0 } else { last_joint + hanger_inset - start - cell.width }
+  drawing.add(cell.body, point(start + max(spare, 0) / 2, 0))
   end
 }
 
@@ -168,7 +178,7 @@ fn Layout.place_cell(self, place: Place) -> Cell {
     body.draw(point(top.x, -introduction_height), top, :dashed)
   }
 
-  Cell { body, width, hangers: @hang_all(place.hangers), anchor: place.anchor }
+  Cell { body, width, hangers: @hang_all(place.hangers), anchor: place.anchor, top }
 }
 
 // Draws words on a level line of their own.

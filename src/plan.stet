@@ -28,7 +28,12 @@ pub data Place {
 }
 
 // What attaches a place's whole line to another line.
-pub type Anchor = | post
+pub type Anchor =
+  | post        // down to the feet of a stilt
+  | link(Link)  // up to the line that its clause hangs from
+
+// The dashed lines that clauses hang by.
+pub type Link = straight | slanted | stepped
 
 // The conjunction, if there is one, ties this hanger to the one before it.
 pub data Hanger { conjunction: Words = [], shape: Shape }
@@ -37,8 +42,9 @@ pub fn Hanger.is_tied(self) -> Bool { not @conjunction.is_empty() }
 
 pub type Shape =
   | slant(Place)
-  | phrase(Place, Line)  // a slant with a level line near its foot
-  | bend(Line)           // a bare slant that turns into a level line
+  | phrase(Place, Line)        // a slant with a level line near its foot
+  | bend(Line)                 // a bare slant that turns into a level line
+  | clause(Link, Words, Line)  // the words go on the link, and one of the line's places is anchored
 
 pub type Divider =
   | crossing  // before a verb

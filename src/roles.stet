@@ -12,7 +12,9 @@ pub type Role =
   | modifier
   | preposition
   | participle
-  | infinitive    // one that describes something, where a noun's has a slot
+  | infinitive  // one that describes something, where a noun's has a slot
+  | adjective_clause
+  | adverb_clause
   | marker        // an infinitive's "to"
   | conjunction   // joins its owner to the word before it that has the same role
   | subordinator  // begins a clause, as "that" does
@@ -20,12 +22,12 @@ pub type Role =
 
 // A slot's name may have a form's after it, as in object-clause.
 pub fn Role.named(name: Str) -> Role? {
-  (first, last) = name.cut_last('-')
-  if last is some(suffix) and Form.from_name(suffix) is some(form) and form is not :word {
-    return :noun(try slot_named(first), form)
-  }
+  if other_role_named(name) is some(role) { return role }
+  if slot_named(name) is some(slot) { return :noun(slot, :word) }
 
-  if slot_named(name) is some(slot) { :noun(slot, :word) } else { other_role_named(name) }
+  (first, last) = name.cut_last('-')
+  form = try Form.from_name(try last)
+  if form is :word { none } else { :noun(try slot_named(first), form) }
 }
 
 table slot_named(name: Str) -> Slot? {
@@ -44,6 +46,8 @@ table other_role_named(name: Str) -> Role? {
   "participle"                         => :participle
   "infinitive"                         => :infinitive
   "marker"                             => :marker
+  "adjective-clause"                   => :adjective_clause
+  "adverb-clause"                      => :adverb_clause
   "conjunction"                        => :conjunction
   "subordinator"                       => :subordinator
   "part" or "helper"                   => :part
@@ -55,7 +59,9 @@ pub fn Role.slot(self) -> Slot? {
 }
 
 // Whether a word in this role is the verb of a clause, and so goes with a subject.
-pub fn Role.heads_clause(self) -> Bool { self is :verb | :noun(_, :clause) }
+pub fn Role.heads_clause(self) -> Bool {
+  self is :verb | :noun(_, :clause) | :adjective_clause | :adverb_clause
+}
 
 fn Role.is_infinitive(self) -> Bool { self is :infinitive | :noun(_, :infinitive) }
 
@@ -67,9 +73,11 @@ fn Role.is_verb_form(self) -> Bool {
 // Whether a word in this role can only have parts.
 fn Role.is_bare(self) -> Bool { self is :subordinator | :marker | :part }
 
-pub fn Role.hangs(self) -> Bool {
-  self is :modifier | :preposition | :participle | :infinitive | :noun(:indirect_object, _)
+pub fn Role.describes(self) -> Bool {
+  self is :modifier | :preposition | :participle | :infinitive | :adjective_clause | :adverb_clause
 }
+
+pub fn Role.hangs(self) -> Bool { @describes() or @slot() is :indirect_object }
 
 pub fn Role.needs_owner(self) -> Bool { self is not :verb }
 
@@ -80,7 +88,8 @@ pub fn Role.can_belong_to(self, owner: Role) -> Bool {
     :noun(:subject, _) => owner.heads_clause()
     :noun(:object, _) => owner.is_verb_form() or owner is :conjunction | :preposition
     :noun(_, _) => owner.is_verb_form() or owner is :conjunction
-    :modifier | :preposition | :participle | :infinitive => not owner.is_bare()
+    :modifier | :preposition | :participle | :infinitive | :adjective_clause | :adverb_clause =>
+      not owner.is_bare()
     :marker => owner.is_infinitive()
     :conjunction => not owner.is_bare() and owner is not :conjunction
     :subordinator => owner.heads_clause() and owner is not :verb
@@ -95,7 +104,8 @@ pub fn Role.possible_owners(self) -> Str {
     :noun(:subject, _) => "the verb of a clause"
     :noun(:object, _) => "a verb or a preposition"
     :noun(_, _) => "a verb"
-    :modifier | :preposition | :participle | :infinitive => "the chief word of what it describes"
+    :modifier | :preposition | :participle | :infinitive | :adjective_clause | :adverb_clause =>
+      "the chief word of what it describes"
     :marker => "an infinitive"
     :conjunction => "the word after it that it joins on"
     :subordinator => "the verb of a clause other than the main one"
