@@ -1,11 +1,29 @@
 // Decides the shape of each word's line from its role.
 import ./plan { Branch, Divider, Hanger, Item, Line, Link, Place, Shape, Words }
-import ./roles { Role, Slot }
+import ./roles { Form, Role, Slot }
 import ./sentence { Sentence, WordId }
 
 // Returns the diagram's separate lines, from top to bottom.
 pub fn arrange(marked: Sentence) -> List<Line> {
-  [main_line(marked, split_into_units(marked, marked.roots))]
+  interjections = marked.roots.filter(id => marked.role(id) is :interjection)
+  var lines = interjection_lines(marked, interjections)
+  verbs = marked.roots.filter(id => marked.role(id) is :verb)
+  if not verbs.is_empty() {
+    lines.push(main_line(marked, split_into_units(marked, verbs)))
+  }
+
+  lines
+}
+
+// Each has its own line, unless a conjunction joins some, as in "Ladies and gentlemen".
+fn interjection_lines(marked: Sentence, ids: [WordId]) -> List<Line> {
+  var groups = List<List<WordId>>()
+  for id in ids {
+    is_joined = not groups.is_empty() and not conjunctions_of(marked, id).is_empty()
+    if is_joined { groups[groups.size - 1].push(id) } else { groups.push([id]) }
+  }
+
+  groups.map(group => nouns_line(marked, group, :subject))
 }
 
 // Each main clause after the first hangs from the verb of the one before, by a step that carries
@@ -205,21 +223,15 @@ fn predicate_of(marked: Sentence, verbs: [WordId]) -> Predicate {
   Predicate { verb: stem, rest: [Item.fork(branches)] + completion_line(marked, conjunctions) }
 }
 
-// What follows a verb, in the order that it's drawn.
-const completions: List<(Slot, Divider)> = [
-  (:object, :upright),
-  (:complement, :leaning),
-  (:object_complement, :leaning),
-]
-
 fn completion_line(marked: Sentence, owners: [WordId]) -> Line {
-  var line: Line = []
-  for (slot, divider) in completions {
-    filled = slot_line(marked, owners, slot)
-    if not filled.is_empty() { line += [Item.divider(divider)] + filled }
-  }
+  after(:upright, slot_line(marked, owners, :object))
+    + after(:leaning, slot_line(marked, owners, :complement))
+    + after(:leaning, slot_line(marked, owners, :object_complement))
+}
 
-  line
+// An empty slot has no divider.
+fn after(divider: Divider, line: Line) -> Line {
+  if line.is_empty() { [] } else { [Item.divider(divider)] + line }
 }
 
 fn in_slot(marked: Sentence, ids: [WordId], slot: Slot) -> List<WordId> {
@@ -253,9 +265,10 @@ fn nouns_line(marked: Sentence, nouns: [WordId], slot: Slot) -> Line {
 }
 
 fn noun_line(marked: Sentence, unit: [WordId]) -> Line {
-  :noun(_, form) = marked.role(unit[0]) else panic("only nouns are in slots")
+  form = if marked.role(unit[0]) is :noun(_, noun_form) { noun_form } else { Form.word }
   match form {
-    :word => [:place(place_of(marked, unit[0]))]
+    :word =>
+      [Item.place(place_of(marked, unit[0]))] + after(:equals, slot_line(marked, unit, :appositive))
     :clause => {
       var clause = clause_of(marked, unit)
       clause.predicate.verb.anchor = :post

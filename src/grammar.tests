@@ -51,6 +51,7 @@ fn sketch_item(shown: [Text], item: Item) -> Text {
     :step(words) => "{sketch_words(shown, words)}~"
     :ramp(words) => "{sketch_words(shown, words)}_"
     :divider(:crossing) => "+"
+    :divider(:equals) => "="
     :divider(:upright) => "|"
     :divider(:leaning) => `\`
   }
@@ -164,4 +165,16 @@ test "main clauses are joined by a step, and an opening conjunction goes overhea
   expect sketch(
     "But conjunction ran / I subject ran / ran verb / and conjunction sat / he subject sat / sat verb"
   ) == "I + But: ran[stepped(and: he + sat*)]"
+}
+
+test "an appositive follows the noun that it renames" {
+  expect sketch("My adjective son / son subject reads / Al appositive son / reads verb")
+    == "son[My] = Al + reads"
+}
+
+test "an interjection has a line of its own" {
+  expect sketch("Hello! interjection") == "Hello"
+  expect sketch(
+    "Oh interjection / Al address / and conjunction Jo / Jo address / (you) subject sit / sit verb"
+  ) == "Oh; <Al; and: Jo> ; (you) + sit"
 }

@@ -226,9 +226,10 @@ fn divider_cell(divider: Divider) -> Cell {
     }
     :upright => body.draw(point(0, -divider_height), origin)
     :leaning => body.draw(point(-divider_height, -divider_height), origin)
+    :equals => for y in [-12, -19] { body.draw(point(0, y), point(12, y)) }
   }
 
-  Cell { body, width: 0 }
+  Cell { body, width: body.bounds().x.high }
 }
 
 // Draws a dashed line from the origin, with the words in the middle of it.

@@ -21,7 +21,7 @@ import ./svg
 //   verb, subject, object, complement, object-complement, indirect-object
 //   article, adjective, adverb, preposition, conjunction, subordinator, helper, part
 //   subject-clause, object-clause, complement-clause and so on, for a clause's verb
-//   adjective-clause, adverb-clause
+//   adjective-clause, adverb-clause, appositive, interjection, address
 //   subject-gerund, object-infinitive and so on, participle, infinitive, marker (its "to")
 data Options {
   file: cli.File?,      // the marked sentence, if it isn't on standard input

@@ -50,3 +50,4 @@ pub type Divider =
   | crossing  // before a verb
   | upright   // before an object
   | leaning   // before a complement
+  | equals    // before an appositive

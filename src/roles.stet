@@ -1,13 +1,14 @@
 // The roles that a tutor can give a word, and what each may belong to.
 
 // The places on a line that a noun can fill.
-pub type Slot = subject | object | complement | object_complement | indirect_object
+pub type Slot = subject | object | complement | object_complement | indirect_object | appositive
 
 // What fills a slot. A clause is marked on its verb.
 pub type Form = word | clause | gerund | infinitive
 
 pub type Role =
-  | verb  // a main verb
+  | verb          // a main verb
+  | interjection  // or the name of whoever is spoken to
   | noun(Slot, Form)
   | modifier
   | preposition
@@ -35,6 +36,7 @@ table slot_named(name: Str) -> Slot? {
   "object"            => :object
   "complement"        => :complement
   "object-complement" => :object_complement
+  "appositive"        => :appositive
   "indirect-object"   => :indirect_object
   else                => none
 }
@@ -48,6 +50,7 @@ table other_role_named(name: Str) -> Role? {
   "marker"                             => :marker
   "adjective-clause"                   => :adjective_clause
   "adverb-clause"                      => :adverb_clause
+  "interjection" or "address"          => :interjection
   "conjunction"                        => :conjunction
   "subordinator"                       => :subordinator
   "part" or "helper"                   => :part
@@ -79,12 +82,13 @@ pub fn Role.describes(self) -> Bool {
 
 pub fn Role.hangs(self) -> Bool { @describes() or @slot() is :indirect_object }
 
-pub fn Role.needs_owner(self) -> Bool { self is not :verb }
+pub fn Role.needs_owner(self) -> Bool { self is not :verb | :interjection }
 
 // What belongs to a conjunction is shared by all the words that it joins.
 pub fn Role.can_belong_to(self, owner: Role) -> Bool {
   match self {
-    :verb => false
+    :verb | :interjection => false
+    :noun(:appositive, _) => owner is :noun(_, :word) | :interjection
     :noun(:subject, _) => owner.heads_clause()
     :noun(:object, _) => owner.is_verb_form() or owner is :conjunction | :preposition
     :noun(_, _) => owner.is_verb_form() or owner is :conjunction
@@ -100,7 +104,8 @@ pub fn Role.can_belong_to(self, owner: Role) -> Bool {
 // Says in a tutor's words what `can_belong_to` allows.
 pub fn Role.possible_owners(self) -> Str {
   match self {
-    :verb => "no other word"
+    :verb | :interjection => "no other word"
+    :noun(:appositive, _) => "the noun that it renames"
     :noun(:subject, _) => "the verb of a clause"
     :noun(:object, _) => "a verb or a preposition"
     :noun(_, _) => "a verb"
