@@ -4,29 +4,36 @@ import unicode
 
 pub const font_size = 20
 
-const narrow_letter = 16  // about 4 mm
+const space = 8
+const printed_letter = 13
+const handwritten_letter = 16  // about 4 mm
 const wide_letter = 21
 const other_letter = 28  // enough for an ideograph or an emoji
 const shortest_blank = 44
 
-fn letter_width(grapheme: Str) -> Int {
+fn letter_width(grapheme: Str, ordinary_letter: Int) -> Int {
   // An accent doesn't make a letter any wider.
   base = unicode.nfd(grapheme).chars.first() else panic("a grapheme is never empty")
   match base {
-    'm' | 'w' | 'A'..='Z' | '@' | '%' | '#' | '+' | '<'..='>' | '^' | '~' => wide_letter
-    ' '..='~' => narrow_letter
+    'm' | 'w' | 'A'..='Z' | '@' | '%' | '&' | '#' | '+' | '<'..='>' | '^' | '~' => wide_letter
+    ' ' => space
+    '!'..='~' => ordinary_letter
     // In some scripts, one grapheme has several letters side by side.
     else => other_letter * max(1, grapheme.char_list().count(c => unicode.char_width(c) > 0))
   }
 }
 
-pub fn width(text: Str) -> Int { unicode.graphemes(text).map(letter_width).sum() }
+fn width(text: Str, ordinary_letter: Int) -> Int {
+  unicode.graphemes(text).map(grapheme => letter_width(grapheme, ordinary_letter)).sum()
+}
+
+pub fn printed_width(text: Str) -> Int { width(text, printed_letter) }
 
 // The length of line that's kept for a word, on both copies.
-pub fn room_to_write(text: Str) -> Int { max(width(text), shortest_blank) }
+pub fn room_to_write(text: Str) -> Int { max(width(text, handwritten_letter), shortest_blank) }
 
-expect width("cafe\u{301}") == width("cafe") and width("café") == width("cafe")
-expect width("WWW") > width("nnn")
-expect width("猫") > font_size
+expect room_to_write(each("cafe\u{301}", "café")) == room_to_write("cafe")
+expect printed_width("WWW") > printed_width("nnn")
+expect printed_width("猫") > font_size
 expect room_to_write("a") == shortest_blank
-expect room_to_write("learner") == 7 * narrow_letter
+expect room_to_write("learner") == 7 * handwritten_letter

@@ -7,7 +7,7 @@ import ./page
 import ./sentence { Mistake }
 import ./svg
 
-// Draws a sentence diagram as SVG, and prints it unless a file is named to save it in.
+// Draws a sentence diagram as SVG, and prints it unless --finished or --practice is given.
 //
 // FILE has a line for each word: the word, its role, and the word that it belongs to.
 //
@@ -26,9 +26,12 @@ import ./svg
 data Options {
   file: cli.File?,      // the marked sentence, if it isn't on standard input
   finished: cli.File?,  // save the finished diagram here
+  practice: cli.File?,  // save the practice copy here
 }
 
-Options is cli.Cli { file as "FILE", finished as "-f --finished" }
+Options is cli.Cli {
+  file as "FILE", finished as "-f --finished", practice as "-p --practice"
+}
 
 // Why a run stopped, with the exit code that says so.
 type Failure { exit_code: u8, message: Text }
@@ -52,9 +55,18 @@ fn write(file: cli.File?, sheet: page.Page) {
 }
 
 fn run(options: Options) {
-  require_different(options.file, options.finished)
-  drawn = diagram.of(read_marks(options.file))
-  write(options.finished, page.finished(drawn))
+  Options { file, finished, practice } = options
+  require_different(file, finished)
+  require_different(file, practice)
+  require_different(finished, practice)
+
+  copies = page.copies(diagram.of(read_marks(file)))
+  if finished is not none or practice is none { write(finished, copies.finished) }
+  if practice is not none {
+    // Two names for a new file can only be compared once it exists.
+    require_different(finished, practice)
+    write(practice, copies.practice)
+  }
 }
 
 fn report(exit_code: u8, message: Str) -> u8 {

@@ -37,3 +37,45 @@ test "a run that's refused changes no file" with scenarios {
 test "whatever fails, a saved diagram is the old one or the new one" with scenarios {
   with_tool(() => check_all_or_nothing("in -f old.svg"))
 }
+
+test "the practice copy has the same lines, with blanks and the sentence" with scenarios {
+  with_tool(() => {
+    expect run_command("-f a.svg -p b.svg", input: "(you) subject Sit\nSit verb\ndown! adverb Sit")
+      == CommandResult {}
+    finished = read_file("a.svg") else panic("no finished copy")
+    practice = read_file("b.svg") else panic("no practice copy")
+    expect texts_in(finished) == ["(you)", "down", "Sit"]
+    expect texts_in(practice) == ["(", ")", "Sit down!"]
+    expect geometry_of(practice) == geometry_of(finished)
+    expect practice.count("<rect y=") == 3
+  })
+}
+
+fn texts_in(image: Str) -> List<Text> {
+  var texts = List<Text>()
+  for piece in image.split_text("</text>") {
+    if piece.cut_last('>').1 is some(text) and not text.is_blank() { texts.push(text) }
+  }
+
+  texts
+}
+
+// Returns the first tag of each line but the sentence's, which has a size, a stroke or a word's
+// place.
+fn geometry_of(image: Str) -> List<Str> {
+  image.lines().filter(line => not line.starts_with("<text")).map(line => line.cut('>').0)
+}
+
+test "neither copy overwrites the marks or the other copy" with scenarios {
+  with_tool(() => {
+    expect run_command("in -p in") == refusal(2, "in and in are the same file")
+    expect run_command("in -f old.svg -p ./old.svg")
+      == refusal(2, "old.svg and ./old.svg are the same file")
+    expect read_file("old.svg") == "old" and read_file("in") == marks
+
+    expect run_command("in -f new.svg -p ./new.svg")
+      == refusal(2, "new.svg and ./new.svg are the same file")
+    expect read_file("new.svg") == run_command("in").stdout
+    expect run_command("in -p only.svg") == CommandResult {}
+  })
+}

@@ -43,3 +43,23 @@ pub fn name_of(written: Str) -> Text {
 pub fn Word.shown(self) -> Text {
   if @is_implied { "({@spelling})" } else { @spelling }
 }
+
+// A tutor marks the halves of "I'm" or "don't" as two words.
+fn is_contraction_ending(spelling: Str) -> Bool {
+  spelling.lower_ascii().replace("’", "'") is "'m" | "'s" | "'re" | "'ve" | "'ll" | "'d" | "n't"
+}
+
+// Returns the words as the learner wrote them, with their punctuation and without the implied ones.
+pub fn as_written(words: [Word]) -> List<Text> {
+  var written = List<Text>()
+  for word in words {
+    if word.is_implied { continue }
+    if is_contraction_ending(word.spelling) and not written.is_empty() {
+      written[written.size - 1].add(word.written)
+    } else {
+      written.push(word.written)
+    }
+  }
+
+  written
+}

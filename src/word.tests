@@ -22,3 +22,10 @@ test "only an implied word has parentheses" {
 }
 
 expect name_of("Dog,") == name_of("(dog)")
+
+test "the sentence is put back as it was written" {
+  words = ["(you)", "Well,", "do", "n’t", "'cause", "I", "'m", "here."].filter_map(
+    w => Word.parse(w, false)
+  )
+  expect as_written(words) == ["Well,", "don’t", "'cause", "I'm", "here."]
+}
