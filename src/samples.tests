@@ -1,0 +1,126 @@
+// Makes up marked sentences from a seed, for the tests of other modules.
+import random
+
+pub type Sample { rng: random.Rng, budget: Int, made: Int = 0, pub lines: List<Text> = [] }
+
+// Returns well-formed marks for about `size` words, nested in every way that the roles allow.
+pub fn sentence(seed: u64, size: Int) -> Sample {
+  var sample = Sample { rng: random.new(seed), budget: size }
+  if sample.chance(20) { sample.add_nouns("address", "") }
+  for index in 0..sample.how_many() {
+    sample.add_clause("verb", "", is_joined: index > 0 or sample.chance(10))
+  }
+
+  sample
+}
+
+pub const roles: List<Text> = [
+  "verb", "subject", "object", "complement", "object-complement", "indirect-object", "appositive",
+  "adjective", "preposition", "participle", "infinitive", "marker", "adjective-clause",
+  "adverb-clause", "conjunction", "subordinator", "part", "interjection", "subject-clause",
+  "object-clause", "indirect-object-clause", "appositive-clause", "object-gerund",
+  "subject-infinitive",
+]
+
+fn Sample.chance(edit self, percent: Int) -> Bool { @made < @budget and @rng.below(100) < percent }
+
+fn Sample.how_many(edit self) -> Int {
+  if @chance(25) { 2 + @rng.below(3) } else { 1 }
+}
+
+fn Sample.new_word(edit self) -> Text {
+  @made += 1
+  length = if @rng.below(10) == 0 { @rng.below(20) } else { @rng.below(4) }
+  spelling = "w{@made}{"n".repeat(length)}"
+  if @rng.below(10) == 0 { "({spelling})" } else { spelling }
+}
+
+fn Sample.mark(edit self, word: Str, role: Str, owner: Str) {
+  @lines.push("{word} {role} {owner}")
+  if @chance(10) { @lines.push("{@new_word()} part {word}") }
+}
+
+fn Sample.add(edit self, role: Str, owner: Str) -> Text {
+  word = @new_word()
+  @mark(word, role, owner)
+  word
+}
+
+fn Sample.add_clause(edit self, role: Str, owner: Str, is_joined: Bool) {
+  first = @new_word()
+  if is_joined { _ = @add("conjunction", first) }
+  if role != "verb" and @chance(60) { _ = @add("subordinator", first) }
+  if @chance(20) { @add_nouns("object-complement", first) }
+  @add_nouns("subject", first)
+  @mark(first, role, owner)
+  @add_rest_of_verb(first)
+  for _ in 1..@how_many() {
+    verb = @new_word()
+    conjunction = @add("conjunction", verb)
+    @mark(verb, role, owner)
+    @add_rest_of_verb(verb)
+    if @chance(40) { @add_rest_of_verb(conjunction) }
+  }
+}
+
+fn Sample.add_rest_of_verb(edit self, verb: Str) {
+  @add_describers(verb)
+  if @chance(15) { @add_nouns("indirect-object", verb) }
+  if @chance(50) { @add_nouns("object", verb) }
+  if @chance(20) { @add_nouns("complement", verb) }
+}
+
+fn Sample.add_nouns(edit self, slot: Str, owner: Str) {
+  for index in 0..@how_many() {
+    has_form = slot != "address" and @chance(25)
+    if has_form and @chance(40) {
+      @add_clause("{slot}-clause", owner, is_joined: index > 0)
+      continue
+    }
+
+    noun = @new_word()
+    if index > 0 and @chance(70) { @add_describers(@add("conjunction", noun)) }
+    if has_form {
+      @add_verb_form(noun, if @chance(50) { "{slot}-gerund" } else { "{slot}-infinitive" }, owner)
+    } else {
+      @mark(noun, slot, owner)
+      @add_describers(noun)
+      if @chance(10) { @add_nouns("appositive", noun) }
+    }
+  }
+}
+
+fn Sample.add_verb_form(edit self, word: Str, role: Str, owner: Str) {
+  if role.ends_with("infinitive") and @chance(80) { _ = @add("marker", word) }
+  @mark(word, role, owner)
+  @add_rest_of_verb(word)
+}
+
+fn Sample.add_describers(edit self, owner: Str) {
+  var is_first = true
+  while @chance(40) {
+    is_joined = not is_first and @chance(40)
+    is_first = false
+    kind = @rng.below(10)
+    if kind < 2 {
+      @add_clause(if kind == 0 { "adjective-clause" } else { "adverb-clause" }, owner, is_joined)
+      continue
+    }
+
+    word = @new_word()
+    if is_joined { _ = @add("conjunction", word) }
+    match kind {
+      2 => @add_verb_form(word, "participle", owner)
+      3 => @add_verb_form(word, "infinitive", owner)
+      4 | 5 => {
+        @mark(word, "preposition", owner)
+        if @chance(20) { @add_describers(word) }
+        @add_nouns("object", word)
+      }
+      else => {
+        @mark(word, "adjective", owner)
+        if @chance(50) { @add_describers(word) }
+      }
+    }
+  }
+}
