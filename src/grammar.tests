@@ -104,8 +104,8 @@ test "verbs that share a subject go on a fork, which closes for an object that t
 }
 
 test "a conjunction has to join something" {
-  expect sketch("Al subject ran / and conjunction Al / Jo subject ran / ran verb")
-    == `2: "and" has nothing before it to join; it belongs to the second of two words with the same role`
+  expect sketch("and conjunction Al / Al subject ran / Jo subject ran / ran verb")
+    == `1: "and" has nothing before it to join; it belongs to the second of two words with the same role`
   expect sketch("Al subject ran / and conjunction Jo / Jo subject ran / ran verb / it object and")
     == `5: "it" can't be shared by those words; give it to one of them`
 }

@@ -41,7 +41,13 @@ pub fn parse(text: Str) -> Sentence {
   var owned = List.filled(marks.size, List<WordId>()), roots = List<WordId>()
   for id, mark in marks {
     match find_owner(mark, marks, names) {
-      some(owner) => owned[owner].push(id)
+      some(owner) => {
+        if mark.role is :conjunction and owner < id {
+          fail mark.mistake("is a conjunction, so it belongs to a word after it, which it joins on")
+        }
+
+        owned[owner].push(id)
+      }
       none => roots.push(id)
     }
   }

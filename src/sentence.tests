@@ -38,3 +38,16 @@ test "an owner has to suit the role" {
   expect mistake_in("I subject go / go verb I")
     == `2: "go" is marked verb, so it belongs to no other word, but "I" is marked subject`
 }
+
+// Otherwise this would tie "A" to "big".
+test "a conjunction belongs to a word after it" {
+  expect mistake_in(
+    "A article dog / big adjective dog / and conjunction big / red adjective dog / dog subject sat / sat verb"
+  ) == `3: "and" is a conjunction, so it belongs to a word after it, which it joins on`
+}
+
+test "words can't belong to each other in a circle" {
+  circle = "never leads to a main verb, since words belong to each other in a circle"
+  expect mistake_in("go verb / so adverb very / very adverb so") == "2: \"so\" {circle}"
+  expect mistake_in("go verb / so adverb so") == "2: \"so\" {circle}"
+}
