@@ -44,9 +44,10 @@ fn strokes_only_meet(strokes: [Stroke]) -> Bool {
 
 // Returns -1 or 1 for the side of the stroke's line that `place` is on, or 0 if it's on the line.
 fn side(stroke: Stroke, place: Point) -> Int {
-  dx = stroke.to.x - stroke.from.x
-  dy = stroke.to.y - stroke.from.y
-  (dx * (place.y - stroke.from.y) - dy * (place.x - stroke.from.x)).sign()
+  // The products don't fit an Int on a page that's a few billion pixels wide.
+  one_way = i128(stroke.to.x - stroke.from.x) * (place.y - stroke.from.y)
+  other_way = i128(stroke.to.y - stroke.from.y) * (place.x - stroke.from.x)
+  if one_way == other_way { 0 } else if one_way > other_way { 1 } else { -1 }
 }
 
 fn cross(a: Stroke, b: Stroke) -> Bool {

@@ -141,3 +141,19 @@ test "a describing clause hangs by a dashed line, below everything on its baseli
     link => link.to.x == (verb.x.low + verb.x.high) / 2 and 0 < verb.y.low - link.to.y < 9
   )
 }
+
+test "a phrase that describes a word on a slant hangs from that slant's foot" {
+  diagram =
+    drawn("We subject live / live verb / far adverb live / from preposition far / home object from")
+  expect diagram.line_of("from").from.y == diagram.line_of("far").to.y
+  expect diagram.line_of("from").from.x > diagram.line_of("far").to.x
+}
+
+test "forks nested under slants don't double the diagram at each level" {
+  var marks = "I subject o0 / o0 verb"
+  for n in 1..=40 {
+    marks += " / far{n} adverb o{n - 1} / p{n} preposition far{n} / o{n} object p{n} / q{n} object p{n}"
+  }
+
+  expect drawn(marks).figure.bounds().y.high < 40 * 400
+}

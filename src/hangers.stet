@@ -43,13 +43,18 @@ fn add_tie(edit drawing: Figure, words: Writing, left: Point, right: Point) {
   drawing.add(words.figure, left.moved((right.x - tie_depth - left.x - words.steps) / 2, 0))
 }
 
+// Whether that hanger is tied to the one before it or the one after.
+fn has_tie(hangers: [Hanger], index: Int) -> Bool {
+  hangers[index..].first_items(2).any(hanger => hanger.is_tied())
+}
+
 // Hangers that are tied together are lowered, so that the tie passes above their words.
 fn Layout.hang_all(self, hangers: [Hanger]) -> List<Hung> {
   var all = List<Hung>()
   for index, hanger in hangers {
     var hung = @hang(hanger.shape)
     if hanger.is_tied() { hung.tie = @write(hanger.conjunction, :level) }
-    if hangers[index..].first_items(2).any(each => each.is_tied()) { hung.lower(tie_depth) }
+    if has_tie(hangers, index) { hung.lower(tie_depth) }
     all.push(hung)
   }
 
@@ -58,12 +63,7 @@ fn Layout.hang_all(self, hangers: [Hanger]) -> List<Hung> {
 
 fn Layout.hang(self, shape: Shape) -> Hung {
   match shape {
-    :slant(place) => {
-      Writing { figure, steps } = @slant_words(place)
-      var drawing = figure
-      drawing.draw(origin, point(steps, steps))
-      Hung { figure: drawing }
-    }
+    :slant(place) => Hung { figure: @slant(place) }
     :phrase(place, line) => Hung { figure: @phrase(place, line, slant_tail) }
     :bend(line) => Hung { figure: @phrase(Place {}, line, 0) }
     :clause(link, words, line) => @hang_clause(link, words, line)
@@ -94,16 +94,19 @@ fn Layout.hang_clause(self, link: Link, words: Words, line: Line) -> Hung {
   Hung { figure: drawing, direction, link_depth: end.y }
 }
 
-// Draws all that goes on a slant but the slant itself, which has to be at least `steps` long.
-fn Layout.slant_words(self, place: Place) -> Writing {
-  var drawing = Figure {}, joint = hook_start
-  for group in tied_groups(place.hangers) {
-    // A tie needs a level line above it, and so does a link.
-    hooked = hook(match group {
-      [only] if only.shape is not :clause(_, _, _) => @hang(only.shape).figure
-      else => @row([:place(Place { hangers: group })], Ends {}).figure
-    })
+// All that goes on a slant but the slant itself, which has to be at least `steps` long. Whatever
+// describes its words is on a hook in `figure`, or else hangs from `foot`, a level line at its end.
+type SlantParts { figure: Figure, steps: Int, foot: Figure? }
 
+fn Layout.slant_parts(self, place: Place) -> SlantParts {
+  var drawing = Figure {}, joint = hook_start, on_foot = List<Hanger>()
+  for index, hanger in place.hangers {
+    if has_tie(place.hangers, index) or not fits_hook(hanger) {
+      on_foot.push(hanger)
+      continue
+    }
+
+    hooked = hook(@hang(hanger.shape).figure)
     if not drawing.strokes.is_empty() {
       joint = (drawing.bounds().sum.high + gap - hooked.bounds().sum.low).ceil_div(2)
     }
@@ -113,20 +116,22 @@ fn Layout.slant_words(self, place: Place) -> Writing {
 
   writing = @write(place.words, :slant)
   drawing.add(writing.figure, point(slant_lead, slant_lead))
-  Writing { figure: drawing, steps: max(slant_lead + writing.steps, joint) + padding / 2 }
-}
-
-fn tied_groups(hangers: [Hanger]) -> List<List<Hanger>> {
-  var groups = List<List<Hanger>>()
-  for hanger in hangers {
-    if hanger.is_tied() { groups[groups.size - 1].push(hanger) } else { groups.push([hanger]) }
+  foot: Figure? = if on_foot.is_empty() {
+    none
+  } else {
+    @row([:place(Place { hangers: on_foot })], Ends {}).figure
   }
 
-  groups
+  SlantParts { figure: drawing, steps: max(slant_lead + writing.steps, joint) + padding / 2, foot }
 }
 
-// What describes a word on a slant hangs from a hook, which leaves the slant at a right angle and
-// is long enough to keep its whole load on that side.
+// Only plain slants go on hooks. A hook for anything wide would be long, and since a fork is as
+// wide as it's tall, the two together would double a diagram's size at each level.
+fn fits_hook(hanger: Hanger) -> Bool {
+  hanger.shape is :slant(place) and not hanger.is_tied() and place.hangers.all(fits_hook)
+}
+
+// A hook leaves a slant at a right angle, and is long enough to keep its whole load on that side.
 fn hook(load: Figure) -> Figure {
   steps = (load.bounds().difference.high + gap).ceil_div(2)
   var drawing = load.moved(-steps, steps)
@@ -134,15 +139,30 @@ fn hook(load: Figure) -> Figure {
   drawing
 }
 
+fn Layout.slant(self, place: Place) -> Figure {
+  SlantParts { figure, steps, foot } = @slant_parts(place)
+  var drawing = figure
+  drawing.draw(origin, point(steps, steps))
+  if foot is some(row) { branch_off(edit drawing, row, steps) }
+  drawing
+}
+
 fn Layout.phrase(self, place: Place, line: Line, tail: Int) -> Figure {
   row = @row(line, Ends { left: true }).figure
-  slant = @slant_words(place)
-  depth = max(slant.steps, headroom - row.bounds().y.low)
-  var drawing = slant.figure
-  drawing.draw(origin, point(depth + tail, depth + tail))
+  SlantParts { figure, steps, foot } = @slant_parts(place)
+  depth = max(steps, headroom - row.bounds().y.low)
+  end = depth + (if foot is none { tail } else { row.bounds().y.high + 2 * headroom })
 
+  var drawing = figure
+  drawing.draw(origin, point(end, end))
+  branch_off(edit drawing, row, depth)
+  if foot is some(lower_row) { branch_off(edit drawing, lower_row, end) }
+  drawing
+}
+
+// Adds a level line that leaves the slant at that depth.
+fn branch_off(edit drawing: Figure, row: Figure, depth: Int) {
   x = drawing.room_for(row.moved(0, depth), depth)
   drawing.add(row, point(x, depth))
   drawing.draw(point(depth, depth), point(x, depth))
-  drawing
 }
