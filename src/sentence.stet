@@ -2,7 +2,7 @@
 // is the word that it belongs to.
 import unicode
 import ./roles { Role }
-import ./word { Word, name_of }
+import ./word { Word, is_marked_implied, name_of }
 
 // A word's position in its sentence, from 0.
 pub type WordId = Int
@@ -59,7 +59,8 @@ pub fn parse(text: Str) -> Sentence {
 
 fn parse_marks(text: Str) -> List<Mark> {
   lines = text.lines()
-  last = lines.find_last_where(is_mark)
+  last =
+    lines.find_last_where(line => is_mark(line) and not is_marked_implied(unicode.words(line)[0]))
   var marks = List<Mark>()
   for index, line in lines {
     if is_mark(line) { marks.push(parse_mark(line, index + 1, index == last)) }

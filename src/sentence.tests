@@ -51,3 +51,8 @@ test "words can't belong to each other in a circle" {
   expect mistake_in("go verb / so adverb very / very adverb so") == "2: \"so\" {circle}"
   expect mistake_in("go verb / so adverb so") == "2: \"so\" {circle}"
 }
+
+test "the period comes off the last word that the learner wrote" {
+  sentence = parse("Mr. part Li\nLi subject can\ncan. verb\n(swim) part can\n# the end")
+  expect sentence.words().map(word => word.shown()) == ["Mr.", "Li", "can", "(swim)"]
+}

@@ -3,7 +3,20 @@ fn shown(written: Str, ends_sentence: Bool = false) -> Text? {
 }
 
 test "the learner's spelling is kept" {
-  written = each("becuz", "tHe", "dogs'", "'cause", "x-ray", "Mr.", "café", ".5", "R&B", "<3")
+  written = each(
+    "becuz",
+    "tHe",
+    "dogs'",
+    "'cause",
+    "x-ray",
+    "Mr.",
+    "café",
+    ".5",
+    "R&B",
+    "<3",
+    "friend(s)",
+    "(re)read",
+  )
   expect shown(written) == written
 }
 
@@ -11,6 +24,8 @@ test "the sentence's punctuation is left off" {
   expect shown("“Well,") == "Well"
   expect shown("home.”", ends_sentence: true) == "home"
   expect shown("U.S.", ends_sentence: true) == "U.S."
+  expect shown(".5.", ends_sentence: true) == ".5"
+  expect shown("friend(s).", ends_sentence: true) == "friend(s)"
   expect shown(each("?", "...", "()")) is none
 }
 
