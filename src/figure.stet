@@ -65,6 +65,9 @@ pub fn Figure.draw(edit self, from: Point, to: Point, pen: Pen = :solid) {
 
 // Adds `other`, with its origin at `place`.
 pub fn Figure.add(edit self, other: Figure, place: Point) {
+  claim @labels.size == (old @labels).size + other.labels.size
+  claim every i, label in other.labels { @labels[(old @labels).size + i].word == label.word }
+
   for stroke in other.strokes {
     @draw(stroke.from.moved(place.x, place.y), stroke.to.moved(place.x, place.y), stroke.pen)
   }
