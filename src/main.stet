@@ -17,12 +17,12 @@ import ./svg
 //
 // Put an implied word in parentheses, as (you). Call the second "dog" dog#2.
 //
-// Roles:
-//   verb, subject, object, complement, object-complement, indirect-object
-//   article, adjective, adverb, preposition, conjunction, subordinator, helper, part
-//   subject-clause, object-clause, complement-clause and so on, for a clause's verb
-//   adjective-clause, adverb-clause, appositive, interjection, address
-//   subject-gerund, object-infinitive and so on, participle, infinitive, marker (its "to")
+// Roles: verb, helper, subject, object, indirect-object, complement, object-complement, appositive,
+// article, adjective, adverb, preposition, conjunction, part, interjection, address, participle,
+// infinitive, marker, subordinator, adjective-clause and adverb-clause.
+//
+// A noun's role may have -clause, -gerund or -infinitive after it, as in object-clause.
+// Give a clause's role to its verb.
 data Options {
   file: cli.File?,      // the marked sentence, if it isn't on standard input
   finished: cli.File?,  // save the finished diagram here
