@@ -2,12 +2,26 @@
 
 ## Open questions
 - The spec raises "clauses" on stilts. Schoolroom diagrams raise only those that act as a noun, and hang the others ("because it rained", "who lives here") below on a dashed line. This program follows the schoolroom.
+- The spec forks the line for joined words. Nouns and verbs are forked. As in the schoolroom, joined describing words keep their slants and get a dashed tie, and joined main clauses get a step.
 - The spec doesn't say how a learner knows which words go in the blanks. The practice copy has the sentence under the diagram. The finished copy leaves that strip empty, so that no word is on it twice.
 
 ## Rules that must always hold
 1. Every word of my sentence is on the diagram exactly once, spelled as the learner spelled it.
 2. A word is in parentheses if I marked it as implied, and the program puts them around no other.
-3. Nothing collides: no word touches another word or a line, no lines cross except at the bar between subject and verb, and nothing runs off the page.
+3. Nothing collides: no word touches another word or a line, lines only meet where they're joined, and nothing runs off the page.
 4. A word's role decides the shape of its line, and the word is attached to the one that I said it belongs to.
 5. The practice copy has the same lines in the same places, with a blank that's big enough to write in wherever the finished copy has a word.
 6. If my marks make no sense, I'm told which line to mend, and none of my files is changed.
+
+## Other rules
+- A file holds one sentence. Only the first mistake in it is reported.
+- Commas, double quotes and the like at a word's ends are left off the diagram, and kept in the practice copy's sentence. Apostrophes and hyphens always stay. A period stays, as in "Mr.", except on the last word, and there too if the word has another, as "U.S." does.
+- Case and punctuation don't matter in the third column.
+- The practice copy's sentence leaves out implied words, and rejoins a contraction that was marked as two words, such as `do` and `n't`.
+- A blank is about 7 mm tall and at least 4 mm long for each letter, when it's printed at full size. A diagram is never wrapped or shrunk to fit a sheet of paper.
+- An appositive follows an equals sign, and isn't in the usual parentheses, which would make it look implied.
+- Every clause needs a subject and every preposition an object, even if it's implied.
+- "Either" and "both" are marked as a `part` of their conjunction. A conjunction that opens the sentence goes on a small line above the first verb.
+- An adjective clause's link points at the subject, object or complement that opens the clause. If it opens with anything else, as "to whom I spoke" does, the link points at the verb.
+- A line stretches past all that hangs from it, except a clause on a dashed link, which goes below the rest and may spread out there.
+- Neither copy may be saved over the marks or over the other copy. Each is saved whole or not at all, the finished one first, which stays if the practice copy can't be saved.
