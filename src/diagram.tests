@@ -38,6 +38,27 @@ fn Diagram.dividers(self, left: Str, right: Str) -> List<(Int, Int)> {
   found
 }
 
+// Whether a word is level on the stem of a fork of verbs: after a bar that crosses its line, and
+// before the point where that line opens into the fork which has that conjunction.
+fn Diagram.is_on_stem(self, shown: Str, conjunction: Str) -> Bool {
+  label = @label(shown)
+  line = @line_of(shown)
+  dashed = @line_of(conjunction)
+  strokes = @figure.strokes
+  is_after_bar = strokes.any(upper => {
+    passes_through(line, upper.to)
+      and upper.from.x == upper.to.x < label.start.x
+      and strokes.any(lower => lower.from == upper.to and lower.to.x == upper.to.x)
+  })
+
+  tips = strokes.filter(stroke => stroke.from == line.to and stroke.to.x == dashed.from.x)
+  label.direction is :level
+    and line.pen is :solid
+    and is_after_bar
+    and tips.any(tip => tip.to.y < line.to.y and tip.to.y <= dashed.from.y)
+    and tips.any(tip => tip.to.y > line.to.y and tip.to.y >= dashed.to.y)
+}
+
 test "each place on the baseline has its own divider" {
   diagram = drawn("We subject call / call verb / him object call / Al object-complement call")
   expect diagram.line_of("We") == diagram.line_of("Al")
@@ -86,6 +107,36 @@ test "joined words are on the branches of a fork, and their conjunction is on a 
   for tip in [dashed.from, dashed.to] {
     expect diagram.figure.strokes.has(Stroke { from: tip, to: baseline.from, pen: :solid })
   }
+}
+
+test "a helper that verbs share is level between the bar and the fork" {
+  diagram =
+    drawn("I subject read / can helper and / read verb / and conjunction write / write. verb")
+  expect diagram.is_on_stem("can", "and")
+  expect diagram.line_of("can") == diagram.line_of("I")
+}
+
+test "shared helpers are in order, over the describing words that the verbs share" {
+  diagram = drawn(
+    "We subject reading / have helper and / often adverb and / been helper and / reading, verb / copying verb / and conjunction spelling / spelling verb / it. object and"
+  )
+  expect diagram.is_on_stem(each("have", "been"), "and")
+  expect diagram.label("have").start.x < diagram.label("been").start.x
+
+  stem = diagram.line_of("have")
+  joint = diagram.line_of("often").from
+  expect passes_through(stem, joint) and joint.x > diagram.label("have").start.x
+  expect diagram.line_of("it").from.y == stem.to.y
+  expect diagram.line_of("it").from.x > diagram.line_of("spelling").to.x
+}
+
+test "a helper that a raised clause's verbs share is on the raised line" {
+  diagram = drawn(
+    "I subject know / know verb / she subject call / will helper or / call object-clause know / or conjunction write / write. object-clause know"
+  )
+  expect diagram.is_on_stem("will", "or")
+  expect diagram.line_of("will") == diagram.line_of("she")
+  expect diagram.label("will").start.y < diagram.label("know").start.y
 }
 
 test "joined describing words have a dashed line between their slants" {

@@ -103,6 +103,16 @@ test "verbs that share a subject go on a fork, which closes for an object that t
   ) == "I + [daily] <wash; and: dry> | cups"
 }
 
+test "only the verbs of one clause can share a helper" {
+  problem = `"can" can only be shared by the verbs of one clause; give it to its verb`
+  expect sketch(
+    "Al subject swim / and conjunction Jo / Jo subject swim / can helper and / swim. verb"
+  ) == "4: {problem}"
+  expect sketch(
+    "I subject read / can helper and / read verb / and conjunction writes / she subject writes / writes. verb"
+  ) == "2: {problem}"
+}
+
 test "a conjunction has to join something" {
   expect sketch("and conjunction Al / Al subject ran / Jo subject ran / ran verb")
     == `1: "and" has nothing before it to join; it belongs to the second of two words with the same role`
