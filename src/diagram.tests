@@ -1,6 +1,7 @@
 // These tests find each word in the figure, and look at the strokes around it.
 import ./figure { Stroke }
 import ./geometry { Point }
+import ./samples
 
 fn drawn(marks: Str) -> Diagram { of(marks.replace(" / ", "\n")) }
 
@@ -137,6 +138,30 @@ test "a helper that a raised clause's verbs share is on the raised line" {
   expect diagram.is_on_stem("will", "or")
   expect diagram.line_of("will") == diagram.line_of("she")
   expect diagram.label("will").start.y < diagram.label("know").start.y
+}
+
+// Returns the line of the first mistake in the marks.
+fn refused_line(marks: Str) -> Int? {
+  _ = of(marks) catch mistake { return mistake.line_number }
+  none
+}
+
+test "whatever word a helper is given to, it's never drawn as a joining word" (seed: u64, at: u8) {
+  sample = samples.sentence(seed, 20)
+  index = at % (sample.lines.size + 1)
+  for line in sample.lines {
+    [owner, role, ..] = line.words().list() else panic("a mark has a word and a role")
+    marks = (sample.lines[..index] + ["can helper {owner}"] + sample.lines[index..]).join("\n")
+    if sample.verb_conjunctions.has(owner) {
+      expect of(marks).is_on_stem("can", owner)
+    } else if role is "conjunction" | "subordinator" | "part" | "helper" {
+      expect refused_line(marks) == index + 1
+    } else {
+      diagram = of(marks)
+      expect diagram.line_of("can") == diagram.line_of(owner)
+      expect diagram.line_of("can").pen == :solid
+    }
+  }
 }
 
 test "joined describing words have a dashed line between their slants" {

@@ -1,7 +1,13 @@
 // Makes up marked sentences from a seed, for the tests of other modules.
 import random
 
-pub type Sample { rng: random.Rng, budget: Int, made: Int = 0, pub lines: List<Text> = [] }
+pub type Sample {
+  rng: random.Rng,
+  budget: Int,
+  made: Int = 0,
+  pub lines: List<Text> = [],
+  pub verb_conjunctions: List<Text> = [],  // those that join the verbs of one clause
+}
 
 // Returns well-formed marks for about `size` words, nested in every way that the roles allow.
 pub fn sentence(seed: u64, size: Int) -> Sample {
@@ -19,7 +25,7 @@ pub const roles: List<Text> = [
   "adjective", "preposition", "participle", "infinitive", "marker", "adjective-clause",
   "adverb-clause", "conjunction", "subordinator", "part", "interjection", "subject-clause",
   "object-clause", "indirect-object-clause", "appositive-clause", "object-gerund",
-  "subject-infinitive",
+  "subject-infinitive", "helper",
 ]
 
 fn Sample.chance(edit self, percent: Int) -> Bool { @made < @budget and @rng.below(100) < percent }
@@ -37,7 +43,7 @@ fn Sample.new_word(edit self) -> Text {
 
 fn Sample.mark(edit self, word: Str, role: Str, owner: Str) {
   @lines.push("{word} {role} {owner}")
-  if @chance(10) { @lines.push("{@new_word()} part {word}") }
+  if role != "helper" and @chance(10) { @lines.push("{@new_word()} part {word}") }
 }
 
 fn Sample.add(edit self, role: Str, owner: Str) -> Text {
@@ -57,6 +63,8 @@ fn Sample.add_clause(edit self, role: Str, owner: Str, is_joined: Bool) {
   for _ in 1..@how_many() {
     verb = @new_word()
     conjunction = @add("conjunction", verb)
+    @verb_conjunctions.push(conjunction)
+    while @chance(30) { _ = @add("helper", conjunction) }
     @mark(verb, role, owner)
     @add_rest_of_verb(verb)
     if @chance(40) { @add_rest_of_verb(conjunction) }
@@ -64,6 +72,7 @@ fn Sample.add_clause(edit self, role: Str, owner: Str, is_joined: Bool) {
 }
 
 fn Sample.add_rest_of_verb(edit self, verb: Str) {
+  if @chance(15) { _ = @add("helper", verb) }
   @add_describers(verb)
   if @chance(15) { @add_nouns("indirect-object", verb) }
   if @chance(50) { @add_nouns("object", verb) }
