@@ -12,6 +12,7 @@
 4. A word's role decides the shape of its line, and the word is attached to the one that I said it belongs to.
 5. The practice copy has the same lines in the same places, with a blank that's big enough to write in wherever the finished copy has a word.
 6. If my marks make no sense, I'm told which line to mend, and none of my files is changed.
+7. A helping verb is never drawn as if it were a conjunction.
 
 ## Other rules
 - A file holds one sentence. Only the first mistake in it is reported.
@@ -22,6 +23,8 @@
 - An appositive follows an equals sign, and isn't in the usual parentheses, which would make it look implied.
 - Every clause needs a subject and every preposition an object, even if it's implied.
 - "Either" and "both" are marked as a `part` of their conjunction. A conjunction that opens the sentence goes on a small line above the first verb.
+- Helpers that verbs share stand in the sentence's order, whichever of the fork's conjunctions they belong to. Describing words that the verbs share hang beneath them, and a post or a link for the clause meets that stretch of line.
+- A helper that belongs to any other conjunction, or to a subordinator, is a mistake on the helper's line.
 - An adjective clause's link points at the subject, object or complement that opens the clause. If it opens with anything else, as "to whom I spoke" does, the link points at the verb.
 - A line stretches past all that hangs from it, except a clause on a dashed link, which goes below the rest and may spread out there.
 - Neither copy may be saved over the marks or over the other copy. Each is saved whole or not at all, the finished one first, which stays if the practice copy can't be saved.

@@ -33,7 +33,8 @@ Put an implied word in parentheses. If "dog" is there twice, call them `dog#1` a
 | `indirect-object` | its verb | at the foot of a bare slant |
 | `appositive` | the noun that it renames | after an equals sign |
 | `article`, `adjective`, `adverb`, `preposition` | what it describes | on a slant |
-| `helper`, `part` | the chief word, as "has" does to "gone", or "New" to "York" | beside that word |
+| `helper` | its verb, as "has" does to "gone", or a conjunction that joins the verbs of one clause | beside that verb, or between the subject's bar and the fork |
+| `part` | the chief word, as "New" does to "York" | beside that word |
 | `conjunction` | the word after it that it joins on | on a dashed line in a fork or between slants, or on a step between main clauses |
 | `interjection`, `address` | nothing | on a line of its own |
 | `participle`, `infinitive` | what it describes | at the foot of a slant |

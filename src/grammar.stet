@@ -51,9 +51,11 @@ fn with_role(marked: Sentence, owner: WordId, role: Role) -> List<WordId> {
   marked.dependents(owner).filter(id => marked.role(id) == role)
 }
 
-// Returns the word and its parts, in the sentence's order.
+// Returns the word with its parts and helpers, in the sentence's order. A conjunction's helpers are
+// left out, since they go with the verbs that it joins.
 fn words_of(marked: Sentence, id: WordId) -> Words {
-  (with_role(marked, id, :part) + [id]).sorted()
+  helpers = if marked.role(id) is :conjunction { [] } else { with_role(marked, id, :helper) }
+  (with_role(marked, id, :part) + helpers + [id]).sorted()
 }
 
 // Returns the conjunctions that join `id` to the word before it.
@@ -86,9 +88,16 @@ fn require_unjoined(marked: Sentence, id: WordId) {
 fn require_shareable(marked: Sentence, id: WordId, can_share: fn(Role) -> Bool) {
   for conjunction in conjunctions_of(marked, id) {
     for shared in marked.dependents(conjunction) {
-      if marked.role(shared) is not :part and not can_share(marked.role(shared)) {
-        fail marked.mistake(shared, "can't be shared by those words; give it to one of them")
-      }
+      role = marked.role(shared)
+      if role is :part or can_share(role) { continue }
+      fail marked.mistake(
+        shared,
+        if role is :helper {
+          "can only be shared by the verbs of one clause; give it to its verb"
+        } else {
+          "can't be shared by those words; give it to one of them"
+        },
+      )
     }
   }
 }
@@ -206,7 +215,7 @@ fn clause_of(marked: Sentence, verbs: [WordId]) -> Clause {
   }
 }
 
-// Several verbs go on a fork. What they share hangs from its stem, or follows it.
+// Several verbs go on a fork. What they share stands on its stem, hangs from that, or follows it.
 fn predicate_of(marked: Sentence, verbs: [WordId]) -> Predicate {
   if verbs is [verb] {
     return Predicate { verb: place_of(marked, verb), rest: completion_line(marked, verbs) }
@@ -219,7 +228,8 @@ fn predicate_of(marked: Sentence, verbs: [WordId]) -> Predicate {
   }
 
   conjunctions = verbs[1..].flat_map(verb => conjunctions_of(marked, verb))
-  stem = Place { hangers: hangers_of(marked, conjunctions) }
+  helpers = words_in_role(marked, conjunctions, :helper)
+  stem = Place { words: helpers, hangers: hangers_of(marked, conjunctions) }
   Predicate { verb: stem, rest: [Item.fork(branches)] + completion_line(marked, conjunctions) }
 }
 

@@ -103,6 +103,28 @@ test "verbs that share a subject go on a fork, which closes for an object that t
   ) == "I + [daily] <wash; and: dry> | cups"
 }
 
+test "helpers of any of a fork's conjunctions go on its stem, in the sentence's order" {
+  expect sketch(
+    "I subject read / may helper or / have helper and / read verb / and conjunction sung / sung verb / or conjunction slept / slept verb"
+  ) == "I + may have <read; and: sung; or: slept>"
+  expect sketch(
+    "Men subject left / who subject read / can helper and / read adjective-clause Men / and conjunction write / write adjective-clause Men / left verb"
+  ) == "Men[straight(who* + can <read; and: write>)] + left"
+}
+
+test "a conjunction keeps its part, and one verb keeps its helper" {
+  expect sketch(
+    "I subject walk / can helper walk / either part or / walk verb / or conjunction ride / ride. verb"
+  ) == "I +  <can walk; either or: ride>"
+}
+
+test "a helper can't belong to a subordinator" {
+  expect sketch(
+    "I subject go / go verb / if subordinator pay / I subject pay / can helper if / pay adverb-clause go"
+  )
+    == `5: "can" is marked helper, so it belongs to the chief word on its line, but "if" is marked subordinator`
+}
+
 test "only the verbs of one clause can share a helper" {
   problem = `"can" can only be shared by the verbs of one clause; give it to its verb`
   expect sketch(

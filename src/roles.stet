@@ -19,7 +19,8 @@ pub type Role =
   | marker        // an infinitive's "to"
   | conjunction   // joins its owner to the word before it that has the same role
   | subordinator  // begins a clause, as "that" does
-  | part          // shares its owner's line, as a helping verb or half of a name does
+  | part          // shares its owner's line, as half of a name does
+  | helper        // a helping verb, which is like a part unless its owner is a joining word
 
 // A slot's name may have a form's after it, as in object-clause.
 pub fn Role.named(name: Str) -> Role? {
@@ -53,7 +54,8 @@ table other_role_named(name: Str) -> Role? {
   "interjection" or "address"          => :interjection
   "conjunction"                        => :conjunction
   "subordinator"                       => :subordinator
-  "part" or "helper"                   => :part
+  "part"                               => :part
+  "helper"                             => :helper
   else                                 => none
 }
 
@@ -73,8 +75,8 @@ fn Role.is_verb_form(self) -> Bool {
   @heads_clause() or @is_infinitive() or self is :participle | :noun(_, :gerund)
 }
 
-// Whether a word in this role can only have parts.
-fn Role.is_bare(self) -> Bool { self is :subordinator | :marker | :part }
+// Whether nothing can hang from a word in this role, or be joined to it.
+fn Role.is_bare(self) -> Bool { self is :subordinator | :marker | :part | :helper }
 
 pub fn Role.describes(self) -> Bool {
   self is :modifier | :preposition | :participle | :infinitive | :adjective_clause | :adverb_clause
@@ -97,7 +99,8 @@ pub fn Role.can_belong_to(self, owner: Role) -> Bool {
     :marker => owner.is_infinitive()
     :conjunction => not owner.is_bare() and owner is not :conjunction
     :subordinator => owner.heads_clause() and owner is not :verb
-    :part => owner is not :part
+    :part => owner is not :part | :helper
+    :helper => owner is not :part | :helper | :subordinator
   }
 }
 
@@ -114,6 +117,6 @@ pub fn Role.possible_owners(self) -> Str {
     :marker => "an infinitive"
     :conjunction => "the word after it that it joins on"
     :subordinator => "the verb of a clause other than the main one"
-    :part => "the chief word on its line"
+    :part | :helper => "the chief word on its line"
   }
 }
