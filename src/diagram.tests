@@ -201,6 +201,24 @@ test "a gerund is on a step, and an infinitive's marker is on a slant" {
   expect diagram.label("plan").start.y < diagram.label("helps").start.y
 }
 
+test "an infinitive's stilt begins to the right of all that's on a gerund's" {
+  diagram = drawn(
+    "Reading subject-gerund helps / at preposition Reading / night object at / helps verb / me indirect-object helps / to marker sleep / sleep. object-infinitive helps"
+  )
+  earlier = diagram.line_of(each("Reading", "at", "night"))
+  later = diagram.line_of(each("to", "sleep"))
+  expect earlier.to.x + 14 <= later.from.x
+}
+
+test "a raised clause begins to the right of all that's on a gerund's stilt" {
+  diagram = drawn(
+    "Reading subject-gerund is / to preposition Reading / my adjective kids / kids object to / is verb / what object love / I subject love / love complement-clause is / most. adverb love"
+  )
+  earlier = diagram.line_of(each("Reading", "to", "my", "kids"))
+  later = diagram.line_of(each("love", "most"))
+  expect earlier.to.x + 14 <= later.from.x
+}
+
 test "a describing clause hangs by a dashed line, below everything on its baseline" {
   diagram = drawn(
     "I subject ran / ran verb / because subordinator rained / it subject rained / rained adverb-clause ran / to preposition ran / my adjective car / car object to"
