@@ -57,6 +57,7 @@ type Cell {
   width: Int,
   hangers: List<Hung> = [],
   replaces_line: Bool = false,
+  is_raised: Bool = false,
   anchor: Anchor? = none,
   top: Point = origin,  // where a dashed line from above ends
 }
@@ -75,12 +76,19 @@ fn Layout.row(self, line: Line, ends: Ends) -> Row {
   }
 
   settle_heights(edit cells)
-  var drawing = Figure {}, x = 0
+  var drawing = Figure {}, x = 0, raised_end: Int? = none
 
   // The line itself is kept apart until the end, since everything else is meant to touch it.
   var baseline = Figure {}, baseline_start = 0
   for cell in cells {
-    start = drawing.room_for(cell.body, x)
+    var start = drawing.room_for(cell.body, x)
+    if cell.is_raised {
+      // Being clear isn't enough, since what's under another raised line seems to hang from it.
+      span = cell.body.bounds().x
+      if raised_end is some(end) { start = max(start, end + gap - span.low) }
+      raised_end = start + span.high
+    }
+
     x = add_cell(edit drawing, cell, start)
     if cell.replaces_line {
       baseline.draw(point(baseline_start, 0), point(start, 0))
@@ -198,7 +206,7 @@ fn Layout.stilt_cell(self, line: Line) -> Cell {
     body.draw(point(middle, -stilt_foot), point(x, 0))
   }
 
-  Cell { body, width: 2 * middle }
+  Cell { body, width: 2 * middle, is_raised: true }
 }
 
 fn Layout.step_cell(self, words: Words) -> Cell {

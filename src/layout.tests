@@ -81,6 +81,18 @@ fn gaps_between_stilts(marks: Str) -> List<Int> {
   gaps
 }
 
+test "a stilt moves just far enough, even past a fork or to clear a hanging clause" {
+  gerund = "Reading subject-gerund helps / at preposition Reading / night object at / helps verb"
+  clause = "we subject know / all adjective we / of preposition all / us object of / ourselves appositive we"
+  expect gaps_between_stilts(
+    each(
+      "{gerund} / to marker sleep / sleep object-infinitive helps",
+      "{gerund} / and conjunction is / is verb / {clause} / know object-clause and",
+      "{gerund} / it subject rains / rains adverb-clause Reading / {clause} / know object-clause helps",
+    )
+  ) == [14]
+}
+
 test "things raised from one line never reach over or under each other" (seed: u64) {
   // Only some sentences have two stilts on a line, so this goes on to one that does.
   var gaps = List<Int>(), next = seed
