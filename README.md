@@ -45,7 +45,16 @@ Put an implied word in parentheses. If "dog" is there twice, call them `dog#1` a
 
 - Give a clause's role to its verb, and mark its other words as usual.
 - Nouns with the same role and owner go on a fork. So does a verb that has no subject of its own, with the verb before it.
-- A word that belongs to a fork's conjunction is shared by all its branches, as "dishes" is above.
+- To share a word among all the branches of a fork, give it to any of the fork's conjunctions, as "dishes" is above. What can be shared depends on what's joined, and anything else is reported as a mistake.
+
+| What's joined | Can share |
+|-|-|
+| Verbs of one clause, which have one subject | helpers, describing words, objects, indirect objects, complements and object complements |
+| Nouns, and the gerunds, infinitives and whole clauses that stand for nouns | describing words |
+| Interjections, and those who are addressed | describing words |
+| Describing words, and main clauses, which have no fork | nothing |
+
+Describing words here include phrases, participles, and infinitives and clauses that describe. So in "I want to read and write English", the two infinitives can't share "English". Give it to one of them.
 
 ## What's proved, checked and tested
 
@@ -59,6 +68,7 @@ Put an implied word in parentheses. If "dog" is there twice, call them `dog#1` a
 
 **Only tested**
 - Each role gets its shape, and mistakes are reported with their line and change no file.
+- A helper is never drawn as a joining word, and things that are raised from one line stay 14 pixels apart, with all that hangs from them. Both are tried on generated sentences.
 - Well-formed sentences pass those checks, stay on the page and have room to write. That's tried on generated ones that nest every shape, and on one of 2,500 words.
 
 Whether a word's letters fit its box depends on the viewer's font. The boxes are sized for a wide one, such as Verdana or DejaVu Sans, but an unusually wide symbol can overrun.

@@ -135,6 +135,30 @@ test "only the verbs of one clause can share a helper" {
   ) == "2: {problem}"
 }
 
+// Tries giving each kind of word to the "and" in these marks, and returns the roles that it takes.
+fn shared_roles(marks: Str) -> Text {
+  ["helper", "adverb", "object", "indirect-object", "complement", "object-complement", "appositive"]
+    .filter(role => not sketch("{marks} / it {role} and").contains(`"it"`))
+    .join(" ")
+}
+
+test "each kind of fork shares what the README says" {
+  expect shared_roles("I subject go / go verb / and conjunction do / do verb")
+    == "helper adverb object indirect-object complement object-complement"
+
+  start = "I subject like / like verb"
+  noun = each("object", "object-gerund", "object-infinitive")
+  expect shared_roles("{start} / a {noun} like / and conjunction b / b {noun} like") == "adverb"
+  expect shared_roles(
+    "{start} / he subject a / a object-clause like / and conjunction b / we subject b / b object-clause like"
+  ) == "adverb"
+  expect shared_roles("Al address / and conjunction Jo / Jo address") == "adverb"
+
+  describer = each("adverb", "participle", "infinitive")
+  expect shared_roles("{start} / a {describer} like / and conjunction b / b {describer} like") == ""
+  expect shared_roles("{start} / and conjunction do / we subject do / do verb") == ""
+}
+
 test "a conjunction has to join something" {
   expect sketch("and conjunction Al / Al subject ran / Jo subject ran / ran verb")
     == `1: "and" has nothing before it to join; it belongs to the second of two words with the same role`
