@@ -219,6 +219,17 @@ test "a raised clause begins to the right of all that's on a gerund's stilt" {
   expect earlier.to.x + 14 <= later.from.x
 }
 
+test "a stilt on a branch that carries the line straight on keeps apart from that line's stilts" {
+  diagram = drawn(
+    "Reading subject-gerund helps / in preposition Reading / bed object in / at preposition bed / home object at / encyclopedias object Reading / helps verb / to marker rest / rest object-infinitive helps / tu marker relax / relax object-infinitive helps / and conjunction nap / to marker nap / nap object-infinitive helps"
+  )
+  baseline = diagram.line_of("helps")
+  expect diagram.figure.strokes.any(
+    branch => branch.from == baseline.to and branch.to.y == baseline.to.y
+  )
+  expect diagram.line_of("encyclopedias").to.x + 14 <= diagram.line_of("tu").from.x
+}
+
 test "a describing clause hangs by a dashed line, below everything on its baseline" {
   diagram = drawn(
     "I subject ran / ran verb / because subordinator rained / it subject rained / rained adverb-clause ran / to preposition ran / my adjective car / car object to"
