@@ -39,7 +39,7 @@ fn Layout.fork_cell(self, branches: [Branch], ends: Ends) -> Cell {
   right = left + widest + (if ends.left { padding } else { conjunction_room })
   width = if ends.right { right + half } else { right }
 
-  var body = Figure {}
+  var body = Figure {}, raised: Span? = none
   for index, tine in tines {
     y = tine.start.y - half
     start = point(left + tine.start.x, y)
@@ -48,6 +48,9 @@ fn Layout.fork_cell(self, branches: [Branch], ends: Ends) -> Cell {
     if ends.right {
       body.draw(start.moved(tine.row.width, 0), point(width - y.abs(), y))
     }
+
+    // A branch that's level with the fork's point is one line with its stem.
+    if y == 0 { raised = tine.row.raised.map(span => span.moved(start.x)) }
 
     if index == 0 { continue }
 
@@ -64,5 +67,5 @@ fn Layout.fork_cell(self, branches: [Branch], ends: Ends) -> Cell {
     if ends.right { body.draw(point(right, y), point(width, 0)) }
   }
 
-  Cell { body, width, replaces_line: true }
+  Cell { body, width, replaces_line: true, raised }
 }

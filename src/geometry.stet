@@ -15,7 +15,9 @@ pub data Span { low: Int, high: Int }
 
 fn Span.at(value: Int) -> Span { Span { low: value, high: value } }
 
-fn Span.union(self, other: Span) -> Span {
+pub fn Span.moved(self, by: Int) -> Span { Span { low: @low + by, high: @high + by } }
+
+pub fn Span.union(self, other: Span) -> Span {
   Span { low: min(@low, other.low), high: max(@high, other.high) }
 }
 

@@ -3,7 +3,7 @@
 part forks, hangers
 
 import ./figure { Direction, Figure, Label, origin }
-import ./geometry { Point, gap, point }
+import ./geometry { Point, Span, gap, point }
 import ./lettering
 import ./plan { Anchor, Branch, Divider, Hanger, Item, Line, Link, Place, Shape, Words }
 import ./word { Word }
@@ -57,13 +57,13 @@ type Cell {
   width: Int,
   hangers: List<Hung> = [],
   replaces_line: Bool = false,
-  is_raised: Bool = false,
+  raised: Span? = none,  // how far left and right its stilts reach, with all that's on them
   anchor: Anchor? = none,
   top: Point = origin,  // where a dashed line from above ends
 }
 
 // A finished line, which starts at the origin.
-type Row { figure: Figure, width: Int }
+type Row { figure: Figure, width: Int, raised: Span? }
 
 // The ends of a line at which something else is attached. A fork closes toward those.
 type Ends { left: Bool = false, right: Bool = false }
@@ -76,17 +76,17 @@ fn Layout.row(self, line: Line, ends: Ends) -> Row {
   }
 
   settle_heights(edit cells)
-  var drawing = Figure {}, x = 0, raised_end: Int? = none
+  var drawing = Figure {}, x = 0, raised: Span? = none
 
   // The line itself is kept apart until the end, since everything else is meant to touch it.
   var baseline = Figure {}, baseline_start = 0
   for cell in cells {
     var start = drawing.room_for(cell.body, x)
-    if cell.is_raised {
+    if cell.raised is some(span) {
       // Being clear isn't enough, since what's under another raised line seems to hang from it.
-      span = cell.body.bounds().x
-      if raised_end is some(end) { start = max(start, end + gap - span.low) }
-      raised_end = start + span.high
+      if raised is some(earlier) { start = max(start, earlier.high + gap - span.low) }
+      placed = span.moved(start)
+      raised = placed.union(raised else placed)
     }
 
     x = add_cell(edit drawing, cell, start)
@@ -98,7 +98,7 @@ fn Layout.row(self, line: Line, ends: Ends) -> Row {
 
   baseline.draw(point(baseline_start, 0), point(x, 0))
   drawing.add(baseline, origin)
-  Row { figure: drawing, width: x }
+  Row { figure: drawing, width: x, raised }
 }
 
 // Draws the strokes that have to pass everything else on a line. Sliding changes no heights, so
@@ -206,7 +206,7 @@ fn Layout.stilt_cell(self, line: Line) -> Cell {
     body.draw(point(middle, -stilt_foot), point(x, 0))
   }
 
-  Cell { body, width: 2 * middle, is_raised: true }
+  Cell { body, width: 2 * middle, raised: body.bounds().x }
 }
 
 fn Layout.step_cell(self, words: Words) -> Cell {
