@@ -1,9 +1,8 @@
 # Notes
 
 ## Open questions
-- The spec raises "clauses" on stilts. Schoolroom diagrams raise only those that act as a noun, and hang the others ("because it rained", "who lives here") below on a dashed line. This program follows the schoolroom.
-- The spec forks the line for joined words. Nouns and verbs are forked. As in the schoolroom, joined describing words keep their slants and get a dashed tie, and joined main clauses get a step.
-- The spec doesn't say how a learner knows which words go in the blanks. The practice copy has the sentence under the diagram. The finished copy leaves that strip empty, so that no word is on it twice.
+- Should a `helper` on a subordinator be refused? Diagrams with no shared helper are meant to stay as they are, but this one would stand beside "because" like a joining word, which rule 7 forbids. It's refused.
+- Should a stilt on a fork's upper or lower branch keep apart from one on the fork's stem? They aren't on one level line, so one may reach over the other, without touching it.
 
 ## Rules that must always hold
 1. Every word of my sentence is on the diagram exactly once, spelled as the learner spelled it.
@@ -16,6 +15,8 @@
 8. Two things raised from the same line never reach over or under each other.
 
 ## Other rules
+- As in the schoolroom, only a clause that acts as a noun is raised on a stilt, and only nouns and verbs are forked.
+- The finished copy leaves empty the strip where the practice copy has the sentence, so that no word is on it twice.
 - A file holds one sentence. Only the first mistake in it is reported.
 - Commas, double quotes and the like at a word's ends are left off the diagram, and kept in the practice copy's sentence. Apostrophes and hyphens always stay. A period stays, as in "Mr.", except on the last word, and there too if the word has another, as "U.S." does.
 - Case and punctuation don't matter in the third column.
