@@ -3,6 +3,7 @@
 ## Open questions
 - Should a `helper` on a subordinator be refused? Diagrams with no shared helper are meant to stay as they are, but this one would stand beside "because" like a joining word, which rule 7 forbids. It's refused.
 - Should a stilt on a fork's upper or lower branch keep apart from one on the fork's stem? They aren't on one level line, so one may reach over the other, without touching it.
+- May "books which I read and love" be redrawn? When an adjective clause opens with a word that its verbs share, the link points at the subject, and should point at "which". Such diagrams are meant to stay as they are, so it's left.
 
 ## Rules that must always hold
 1. Every word of my sentence is on the diagram exactly once, spelled as the learner spelled it.
