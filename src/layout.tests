@@ -4,6 +4,7 @@ import ./geometry { Outline }
 import ./grammar
 import ./samples
 import ./sentence
+import ./tracing
 
 // For each level line of a plan, the words on each of its stilts, from left to right.
 type Stilts { by_line: List<List<Words>> = [] }
@@ -102,4 +103,12 @@ test "things raised from one line never reach over or under each other" (seed: u
   }
 
   for room in gaps { expect room >= 14 }
+}
+
+test "the strokes and boxes show just what the plan says" (seed: u64) {
+  for size in [10, 60] {
+    marked = sentence.parse(samples.sentence(seed, size).lines.join("\n"))
+    lines = grammar.arrange(marked)
+    expect tracing.plan_of(draw(marked.words(), lines), marked.roots) == lines
+  }
 }
