@@ -3,7 +3,6 @@
 ## Open questions
 - Should a `helper` on a subordinator be refused? Diagrams with no shared helper are meant to stay as they are, but this one would stand beside "because" like a joining word, which rule 7 forbids. It's refused.
 - Should a stilt on a fork's upper or lower branch keep apart from one on the fork's stem? They aren't on one level line, so one may reach over the other, without touching it.
-- May "books which I read and love" be redrawn? When an adjective clause opens with a word that its verbs share, the link points at the subject, and should point at "which". Such diagrams are meant to stay as they are, so it's left.
 
 ## Rules that must always hold
 1. Every word of my sentence is on the diagram exactly once, spelled as the learner spelled it.
@@ -28,7 +27,7 @@
 - "Either" and "both" are marked as a `part` of their conjunction. A conjunction that opens the sentence goes on a small line above the first verb.
 - Helpers that verbs share stand in the sentence's order, whichever of the fork's conjunctions they belong to. Describing words that the verbs share hang beneath them, and a post or a link for the clause meets that stretch of line.
 - A helper that belongs to any other conjunction, or to a subordinator, is a mistake on the helper's line.
-- An adjective clause's link points at the subject, object or complement that opens the clause. If it opens with anything else, as "to whom I spoke" does, the link points at the verb.
+- An adjective clause's link points at the subject, object or complement that opens the clause, even if its verbs share that word. If it opens with anything else, as "to whom I spoke" does, or with a word that's on a fork's branch or a stilt, the link points at the verb, or at the stem of its verbs' fork.
 - A line stretches past all that hangs from it, except a clause on a dashed link, which goes below the rest and may spread out there.
 - Where two stilts stand on one level line, everything on the later one, with all that hangs from it, begins at least 14 pixels to the right of everything on the earlier one. A fork's branch is a line of its own, unless it runs straight on from the stem.
 - Neither copy may be saved over the marks or over the other copy. Each is saved whole or not at all, the finished one first, which stays if the practice copy can't be saved.

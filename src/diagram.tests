@@ -1,4 +1,5 @@
 // These tests find each word in the figure, and look at the strokes around it.
+import ./attachments
 import ./figure { Stroke }
 import ./geometry { Point }
 import ./samples
@@ -261,4 +262,18 @@ test "forks nested under slants don't double the diagram at each level" {
   }
 
   expect drawn(marks).figure.bounds().y.high < 40 * 400
+}
+
+fn check_attachments(lines: [Text]) {
+  attachments.check(of(lines.join("\n")).figure, samples.marks_in(lines))
+}
+
+test "every word has its role's shape, and is attached to its owner" (seed: u64) {
+  for size in [6, 20, 60] { check_attachments(samples.sentence(seed, size).lines) }
+}
+
+test "spoiled marks that are drawn at all are drawn as they say" (seed: u64) {
+  for count in 1..=3 {
+    check_attachments(samples.spoiled(seed, 12, count)) catch sentence.Mistake(_) {}
+  }
 }

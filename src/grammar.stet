@@ -63,6 +63,11 @@ fn conjunctions_of(marked: Sentence, id: WordId) -> List<WordId> {
   with_role(marked, id, :conjunction)
 }
 
+// The first verb's conjunctions are left out, since they join its whole clause to another.
+fn conjunctions_between(marked: Sentence, verbs: [WordId]) -> List<WordId> {
+  verbs[1..].flat_map(verb => conjunctions_of(marked, verb))
+}
+
 // Returns the words in that role which belong to any of the owners, with their parts.
 fn words_in_role(marked: Sentence, owners: [WordId], role: Role) -> Words {
   owners
@@ -168,11 +173,15 @@ fn hanging_clause(marked: Sentence, verbs: [WordId], link: Link, target: WordId?
   :clause(link, words_in_role(marked, verbs, :subordinator), line)
 }
 
-// Of the words that belong to these verbs, returns the one whose phrase comes first. In an
-// adjective clause that phrase holds the "who" or "which", however the learner spelled it.
+// Of the words that belong to these verbs or are shared by them, returns the one whose phrase opens
+// the clause, if any does. In an adjective clause that phrase holds the "who" or "which", however
+// the learner spelled it.
 fn opening_word(marked: Sentence, verbs: [WordId]) -> WordId? {
-  candidates = dependents_of(marked, verbs).filter(id => marked.role(id) is not :conjunction)
-  candidates.min_by(id => first_word(marked, id))
+  owners = verbs + conjunctions_between(marked, verbs)
+  candidates = dependents_of(marked, owners).filter(id => marked.role(id) is not :conjunction)
+  opening = try candidates.min_by(id => first_word(marked, id))
+  first = first_word(marked, opening)
+  if owners.all(owner => first < owner) { opening } else { none }
 }
 
 fn first_word(marked: Sentence, id: WordId) -> WordId {
@@ -227,7 +236,7 @@ fn predicate_of(marked: Sentence, verbs: [WordId]) -> Predicate {
     branches.push(Branch { conjunction, line: predicate_of(marked, [verb]).line() })
   }
 
-  conjunctions = verbs[1..].flat_map(verb => conjunctions_of(marked, verb))
+  conjunctions = conjunctions_between(marked, verbs)
   helpers = words_in_role(marked, conjunctions, :helper)
   stem = Place { words: helpers, hangers: hangers_of(marked, conjunctions) }
   Predicate { verb: stem, rest: [Item.fork(branches)] + completion_line(marked, conjunctions) }

@@ -215,6 +215,16 @@ test "an adjective clause hangs by the word that opens it" {
   expect sketch(
     "{start} / to preposition spoke / whom object to / I subject spoke / spoke adjective-clause Men"
   ) == "Men[straight(I + spoke*[to_whom])] + left"
+  expect sketch("{start} / said adjective-clause Men / he subject said")
+    == "Men[straight(he + said*)] + left"
+}
+
+test "an adjective clause hangs by an opening word that its verbs share" {
+  rest = "I subject read / read adjective-clause Books / and conjunction love / love adjective-clause Books / help verb"
+  expect sketch("Books subject help / which object and / {rest}")
+    == "Books[straight(I +  <read; and: love> | which*)] + help"
+  expect sketch("Books subject help / in preposition and / which object in / {rest}")
+    == "Books[straight(I + *[in_which] <read; and: love>)] + help"
 }
 
 test "main clauses are joined by a step, and an opening conjunction goes overhead" {

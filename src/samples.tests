@@ -20,6 +20,40 @@ pub fn sentence(seed: u64, size: Int) -> Sample {
   sample
 }
 
+// Returns a sentence's marks after that many slips, each of which changes a role, changes an owner
+// or moves a line. Many of them still make sense.
+pub fn spoiled(seed: u64, size: Int, slips: Int) -> List<Text> {
+  var rows = sentence(seed, size).lines.map(line => line.words().map(field => "{field}"))
+  var rng = random.stream(seed, slips)
+  for _ in 0..slips {
+    at = rng.below(rows.size)
+    match rng.below(3) {
+      0 => rows[at][1] = roles[rng.below(roles.size)]
+      1 => rows[at] = rows[at][..2] + [rows[rng.below(rows.size)][0]]
+      else => {
+        row = rows.remove(at)
+        rows.insert(rng.below(rows.size + 1), row)
+      }
+    }
+  }
+
+  rows.map(row => row.join(" "))
+}
+
+// One line of marks. `owner` is the index of another.
+pub data Mark { word: Text, role: Text, owner: Int? }
+
+// Reads lines in which every word is different, and is named just as it's written.
+pub fn marks_in(lines: [Text]) -> List<Mark> {
+  rows = lines.map(line => line.words().list())
+  rows.map(row => Mark {
+    word: row[0],
+    role: row[1],
+    owner: row.get(2)
+      .map(name => rows.find_where(other => other[0] == name) else panic("no {name}")),
+  })
+}
+
 pub const roles: List<Text> = [
   "verb", "subject", "object", "complement", "object-complement", "indirect-object", "appositive",
   "adjective", "preposition", "participle", "infinitive", "marker", "adjective-clause",

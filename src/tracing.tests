@@ -358,9 +358,7 @@ fn Tracer.slant(edit self, top: Point) -> Hanger {
   if not place.words.is_empty() and lines.last() is some((at, line)) and at == foot {
     [:place(Place { words: [], hangers, introduction: [], anchor: none })] =
       line else panic("the foot at {at} holds more than hangers")
-
-    // The picture doesn't show how those on hooks and those at the foot were interleaved.
-    place.hangers = (place.hangers + hangers).sorted_by(hanger => a_word_on(hanger.shape))
+    place.hangers = interleaved(place.hangers, hangers)
     _ = lines.pop()
   }
 
@@ -372,6 +370,18 @@ fn Tracer.slant(edit self, top: Point) -> Hanger {
   }
 
   Hanger { conjunction, shape }
+}
+
+// The picture doesn't show which hooks came between the hangers at a slant's foot, so the words'
+// order decides.
+fn interleaved(on_hooks: [Hanger], on_foot: [Hanger]) -> List<Hanger> {
+  var all = copy on_foot
+  for hooked in on_hooks {
+    at = all.find_where(it => not it.is_tied() and a_word_on(it.shape) > a_word_on(hooked.shape))
+    all.insert(at else all.size, hooked)
+  }
+
+  all
 }
 
 fn a_word_on(shape: Shape) -> WordId {
