@@ -88,20 +88,41 @@ fn Sample.add(edit self, role: Str, owner: Str) -> Text {
 
 fn Sample.add_clause(edit self, role: Str, owner: Str, is_joined: Bool) {
   first = @new_word()
+  var conjunctions = List<Text>()
+  for _ in 1..@how_many() { conjunctions.push(@new_word()) }
+
   if is_joined { _ = @add("conjunction", first) }
-  if role != "verb" and @chance(60) { _ = @add("subordinator", first) }
-  if @chance(20) { @add_nouns("object-complement", first) }
+  if role != "verb" and @chance(if role == "adjective-clause" { 20 } else { 60 }) {
+    _ = @add("subordinator", first)
+  }
+
+  if @chance(40) {
+    @add_opening(@rng.choice([first] + conjunctions) else panic("there's a verb"))
+  }
+
+  is_inverted = @chance(10)
+  if is_inverted { @mark(first, role, owner) }
   @add_nouns("subject", first)
-  @mark(first, role, owner)
+  if not is_inverted { @mark(first, role, owner) }
   @add_rest_of_verb(first)
-  for _ in 1..@how_many() {
+  for conjunction in conjunctions {
     verb = @new_word()
-    conjunction = @add("conjunction", verb)
+    @mark(conjunction, "conjunction", verb)
     @verb_conjunctions.push(conjunction)
     while @chance(30) { _ = @add("helper", conjunction) }
     @mark(verb, role, owner)
     @add_rest_of_verb(verb)
     if @chance(40) { @add_rest_of_verb(conjunction) }
+  }
+}
+
+// Adds what comes before a subject, as "which" does in "which I read".
+fn Sample.add_opening(edit self, verb: Str) {
+  match @rng.below(5) {
+    0 => @add_nouns("object", verb)
+    1 => @add_nouns("complement", verb)
+    2 => @add_describers(verb)
+    else => @add_nouns("object-complement", verb)
   }
 }
 
@@ -123,6 +144,7 @@ fn Sample.add_nouns(edit self, slot: Str, owner: Str) {
 
     noun = @new_word()
     if index > 0 and @chance(70) { @add_describers(@add("conjunction", noun)) }
+    if @chance(20) { _ = @add("article", noun) }
     if has_form {
       @add_verb_form(noun, if @chance(50) { "{slot}-gerund" } else { "{slot}-infinitive" }, owner)
     } else {
