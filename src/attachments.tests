@@ -23,7 +23,7 @@ fn ids_of(marks: [Mark]) -> Words { List.filled_by(marks.size, id => id) }
 pub fn check(drawing: Figure, marks: [Mark]) {
   var reader = Reader { marks }
   roots = ids_of(marks).filter(id => marks[id].owner is none)
-  for line in tracing.plan_of(drawing, roots) {
+  for line in tracing.trace_figure(drawing, roots).lines {
     if line.has(:divider(:crossing)) {
       verbs = reader.clause(line, position("verb", []), none)
       _ = reader.group(verb_place(line).introduction, position("conjunction", verbs[..1]))

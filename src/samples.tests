@@ -5,6 +5,7 @@ pub type Sample {
   rng: random.Rng,
   budget: Int,
   made: Int = 0,
+  suffix: Text = "",  // tells apart the words of phrases that are otherwise alike
   pub lines: List<Text> = [],
   pub verb_conjunctions: List<Text> = [],  // those that join the verbs of one clause
 }
@@ -18,6 +19,23 @@ pub fn sentence(seed: u64, size: Int) -> Sample {
   }
 
   sample
+}
+
+// Returns a clause whose subject, object and complement are all raised. At least one of them is a
+// fork whose middle branch runs straight on. `size` is for each raised phrase.
+pub fn stilts_and_level_branch(seed: u64, size: Int) -> List<Text> {
+  var sample = Sample { rng: random.new(seed), budget: 0, lines: ["is verb"] }
+  forked = sample.rng.below(3)
+  for index, slot in ["subject", "object", "complement"] {
+    sample.budget = sample.made + size
+    if index == forked or sample.chance(20) {
+      sample.add_three_alike(slot, "is", has_form: true)
+    } else {
+      sample.add_noun(slot, "is", is_later: false, has_form: true)
+    }
+  }
+
+  sample.lines
 }
 
 // Returns a sentence's marks after that many slips, each of which changes a role, changes an owner
@@ -71,7 +89,7 @@ fn Sample.how_many(edit self) -> Int {
 fn Sample.new_word(edit self) -> Text {
   @made += 1
   length = if @rng.below(10) == 0 { @rng.below(20) } else { @rng.below(4) }
-  spelling = "w{@made}{"n".repeat(length)}"
+  spelling = "w{@made}{"n".repeat(length)}{@suffix}"
   if @rng.below(10) == 0 { "({spelling})" } else { spelling }
 }
 
@@ -135,23 +153,42 @@ fn Sample.add_rest_of_verb(edit self, verb: Str) {
 }
 
 fn Sample.add_nouns(edit self, slot: Str, owner: Str) {
-  for index in 0..@how_many() {
-    has_form = slot != "address" and @chance(25)
-    if has_form and @chance(40) {
-      @add_clause("{slot}-clause", owner, is_joined: index > 0)
-      continue
-    }
+  can_raise = slot != "address"
+  if @chance(3) {
+    return @add_three_alike(slot, owner, has_form: can_raise and @chance(50))
+  }
 
-    noun = @new_word()
-    if index > 0 and @chance(70) { @add_describers(@add("conjunction", noun)) }
-    if @chance(20) { _ = @add("article", noun) }
-    if has_form {
-      @add_verb_form(noun, if @chance(50) { "{slot}-gerund" } else { "{slot}-infinitive" }, owner)
-    } else {
-      @mark(noun, slot, owner)
-      @add_describers(noun)
-      if @chance(10) { @add_nouns("appositive", noun) }
-    }
+  for index in 0..@how_many() {
+    @add_noun(slot, owner, is_later: index > 0, has_form: can_raise and @chance(25))
+  }
+}
+
+// The branches of their fork are evenly spaced, so the middle one runs straight on from the stem.
+fn Sample.add_three_alike(edit self, slot: Str, owner: Str, has_form: Bool) {
+  (rng, made, suffix) = (@rng, @made, @suffix)
+  for letter in ["a", "b", "c"] {
+    (@rng, @made, @suffix) = (rng, made, suffix + letter)
+    @add_noun(slot, owner, is_later: false, has_form)
+  }
+
+  @made += 2 * (@made - made)
+  @suffix = suffix
+}
+
+fn Sample.add_noun(edit self, slot: Str, owner: Str, is_later: Bool, has_form: Bool) {
+  if has_form and @chance(40) {
+    return @add_clause("{slot}-clause", owner, is_joined: is_later)
+  }
+
+  noun = @new_word()
+  if is_later and @chance(70) { @add_describers(@add("conjunction", noun)) }
+  if @chance(20) { _ = @add("article", noun) }
+  if has_form {
+    @add_verb_form(noun, if @chance(50) { "{slot}-gerund" } else { "{slot}-infinitive" }, owner)
+  } else {
+    @mark(noun, slot, owner)
+    @add_describers(noun)
+    if @chance(10) { @add_nouns("appositive", noun) }
   }
 }
 

@@ -2,7 +2,7 @@
 // shares no code with the layout. Each stroke and word is rubbed out as it's read, so it panics at
 // one that's missing, and at one that's left over.
 import ./figure { Figure, Label, Pen }
-import ./geometry { Outline, Point, point }
+import ./geometry { Outline, Point, Span, point }
 import ./plan { Anchor, Branch, Divider, Hanger, Line, Link, Place, Shape, Words }
 import ./sentence { WordId }
 
@@ -37,16 +37,28 @@ fn is_between(place: Point, from: Point, to: Point) -> Bool {
 // The points where a fork opens and closes, and where each branch meets its dashed line.
 type Fork { opening: Point?, closing: Point?, branches: List<(Point, Words)> }
 
+// A level line, which is known by its start. A branch that runs straight on from a fork's stem is
+// part of the stem's line.
+pub data Level { start: Point, is_branch: Bool = false }
+
+// `reach` is how far left and right it goes, with all that's on it or hangs from that.
+pub data Stilt { level: Level, reach: Span }
+
+pub data Tracing { lines: List<Line>, stilts: List<Stilt> }
+
 type Tracer {
   arms: Map<(Point, Heading, Pen), Point>,  // from each end or junction to the next
   labels: List<Label>,
   forks: List<Fork> = [],
   anchors: List<(Point, Anchor)> = [],  // the ends of posts and links whose lines aren't read yet
   ties: Map<Point, Words> = Map(),      // the right ends of ties whose hangers aren't read yet
+  stilts: List<Stilt> = [],
+  // how far left and right each thing went, in the order they were read
+  rubbed_out: List<Span> = [],
 }
 
 // `roots` has a word from each of the figure's separate lines, in the order to read them.
-pub fn plan_of(drawing: Figure, roots: [WordId]) -> List<Line> {
+pub fn trace_figure(drawing: Figure, roots: [WordId]) -> Tracing {
   var tracer = Tracer.of(drawing), lines = List<Line>()
   tracer.take_fork_frames()
   for root in roots {
@@ -58,7 +70,7 @@ pub fn plan_of(drawing: Figure, roots: [WordId]) -> List<Line> {
   if tracer.labels.first() is some(label) { panic("a stray word: {label}") }
   if not tracer.anchors.is_empty() { panic("a post or a link misses its line: {tracer.anchors}") }
   if not tracer.ties.is_empty() { panic("a tie misses its hanger: {tracer.ties}") }
-  lines
+  Tracing { lines, stilts: tracer.stilts }
 }
 
 fn Tracer.of(drawing: Figure) -> Tracer {
@@ -84,6 +96,7 @@ fn Tracer.has(self, at: Point, heading: Heading, pen: Pen = :solid) -> Bool {
 fn Tracer.step(edit self, at: Point, heading: Heading, pen: Pen = :solid) -> Point {
   next = @arms.swap_remove((at, heading, pen)) else panic("no {pen} stroke goes {heading} at {at}")
   _ = @arms.swap_remove((next, heading_of(next, at), pen))
+  @rubbed_out.push(Span { low: min(at.x, next.x), high: max(at.x, next.x) })
   next
 }
 
@@ -107,6 +120,7 @@ fn Tracer.words(edit self, from: Point, to: Point) -> Words {
   })
 
   @labels.retain(label => not found.has(label))
+  @rubbed_out += found.map(label => label.outline().x)
   found
     .sorted_by(label => label.start.x * label.direction.dx + label.start.y * label.direction.dy)
     .map(label => label.word)
@@ -193,20 +207,24 @@ fn Tracer.start_of_trunk(self, place: Point) -> Point {
   @start_of(fork.opening else fork.closing else panic("a fork has a point"))
 }
 
-fn Tracer.branches(edit self, fork: Fork) -> List<Branch> {
+fn Tracer.branches(edit self, fork: Fork, stem: Level) -> List<Branch> {
   var branches = List<Branch>()
   for (at, conjunction) in fork.branches {
-    branches.push(Branch { conjunction, line: @line(@start_of(at), fork.closing) })
+    start = @start_of(at)
+    level = if at.y == stem.start.y { Level { ..stem, is_branch: true } } else { Level { start } }
+    branches.push(Branch { conjunction, line: @line_on(level, start, fork.closing) })
   }
 
   branches
 }
 
-// Reads a level line from its start to its end, or to `limit`.
-fn Tracer.line(edit self, start: Point, limit: Point? = none) -> Line {
+fn Tracer.line(edit self, start: Point) -> Line { @line_on(Level { start }, start, none) }
+
+// Reads a level line from `start` to its end, or to `limit`.
+fn Tracer.line_on(edit self, level: Level, start: Point, limit: Point?) -> Line {
   var line: Line = [], at = start, has_stem = false
   if @forks.first_where(it => it.closing == start) is some(fork) {
-    line.push(:fork(@branches(fork)))
+    line.push(:fork(@branches(fork, level)))
     has_stem = true
   } else if @has(start, :up) {
     corner = @step(start, :up)
@@ -218,9 +236,9 @@ fn Tracer.line(edit self, start: Point, limit: Point? = none) -> Line {
   loop {
     stops = @run(at, :right, limit)
     fork = @forks.first_where(it => it.opening == last_of(stops))
-    line += @items(stops, starts_with_stem: has_stem, ends_with_stem: fork is not none)
+    line += @items(level, stops, starts_with_stem: has_stem, ends_with_stem: fork is not none)
     some(opened) = fork else return line
-    line.push(:fork(@branches(opened)))
+    line.push(:fork(@branches(opened, level)))
     at = opened.closing else return line
     has_stem = false
   }
@@ -228,12 +246,18 @@ fn Tracer.line(edit self, start: Point, limit: Point? = none) -> Line {
 
 // Reads an unbroken length of level line. A stretch with nothing on it is a place only if it's a
 // fork's stem.
-fn Tracer.items(edit self, stops: [Point], starts_with_stem: Bool, ends_with_stem: Bool) -> Line {
+fn Tracer.items(
+  edit self,
+  level: Level,
+  stops: [Point],
+  starts_with_stem: Bool,
+  ends_with_stem: Bool,
+) -> Line {
   signs = @take_equals_signs(stops[0], last_of(stops))
   var line: Line = [], from = stops[0], hangers = List<Hanger>()
   for at in (signs + stops).sorted_by(it => it.x) {
     if @hanger(at) is some(hanger) { hangers.push(hanger) }
-    item = if signs.has(at) { :divider(:equals) } else { @item_on(at) else continue }
+    item = if signs.has(at) { :divider(:equals) } else { @item_on(level, at) else continue }
     place = @place(from, at, replace(edit hangers, []))
     if place != Place {} or (starts_with_stem and line.is_empty()) { line.push(:place(place)) }
     line.push(item)
@@ -269,15 +293,8 @@ fn Tracer.take_equals_signs(edit self, from: Point, to: Point) -> List<Point> {
 }
 
 // Reads the divider or the stilt that stands at a point of a level line.
-fn Tracer.item_on(edit self, at: Point) -> plan.Item? {
-  if @has(at, :up_right) {
-    apex = @step(at, :up_right)
-    if @step(apex, :down_right).y != at.y { panic("the stilt at {at} has a short foot") }
-    top = last_of(@run(apex, :up))
-    @anchors.push((top, :post))
-    return :stilt(@line(@start_of(top)))
-  }
-
+fn Tracer.item_on(edit self, level: Level, at: Point) -> plan.Item? {
+  if @has(at, :up_right) { return :stilt(@stilt(level, at)) }
   if @has(at, :up_left) {
     _ = @step(at, :up_left)
     return :divider(:leaning)
@@ -288,6 +305,20 @@ fn Tracer.item_on(edit self, at: Point) -> plan.Item? {
   if not @has(at, :down) { return :divider(:upright) }
   _ = @step(at, :down)
   :divider(:crossing)
+}
+
+fn Tracer.stilt(edit self, level: Level, left_foot: Point) -> Line {
+  first = @rubbed_out.size
+  apex = @step(left_foot, :up_right)
+  if @step(apex, :down_right).y != left_foot.y { panic("the stilt at {apex} has a short foot") }
+  top = last_of(@run(apex, :up))
+  @anchors.push((top, :post))
+  line = @line(@start_of(top))
+
+  var reach = @rubbed_out[first]
+  for span in @rubbed_out[first..] { reach = reach.union(span) }
+  @stilts.push(Stilt { level, reach })
+  line
 }
 
 fn Tracer.place(edit self, from: Point, to: Point, take hangers: List<Hanger>) -> Place {
