@@ -5,7 +5,7 @@ import ./geometry { Outline, Point, covers }
 pub fn is_clear(drawing: Figure) -> Bool {
   boxes = drawing.labels.map(label => label.outline())
   lines = drawing.strokes.map(stroke => stroke.outline())
-  boxes_are_clear(boxes, lines) and strokes_only_meet(drawing.strokes)
+  boxes_are_clear(boxes, lines) and meet_only_at_joints(drawing.strokes, lines, drawing.joints)
 }
 
 spec fn share_no_point(a: Outline, b: Outline) -> Bool {
@@ -33,31 +33,22 @@ fn boxes_are_clear(boxes: [Outline], lines: [Outline]) -> Bool {
   true
 }
 
-// One stroke may end on another, but they may not cross or run along each other.
-fn strokes_only_meet(strokes: [Stroke]) -> Bool {
-  for i, a in strokes {
-    if strokes[..i].any(b => cross(a, b) or run_together(a, b)) { return false }
+// `lines` has each stroke's outline.
+fn meet_only_at_joints(strokes: [Stroke], lines: [Outline], joints: [Point]) -> Bool {
+  for i, line in lines {
+    for j, other in lines[..i] {
+      if not line.is_apart_from(other) and not are_joined(strokes[i], strokes[j], joints) {
+        return false
+      }
+    }
   }
 
   true
 }
 
-// Returns -1 or 1 for the side of the stroke's line that `place` is on, or 0 if it's on the line.
-fn side(stroke: Stroke, place: Point) -> Int {
-  // The products don't fit an Int on a page that's a few billion pixels wide.
-  one_way = i128(stroke.to.x - stroke.from.x) * (place.y - stroke.from.y)
-  other_way = i128(stroke.to.y - stroke.from.y) * (place.x - stroke.from.x)
-  if one_way == other_way { 0 } else if one_way > other_way { 1 } else { -1 }
-}
-
-fn cross(a: Stroke, b: Stroke) -> Bool {
-  side(a, b.from) * side(a, b.to) < 0 and side(b, a.from) * side(b, a.to) < 0
-}
-
-fn run_together(a: Stroke, b: Stroke) -> Bool {
-  if side(a, b.from) != 0 or side(a, b.to) != 0 { return false }
-  first = a.outline()
-  second = b.outline()
-  max(first.x.low, second.x.low) < min(first.x.high, second.x.high)
-    or max(first.y.low, second.y.low) < min(first.y.high, second.y.high)
+// One has to end on the other at a joint. Even there, they may not cross or run along each other.
+fn are_joined(a: Stroke, b: Stroke, joints: [Point]) -> Bool {
+  [a.from, a.to, b.from, b.to].any(
+    end => a.outline().meets_only_at(b.outline(), end) and joints.has(end)
+  )
 }

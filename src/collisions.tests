@@ -9,15 +9,60 @@ fn box(x: Int, y: Int, direction: Direction) -> Label {
   Label { word: 0, start: point(x, y), direction, steps: 50 }
 }
 
-test "strokes may meet" {
-  other = each(line(50, 0, 90, 40), line(100, 0, 200, 0), line(0, 1, 100, 1), line(0, -9, 0, 9))
-  expect is_clear(Figure { strokes: [line(0, 0, 100, 0), other] })
+test "strokes may meet at a joint, and nowhere else" {
+  (other, joint) = each(
+    (line(50, 0, 90, 40), point(50, 0)),
+    (line(100, 0, 200, 0), point(100, 0)),
+    (line(0, -9, 0, 9), point(0, 0)),
+  )
+  strokes = [line(0, 0, 100, 0), other]
+  expect is_clear(Figure { strokes, joints: [joint] })
+  expect not is_clear(Figure { strokes })
+  expect not is_clear(Figure { strokes, joints: [other.to, joint.moved(1, 0)] })
 }
 
-test "strokes may not cross or overlap" {
+expect is_clear(Figure { strokes: [line(0, 0, 100, 0), line(0, 1, 100, 1)] })
+
+test "strokes may not cross or overlap, even at a joint" {
+  joints = [point(50, 0), point(99, 0), point(100, 0), point(0, 5), point(0, 9)]
   other = each(line(50, -1, 50, 1), line(40, -10, 60, 10), line(200, 0, 99, 0))
-  expect not is_clear(Figure { strokes: [line(0, 0, 100, 0), other] })
-  expect not is_clear(Figure { strokes: [line(0, 0, 0, 20), line(0, 5, 0, 9)] })
+  expect not is_clear(Figure { strokes: [line(0, 0, 100, 0), other], joints })
+  expect not is_clear(Figure { strokes: [line(0, 0, 0, 20), line(0, 5, 0, 9)], joints })
+}
+
+// Every point of a stroke, in half pixels.
+fn half_points(stroke: Stroke) -> List<Point> {
+  (dx, dy) = (stroke.to.x - stroke.from.x, stroke.to.y - stroke.from.y)
+  List.filled_by(
+    2 * max(dx.abs(), dy.abs()) + 1,
+    i => point(2 * stroke.from.x + i * dx.sign(), 2 * stroke.from.y + i * dy.sign()),
+  )
+}
+
+test "every pair of short strokes is judged as their points would be" {
+  var strokes = List<Stroke>(), grid = List<Point>()
+  for x in 0..4 {
+    for y in 0..4 { grid.push(point(x, y)) }
+  }
+
+  for from in grid {
+    for to in grid {
+      (dx, dy) = (to.x - from.x, to.y - from.y)
+      if from != to and (dx * dy == 0 or dx.abs() == dy.abs()) {
+        strokes.push(line(from.x, from.y, to.x, to.y))
+      }
+    }
+  }
+
+  for a in strokes {
+    for b in strokes {
+      common = half_points(a).filter(place => half_points(b).has(place))
+      ends = [a.from, a.to, b.from, b.to].map(end => point(2 * end.x, 2 * end.y))
+      expect is_clear(Figure { strokes: [a, b] }) == common.is_empty()
+      expect is_clear(Figure { strokes: [a, b], joints: grid })
+        == (common.size <= 1 and common.all(place => ends.has(place)))
+    }
+  }
 }
 
 test "a word is clear of its own line, but not of one through it" {

@@ -277,3 +277,11 @@ test "spoiled marks that are drawn at all are drawn as they say" (seed: u64) {
     check_attachments(samples.spoiled(seed, 12, count)) catch sentence.Mistake(_) {}
   }
 }
+
+// A spare joint would be a place where the check let strokes touch by accident.
+test "strokes really meet at every joint" (seed: u64) {
+  drawing = of(samples.sentence(seed, 60).lines.join("\n")).figure
+  for joint in drawing.joints {
+    expect drawing.strokes.count(stroke => passes_through(stroke, joint)) >= 2
+  }
+}

@@ -55,12 +55,26 @@ pub fn Stroke.outline(self) -> Outline { Outline.at(@from).union(Outline.at(@to)
 
 // A figure is drawn around its origin, which is where it's attached to a larger one. If it has a
 // `loose_end`, that's the end of a stroke by which it has yet to be attached.
-pub data Figure { strokes: List<Stroke> = [], labels: List<Label> = [], loose_end: Point? = none }
+pub data Figure {
+  strokes: List<Stroke> = [],
+  labels: List<Label> = [],
+  joints: List<Point> = [],  // the only places where its strokes may meet
+  loose_end: Point? = none,
+}
 
 pub const origin = point(0, 0)
 
 pub fn Figure.draw(edit self, from: Point, to: Point, pen: Pen = :solid) {
   if from != to { @strokes.push(Stroke { from, to, pen }) }
+}
+
+// Says that strokes are meant to meet there.
+pub fn Figure.join(edit self, place: Point) { @joints.push(place) }
+
+// Draws a stroke that meets another at each end.
+pub fn Figure.connect(edit self, from: Point, to: Point, pen: Pen = :solid) {
+  @draw(from, to, pen)
+  @joints.extend([from, to])
 }
 
 // Adds `other`, with its origin at `place`.
@@ -76,7 +90,14 @@ pub fn Figure.add(edit self, other: Figure, place: Point) {
     @labels.push(Label { ..label, start: label.start.moved(place.x, place.y) })
   }
 
+  for joint in other.joints { @join(joint.moved(place.x, place.y)) }
   if other.loose_end is some(end) { @loose_end = end.moved(place.x, place.y) }
+}
+
+// Adds `other`, with its origin joined on at `place`.
+pub fn Figure.attach(edit self, other: Figure, place: Point) {
+  @add(other, place)
+  @join(place)
 }
 
 pub fn Figure.moved(self, dx: Int, dy: Int) -> Figure {

@@ -44,9 +44,15 @@ fn Layout.fork_cell(self, branches: [Branch], ends: Ends) -> Cell {
     y = tine.start.y - half
     start = point(left + tine.start.x, y)
     body.add(tine.row.figure, start)
-    body.draw(point(if ends.left { y.abs() } else { 0 }, y), start)
+    if ends.left {
+      body.connect(point(y.abs(), y), start)
+    } else if start.x > 0 {
+      body.draw(point(0, y), start)
+      body.join(start)
+    }
+
     if ends.right {
-      body.draw(start.moved(tine.row.width, 0), point(width - y.abs(), y))
+      body.connect(start.moved(tine.row.width, 0), point(width - y.abs(), y))
     }
 
     // A branch that's level with the fork's point is one line with its stem.
@@ -63,8 +69,8 @@ fn Layout.fork_cell(self, branches: [Branch], ends: Ends) -> Cell {
   }
 
   for y in [-half, half] {
-    if ends.left { body.draw(origin, point(half, y)) }
-    if ends.right { body.draw(point(right, y), point(width, 0)) }
+    if ends.left { body.connect(origin, point(half, y)) }
+    if ends.right { body.connect(point(right, y), point(width, 0)) }
   }
 
   Cell { body, width, replaces_line: true, raised }

@@ -23,6 +23,9 @@ pub fn Span.union(self, other: Span) -> Span {
 
 fn Span.is_apart_from(self, other: Span) -> Bool { @high < other.low or other.high < @low }
 
+// Whether they have no more than one number in common.
+fn Span.only_touches(self, other: Span) -> Bool { min(@high, other.high) <= max(@low, other.low) }
+
 // The points whose x, y, x + y and x - y are all within these spans.
 pub data Outline { x: Span, y: Span, sum: Span, difference: Span }
 
@@ -31,6 +34,14 @@ pub spec fn covers(outline: Outline, x: Int, y: Int) -> Bool {
     and outline.y.low <= y <= outline.y.high
     and outline.sum.low <= x + y <= outline.sum.high
     and outline.difference.low <= x - y <= outline.difference.high
+}
+
+// The same, in half pixels. Two slanting lines can cross between whole ones.
+pub spec fn covers_halves(outline: Outline, x: Int, y: Int) -> Bool {
+  2 * outline.x.low <= x <= 2 * outline.x.high
+    and 2 * outline.y.low <= y <= 2 * outline.y.high
+    and 2 * outline.sum.low <= x + y <= 2 * outline.sum.high
+    and 2 * outline.difference.low <= x - y <= 2 * outline.difference.high
 }
 
 pub fn Outline.at(place: Point) -> Outline {
@@ -67,6 +78,28 @@ pub fn Outline.is_apart_from(self, other: Outline) -> Bool {
     or @y.is_apart_from(other.y)
     or @sum.is_apart_from(other.sum)
     or @difference.is_apart_from(other.difference)
+}
+
+// Whether `place` is the one point that they have in common.
+pub fn Outline.meets_only_at(self, other: Outline, place: Point) -> Bool {
+  claim if result {
+    every x: Int, y: Int {
+      (covers_halves(self, x, y) and covers_halves(other, x, y))
+        == (x == 2 * place.x and y == 2 * place.y)
+    }
+  }
+
+  // Any two of the four measures fix a point.
+  fixed = [
+    @x.only_touches(other.x),
+    @y.only_touches(other.y),
+    @sum.only_touches(other.sum),
+    @difference.only_touches(other.difference),
+  ]
+  spot = Outline.at(place)
+  fixed.count(is_fixed => is_fixed) >= 2
+    and not @is_apart_from(spot)
+    and not other.is_apart_from(spot)
 }
 
 // The space that sliding leaves between neighbors, measured sideways.

@@ -19,6 +19,7 @@ fn Hung.lower(edit self, steps: Int) {
   end = @direction.step(origin, steps)
   @figure = @figure.moved(end.x, end.y)
   @figure.draw(origin, end, if @link_depth is none { :solid } else { :dashed })
+  @figure.join(end)
   @link_depth = @link_depth.map(depth => depth + steps)
 }
 
@@ -39,7 +40,7 @@ fn Hung.tie_room(self) -> Int {
 
 // A slant leans over the tie's right end, so the words keep to the left of its top.
 fn add_tie(edit drawing: Figure, words: Writing, left: Point, right: Point) {
-  drawing.draw(left, right, :dashed)
+  drawing.connect(left, right, :dashed)
   drawing.add(words.figure, left.moved((right.x - tie_depth - left.x - words.steps) / 2, 0))
 }
 
@@ -81,7 +82,7 @@ fn Layout.hang_clause(self, link: Link, words: Words, line: Line) -> Hung {
   if link is :stepped {
     tread = @shelf(words)
     drawing.draw(origin, point(0, tie_depth), :dashed)
-    drawing.add(tread.figure, point(0, tie_depth))
+    drawing.attach(tread.figure, point(0, tie_depth))
     end = point(tread.steps, tie_depth)
   } else {
     writing = @write(words, direction)
@@ -90,7 +91,7 @@ fn Layout.hang_clause(self, link: Link, words: Words, line: Line) -> Hung {
     drawing.draw(origin, end, :dashed)
   }
 
-  drawing.add(@row(line, Ends {}).figure.by_loose_end(), end)
+  drawing.attach(@row(line, Ends {}).figure.by_loose_end(), end)
   Hung { figure: drawing, direction, link_depth: end.y }
 }
 
@@ -111,7 +112,7 @@ fn Layout.slant_parts(self, place: Place) -> SlantParts {
       joint = (drawing.bounds().sum.high + gap - hooked.bounds().sum.low).ceil_div(2)
     }
 
-    drawing.add(hooked, point(joint, joint))
+    drawing.attach(hooked, point(joint, joint))
   }
 
   writing = @write(place.words, :slant)
@@ -135,7 +136,7 @@ fn fits_hook(hanger: Hanger) -> Bool {
 fn hook(load: Figure) -> Figure {
   steps = (load.bounds().difference.high + gap).ceil_div(2)
   var drawing = load.moved(-steps, steps)
-  drawing.draw(origin, point(-steps, steps))
+  drawing.connect(origin, point(-steps, steps))
   drawing
 }
 
@@ -164,5 +165,5 @@ fn Layout.phrase(self, place: Place, line: Line, tail: Int) -> Figure {
 fn branch_off(edit drawing: Figure, row: Figure, depth: Int) {
   x = drawing.room_for(row.moved(0, depth), depth)
   drawing.add(row, point(x, depth))
-  drawing.draw(point(depth, depth), point(x, depth))
+  drawing.connect(point(depth, depth), point(x, depth))
 }

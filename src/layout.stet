@@ -133,7 +133,7 @@ fn settle_heights(edit cells: List<Cell>) {
       }
       some(:link(link)) => {
         end = direction_of(link).step(cell.top, top - clause_clearance - cell.top.y)
-        cell.body.draw(end, cell.top, :dashed)
+        point_at(edit cell.body, end, cell.top)
         cell.body.loose_end = end
       }
       none => {}
@@ -147,7 +147,7 @@ fn add_cell(edit drawing: Figure, cell: Cell, start: Int) -> Int {
   for index, hung in cell.hangers {
     least = max(start + hanger_inset, last_joint + hung.tie_room())
     joint = drawing.room_for(hung.figure, least)
-    drawing.add(hung.figure, point(joint, 0))
+    drawing.attach(hung.figure, point(joint, 0))
     if hung.tie is some(words) {
       left = cell.hangers[index - 1].direction.step(point(last_joint, 0), tie_depth)
       add_tie(edit drawing, words, left, hung.direction.step(point(joint, 0), tie_depth))
@@ -183,10 +183,17 @@ fn Layout.place_cell(self, place: Place) -> Cell {
   if not place.introduction.is_empty() {
     shelf = @shelf(place.introduction)
     body.add(shelf.figure, point(top.x - shelf.steps / 2, -introduction_height))
-    body.draw(point(top.x, -introduction_height), top, :dashed)
+    body.join(point(top.x, -introduction_height))
+    point_at(edit body, point(top.x, -introduction_height), top)
   }
 
   Cell { body, width, hangers: @hang_all(place.hangers), anchor: place.anchor, top }
+}
+
+// Draws a dashed line down to the top of a place, which is on its line if it has no words.
+fn point_at(edit body: Figure, from: Point, top: Point) {
+  body.draw(from, top, :dashed)
+  if top.y == 0 { body.join(top) }
 }
 
 // Draws words on a level line of their own.
@@ -203,7 +210,7 @@ fn Layout.stilt_cell(self, line: Line) -> Cell {
   middle = padding + stilt_foot
   var body = @row(line, Ends {}).figure.by_loose_end().moved(middle, -stilt_foot)
   for x in [middle - stilt_foot, middle + stilt_foot] {
-    body.draw(point(middle, -stilt_foot), point(x, 0))
+    body.connect(point(middle, -stilt_foot), point(x, 0))
   }
 
   Cell { body, width: 2 * middle, raised: body.bounds().x }
@@ -212,7 +219,7 @@ fn Layout.stilt_cell(self, line: Line) -> Cell {
 fn Layout.step_cell(self, words: Words) -> Cell {
   tread = @shelf(words)
   var body = tread.figure.moved(0, -step_height)
-  body.draw(point(tread.steps, -step_height), point(tread.steps, 0))
+  body.connect(point(tread.steps, -step_height), point(tread.steps, 0))
   Cell { body, width: tread.steps, replaces_line: true }
 }
 
@@ -221,6 +228,7 @@ fn Layout.ramp_cell(self, words: Words) -> Cell {
   steps = writing.steps + 2 * padding
   var body = writing.figure.moved(padding, padding - steps)
   body.draw(point(0, -steps), point(steps + slant_tail, slant_tail))
+  body.join(point(steps, 0))
   Cell { body, width: steps, replaces_line: true }
 }
 
@@ -237,6 +245,7 @@ fn divider_cell(divider: Divider) -> Cell {
     :equals => for y in [-12, -19] { body.draw(point(0, y), point(12, y)) }
   }
 
+  if divider is not :equals { body.join(origin) }
   Cell { body, width: body.bounds().x.high }
 }
 
@@ -245,6 +254,6 @@ fn Layout.dashed_line(self, words: Words, direction: Direction, steps: Int) -> F
   writing = @write(words, direction)
   var drawing = Figure {}
   drawing.add(writing.figure, direction.step(origin, (steps - writing.steps) / 2))
-  drawing.draw(origin, direction.step(origin, steps), :dashed)
+  drawing.connect(origin, direction.step(origin, steps), :dashed)
   drawing
 }
