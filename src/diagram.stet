@@ -7,10 +7,14 @@ import ./sentence
 import ./word { Word }
 
 pub type Diagram { pub readonly words: List<Word>, pub readonly figure: Figure }
-  claim has_each_word_once(@figure.labels, @words.size)
-  claim collisions.is_clear(@figure)
+  claim @figure.labels.size == @words.size
+  claim every id in 0..@words.size { @figure.labels.count(label => label.word == id) == 1 }
+  claim collisions.words_are_apart(@figure.labels)
+  claim collisions.words_are_off_lines(@figure.labels, @figure.strokes)
+  claim collisions.lines_meet_at_joints(@figure.strokes, @figure.joints)
 
 fn has_each_word_once(labels: [Label], word_count: Int) -> Bool {
+  claim if result { labels.size == word_count }
   claim if result {
     every id in 0..word_count { labels.count(label => label.word == id) == 1 }
   }

@@ -1,10 +1,21 @@
 // A drawing that's made of straight strokes and the boxes that words go in.
-import ./geometry { Outline, Point, point }
+import ./geometry { Outline, Point, covers_halves, point }
 import ./sentence { WordId }
 
 pub type Pen = solid | dashed
 
 pub data Stroke { from: Point, to: Point, pen: Pen }
+
+// Whether a point, in half pixels, is on the stroke. One that's askew would count as wider than it
+// is.
+pub spec fn is_on(stroke: Stroke, x: Int, y: Int) -> Bool {
+  is_between(x, 2 * stroke.from.x, 2 * stroke.to.x)
+    and is_between(y, 2 * stroke.from.y, 2 * stroke.to.y)
+    and is_between(x + y, 2 * (stroke.from.x + stroke.from.y), 2 * (stroke.to.x + stroke.to.y))
+    and is_between(x - y, 2 * (stroke.from.x - stroke.from.y), 2 * (stroke.to.x - stroke.to.y))
+}
+
+spec fn is_between(value: Int, a: Int, b: Int) -> Bool { a <= value <= b or b <= value <= a }
 
 // The ways that words can run. A step is (dx, dy), and a word's box reaches from `near` to `far`
 // steps above its line. A diagonal step is longer, so both come to a box about 26 pixels tall.
@@ -27,6 +38,18 @@ pub fn Direction.steps_for(self, pixels: Int) -> Int {
 // A word's box. It stands on a line, from `start` onward.
 pub data Label { word: WordId, start: Point, direction: Direction, steps: Int }
 
+// Whether a point, in half pixels, is in the box or on its edge.
+pub spec fn is_in(label: Label, x: Int, y: Int) -> Bool {
+  right = x - 2 * label.start.x
+  down = y - 2 * label.start.y
+  match label.direction {
+    :level => 0 <= right <= 2 * label.steps and 6 <= -down <= 58
+    :slant => 0 <= right + down <= 4 * label.steps and 8 <= right - down <= 84
+    :down => 0 <= down <= 2 * label.steps and 6 <= right <= 58
+    :up => 0 <= -down <= 2 * label.steps and 6 <= -right <= 58
+  }
+}
+
 // The box's length in pixels, rounded down.
 pub fn Label.length(self) -> Int {
   if @direction is :slant { @steps * 1414 / 1000 } else { @steps }
@@ -47,11 +70,19 @@ fn Label.above(self, place: Point, steps: Int) -> Point {
 }
 
 pub fn Label.outline(self) -> Outline {
+  claim every x: Int, y: Int {
+    if is_in(self, x, y) { covers_halves(result, x, y) }
+  }
+
   [a, b, c, d] = @corners()
   Outline.at(a).union(Outline.at(b)).union(Outline.at(c)).union(Outline.at(d))
 }
 
-pub fn Stroke.outline(self) -> Outline { Outline.at(@from).union(Outline.at(@to)) }
+pub fn Stroke.outline(self) -> Outline {
+  claim every x: Int, y: Int { is_on(self, x, y) == covers_halves(result, x, y) }
+
+  Outline.at(@from).union(Outline.at(@to))
+}
 
 // A figure is drawn around its origin, which is where it's attached to a larger one. If it has a
 // `loose_end`, that's the end of a stroke by which it has yet to be attached.

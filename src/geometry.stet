@@ -74,6 +74,12 @@ pub fn Outline.is_apart_from(self, other: Outline) -> Bool {
     every x: Int, y: Int { not (covers(self, x, y) and covers(other, x, y)) }
   }
 
+  claim if result {
+    every x: Int, y: Int {
+      not (covers_halves(self, x, y) and covers_halves(other, x, y))
+    }
+  }
+
   @x.is_apart_from(other.x)
     or @y.is_apart_from(other.y)
     or @sum.is_apart_from(other.sum)
