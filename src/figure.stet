@@ -17,6 +17,10 @@ pub spec fn is_on(stroke: Stroke, x: Int, y: Int) -> Bool {
 
 spec fn is_between(value: Int, a: Int, b: Int) -> Bool { a <= value <= b or b <= value <= a }
 
+pub fn Stroke.moved(self, dx: Int, dy: Int) -> Stroke {
+  Stroke { ..self, from: @from.moved(dx, dy), to: @to.moved(dx, dy) }
+}
+
 // The ways that words can run. A step is (dx, dy), and a word's box reaches from `near` to `far`
 // steps above its line. A diagonal step is longer, so both come to a box about 26 pixels tall.
 pub table Direction | dx: Int | dy: Int | degrees: Int | near: Int | far: Int {
@@ -48,6 +52,10 @@ pub spec fn is_in(label: Label, x: Int, y: Int) -> Bool {
     :down => 0 <= down <= 2 * label.steps and 6 <= right <= 58
     :up => 0 <= -down <= 2 * label.steps and 6 <= -right <= 58
   }
+}
+
+pub fn Label.moved(self, dx: Int, dy: Int) -> Label {
+  Label { ..self, start: @start.moved(dx, dy) }
 }
 
 // The box's length in pixels, rounded down.
@@ -113,14 +121,8 @@ pub fn Figure.add(edit self, other: Figure, place: Point) {
   claim @labels.size == (old @labels).size + other.labels.size
   claim every i, label in other.labels { @labels[(old @labels).size + i].word == label.word }
 
-  for stroke in other.strokes {
-    @draw(stroke.from.moved(place.x, place.y), stroke.to.moved(place.x, place.y), stroke.pen)
-  }
-
-  for label in other.labels {
-    @labels.push(Label { ..label, start: label.start.moved(place.x, place.y) })
-  }
-
+  for stroke in other.strokes { @strokes.push(stroke.moved(place.x, place.y)) }
+  for label in other.labels { @labels.push(label.moved(place.x, place.y)) }
   for joint in other.joints { @join(joint.moved(place.x, place.y)) }
   if other.loose_end is some(end) { @loose_end = end.moved(place.x, place.y) }
 }
@@ -132,9 +134,12 @@ pub fn Figure.attach(edit self, other: Figure, place: Point) {
 }
 
 pub fn Figure.moved(self, dx: Int, dy: Int) -> Figure {
-  var moved = Figure {}
-  moved.add(self, point(dx, dy))
-  moved
+  Figure {
+    strokes: @strokes.map(stroke => stroke.moved(dx, dy)),
+    labels: @labels.map(label => label.moved(dx, dy)),
+    joints: @joints.map(joint => joint.moved(dx, dy)),
+    loose_end: @loose_end.map(end => end.moved(dx, dy)),
+  }
 }
 
 // Moves the figure so that its loose end is the origin.
@@ -147,10 +152,28 @@ pub fn Figure.outlines(self) -> List<Outline> {
   @strokes.map(stroke => stroke.outline()) + @labels.map(label => label.outline())
 }
 
+// A point in half pixels. Unlike an Int, it can be moved any distance.
+pub spec data Spot { x: Int, y: Int }
+
+pub spec fn is_around(outline: Outline, drawing: Figure) -> Bool {
+  every spot: Spot {
+    if has_spot(drawing, spot) { covers_halves(outline, spot.x, spot.y) }
+  }
+}
+
+pub spec fn has_spot(drawing: Figure, spot: Spot) -> Bool {
+  (any stroke in drawing.strokes { is_on(stroke, spot.x, spot.y) })
+    or any label in drawing.labels { is_in(label, spot.x, spot.y) }
+}
+
 // Returns an outline around the whole figure and its origin.
 pub fn Figure.bounds(self) -> Outline {
+  claim is_around(result, self)
+  claim covers_halves(result, 0, 0)
+
   var bounds = Outline.at(origin)
-  for outline in @outlines() { bounds = bounds.union(outline) }
+  for stroke in @strokes { bounds = bounds.union(stroke.outline()) }
+  for label in @labels { bounds = bounds.union(label.outline()) }
   bounds
 }
 

@@ -1,7 +1,7 @@
 // Puts a diagram on a page, as the finished copy or as the practice copy.
 import ./diagram { Diagram }
-import ./figure { Figure, Label, Stroke }
-import ./geometry { Point, point }
+import ./figure { Figure, Label, Spot, Stroke, has_spot, is_around, is_in, is_on }
+import ./geometry { Outline, Point, covers_halves, point }
 import ./lettering
 import ./word { Word }
 
@@ -49,32 +49,47 @@ pub fn copies(drawn: Diagram) -> Copies {
     result.finished.entries[i].label.word == label.word
   }
 
+  // What was checked is what's on the page, and all of it is inside the margins.
+  claim any dx: Int, dy: Int { is_moved_by(drawn.figure, result.practice, dx, dy) }
+  claim has_diagram_on_page(result.finished) and has_diagram_on_page(result.practice)
+
+  // So is the sentence, which is centered, and starts below the diagram.
+  claim every line in result.practice.caption {
+    lettering.printed_width(line.text) + 48 <= result.practice.width
+      and line.middle.x == result.practice.width / 2
+      and line.middle.y + 24 <= result.practice.height
+      and is_all_above(result.practice, line.middle.y - 32)
+  }
+
   bounds = drawn.figure.bounds()
   figure_width = bounds.x.high - bounds.x.low
   lines = wrap(word.as_written(drawn.words), max(caption_width, figure_width))
-  width = max(figure_width, lines.map(lettering.printed_width).max() else 0) + 2 * margin
-  placed = drawn.figure.moved((width - figure_width) / 2 - bounds.x.low, margin - bounds.y.low)
-
-  var caption = List<CaptionLine>(), y = margin + bounds.y.high - bounds.y.low + caption_gap
-  for text in lines {
-    y += caption_line_height
-    caption.push(CaptionLine { middle: point(width / 2, y), text })
-  }
+  width = max(figure_width, widest(lines)) + 2 * margin
+  dx = (width - figure_width) / 2 - bounds.x.low
+  dy = margin - bounds.y.low
+  placed = drawn.figure.moved(dx, dy)
+  caption_top = bounds.y.high + dy + caption_gap
 
   practice = Page {
     width,
-    height: y + margin,
+    height: caption_top + lines.size * caption_line_height + margin,
     strokes: placed.strokes,
     entries: placed.labels.map(label => Entry {
       label,
       content: blank_for(drawn.words[label.word]),
     }),
-    caption,
+    caption: stack(lines, point(width / 2, caption_top)),
   }
+
+  prove is_moved_by(drawn.figure, practice, dx, dy)
+  proof stays_within(drawn.figure, bounds, practice, dx, dy)
 
   entries =
     placed.labels.map(label => Entry { label, content: :text(drawn.words[label.word].shown()) })
-  Copies { finished: Page { ..practice, entries, caption: [] }, practice }
+  finished = Page { ..practice, entries, caption: [] }
+  prove is_moved_by(drawn.figure, finished, dx, dy)
+  proof stays_within(drawn.figure, bounds, finished, dx, dy)
+  Copies { finished, practice }
 }
 
 spec fn have_same_geometry(a: Page, b: Page) -> Bool {
@@ -83,6 +98,75 @@ spec fn have_same_geometry(a: Page, b: Page) -> Bool {
     and a.strokes == b.strokes
     and a.entries.size == b.entries.size
     and every i in 0..a.entries.size { a.entries[i].label == b.entries[i].label }
+}
+
+spec fn is_moved_by(drawing: Figure, sheet: Page, dx: Int, dy: Int) -> Bool {
+  sheet.strokes.size == drawing.strokes.size
+    and sheet.entries.size == drawing.labels.size
+    and every i, stroke in drawing.strokes {
+      placed = sheet.strokes[i]
+      is_offset(stroke.from, placed.from, dx, dy)
+        and is_offset(stroke.to, placed.to, dx, dy)
+        and placed.pen == stroke.pen
+    }
+    and every i, label in drawing.labels {
+      placed = sheet.entries[i].label
+      is_offset(label.start, placed.start, dx, dy)
+        and placed.direction == label.direction
+        and placed.steps == label.steps
+    }
+}
+
+spec fn is_offset(from: Point, to: Point, dx: Int, dy: Int) -> Bool {
+  to.x == from.x + dx and to.y == from.y + dy
+}
+
+// Whether a point, in half pixels, is at least 24 pixels from each edge.
+spec fn is_on_page(sheet: Page, x: Int, y: Int) -> Bool {
+  48 <= x <= 2 * sheet.width - 48 and 48 <= y <= 2 * sheet.height - 48
+}
+
+spec fn has_diagram_on_page(sheet: Page) -> Bool {
+  every x: Int, y: Int {
+    if is_drawn_at(sheet, x, y) { is_on_page(sheet, x, y) }
+  }
+}
+
+spec fn is_drawn_at(sheet: Page, x: Int, y: Int) -> Bool {
+  (any stroke in sheet.strokes { is_on(stroke, x, y) })
+    or any entry in sheet.entries { is_in(entry.label, x, y) }
+}
+
+spec fn is_all_above(sheet: Page, level: Int) -> Bool {
+  every x: Int, y: Int {
+    if is_drawn_at(sheet, x, y) { y < 2 * level }
+  }
+}
+
+// An outline around a figure moves with it.
+proof fn stays_within(drawing: Figure, bounds: Outline, sheet: Page, dx: Int, dy: Int) {
+  require is_moved_by(drawing, sheet, dx, dy), is_around(bounds, drawing)
+  claim every x: Int, y: Int {
+    if is_drawn_at(sheet, x, y) { covers_halves(bounds, x - 2 * dx, y - 2 * dy) }
+  }
+
+  prove every x: Int, y: Int {
+    if is_drawn_at(sheet, x, y) { has_spot(drawing, Spot { x: x - 2 * dx, y: y - 2 * dy }) }
+  }
+}
+
+fn widest(lines: [Text]) -> Int {
+  claim every line in lines { lettering.printed_width(line) <= result }
+
+  lines.map(lettering.printed_width).max() else 0
+}
+
+// Sets the lines one below another, under `top`.
+fn stack(lines: [Text], top: Point) -> List<CaptionLine> {
+  List.filled_by(lines.size, i => CaptionLine {
+    middle: top.moved(0, (i + 1) * caption_line_height),
+    text: lines[i],
+  })
 }
 
 fn blank_for(hidden: Word) -> Content {

@@ -1,8 +1,7 @@
-import ./geometry { Outline }
 import ./samples
 import ./sentence { Mistake }
 
-fn is_on_page(sheet: Page, outline: Outline) -> Bool {
+fn is_within(sheet: Page, outline: Outline) -> Bool {
   0 < outline.x.low
     and outline.x.high < sheet.width
     and 0 < outline.y.low
@@ -32,11 +31,11 @@ fn check_copies(lines: [Text]) {
     finished.entries.filter_map(entry => if entry.content is :text(text) { text } else { none })
   expect shown.sorted() == lines.map(line => line.cut(' ').0).sorted()
   for stroke in finished.strokes {
-    expect is_on_page(finished, stroke.outline()) and has_a_true_outline(stroke)
+    expect is_within(finished, stroke.outline()) and has_a_true_outline(stroke)
   }
 
   for index, entry in practice.entries {
-    expect is_on_page(practice, entry.label.outline()) and stands_on_a_line(practice, entry.label)
+    expect is_within(practice, entry.label.outline()) and stands_on_a_line(practice, entry.label)
     expect entry.label.length() >= max(44, 16 * shown[index].size)
     expect entry.label.outline().y.high < practice.caption[0].middle.y - lettering.font_size
   }
