@@ -18,9 +18,10 @@
 - As in the schoolroom, only a clause that acts as a noun is raised on a stilt, and only nouns and verbs are forked.
 - The finished copy leaves empty the strip where the practice copy has the sentence, so that no word is on it twice.
 - A file holds one sentence. Only the first mistake in it is reported.
-- Commas, double quotes and the like at a word's ends are left off the diagram, and kept in the practice copy's sentence. Apostrophes and hyphens always stay. A period stays, as in "Mr.", except on the last word, and there too if the word has another, as "U.S." does.
+- Commas, double quotes and the like at a word's ends are left off the diagram, and kept in the practice copy's sentence. Apostrophes and hyphens always stay. A period stays, as in "Mr.", except on the last word, and there too if the word has another, as "U.S." does. A period that's outside other punctuation is always left off.
+- A parenthesis that matches one inside a word is part of its spelling. So `friend(s)` is as the learner wrote it, and `(friend(s))` is implied.
 - Case and punctuation don't matter in the third column.
-- The practice copy's sentence leaves out implied words, and rejoins a contraction that was marked as two words, such as `do` and `n't`.
+- The practice copy's sentence leaves out implied words, with any punctuation that's typed on them, and rejoins a contraction that was marked as two words, such as `do` and `n't`.
 - A blank is about 7 mm tall and at least 4 mm long for each letter, when it's printed at full size. A diagram is never wrapped or shrunk to fit a sheet of paper.
 - An appositive follows an equals sign, and isn't in the usual parentheses, which would make it look implied.
 - Every clause needs a subject and every preposition an object, even if it's implied.

@@ -1,5 +1,7 @@
+import ./attachments
 import ./samples
 import ./sentence { Mistake }
+import ./spellings
 
 fn is_within(sheet: Page, outline: Outline) -> Bool {
   0 < outline.x.low
@@ -65,4 +67,18 @@ test "a long sentence is wrapped, and a long word widens the page" {
   expect wrap(["aa", "bb", "cccccccc", "d"], 60) == ["aa bb", "cccccccc", "d"]
   sheet = copies(diagram.of("{"!".repeat(60)}Oh interjection")).practice
   expect sheet.width > lettering.printed_width(sheet.caption[0].text)
+}
+
+test "punctuation, capitals and repeats change no word's spelling or owner" (seed: u64) {
+  for size in [4, 30] {
+    marks = samples.marks_in(samples.sentence(seed, size).lines)
+    written = spellings.respell(marks, seed)
+    drawn = diagram.of(written.text)
+    attachments.check(drawn.figure, marks)
+    for id, word in drawn.words {
+      expect (word.shown(), word.is_implied) == (written.shown[id], written.is_implied[id])
+    }
+
+    expect copies(drawn).practice.caption.map(line => line.text).join(" ") == written.sentence
+  }
 }

@@ -59,11 +59,14 @@ pub fn parse(text: Str) -> Sentence {
 
 fn parse_marks(text: Str) -> List<Mark> {
   lines = text.lines()
-  last =
-    lines.find_last_where(line => is_mark(line) and not is_marked_implied(unicode.words(line)[0]))
+
+  // The sentence's period is on the last word that the learner wrote, or an implied one after it.
+  last = lines.find_last_where(
+    line => is_mark(line) and not is_marked_implied(unicode.words(line)[0])
+  ) else 0
   var marks = List<Mark>()
   for index, line in lines {
-    if is_mark(line) { marks.push(parse_mark(line, index + 1, index == last)) }
+    if is_mark(line) { marks.push(parse_mark(line, index + 1, index >= last)) }
   }
 
   marks
@@ -114,14 +117,15 @@ fn find_owner(mark: Mark, marks: [Mark], names: Map<Text, List<WordId>>) -> Word
 
 // Finds the word that `mark` calls `name`. The second "dog" in a sentence is dog#2.
 fn look_up(mark: Mark, name: Str, names: Map<Text, List<WordId>>) -> WordId {
-  if names.get(name_of(name)) is some(ids) {
+  key = name_of(name)
+  if names.get(key) is some(ids) {
     if ids.size == 1 { return ids[0] }
     fail mark.mistake(
       "belongs to \"{name}\", which is there {ids.size} times; say which, as in {name}#2"
     )
   }
 
-  (base, suffix) = name.cut_last('#')
+  (base, suffix) = key.cut_last('#')
   if suffix?.to_int() is some(number)
       and names.get(name_of(base)) is some(ids)
       and 1 <= number <= ids.size {

@@ -17,6 +17,7 @@ test "a repeated word is named by its number" {
     == [0, 1, 3]
   expect mistake_in("She subject had / had helper had#2 / had verb")
     == `1: "She" belongs to "had", which is there 2 times; say which, as in had#2`
+  expect parse("(had) helper had#2,\nhad verb\nit object (HAD#2)").dependents(1) == [0, 2]
   name = each("go#0", "go#2", "go#x", "went")
   expect mistake_in("I subject {name} / go verb")
     == "1: \"I\" belongs to \"{name}\", which isn't in the sentence"
@@ -55,4 +56,6 @@ test "words can't belong to each other in a circle" {
 test "the period comes off the last word that the learner wrote" {
   sentence = parse("Mr. part Li\nLi subject can\ncan. verb\n(swim) part can\n# the end")
   expect sentence.words().map(word => word.shown()) == ["Mr.", "Li", "can", "(swim)"]
+  expect parse("(Mr.) subject can\ncan verb\n(swim.) part can").words().map(word => word.shown())
+    == ["(Mr.)", "can", "(swim)"]
 }

@@ -12,37 +12,43 @@ fn is_punctuation(c: Char) -> Bool { "\",;:!?()“”«»¿¡…".chars.any(mark
 
 fn is_punctuation_or_period(c: Char) -> Bool { c == '.' or is_punctuation(c) }
 
-fn is_parenthesis(c: Char) -> Bool { c is '(' | ')' }
+// Counts the parentheses that close before any has opened, and those that are left open.
+fn unmatched_parentheses(text: Str) -> (Int, Int) {
+  var unopened = 0, unclosed = 0
+  for c in text.chars {
+    match c {
+      '(' => unclosed += 1
+      ')' if unclosed > 0 => unclosed -= 1
+      ')' => unopened += 1
+      else => {}
+    }
+  }
 
-// Parentheses inside a word, as in "friend(s)", are part of its spelling.
-fn has_inner_parenthesis(written: Str) -> Bool {
-  unicode.trim_where(written, is_punctuation_or_period).chars.any(is_parenthesis)
+  (unopened, unclosed)
 }
 
 pub fn is_marked_implied(written: Str) -> Bool {
-  bare = unicode.trim_where(written, c => is_punctuation_or_period(c) and not is_parenthesis(c))
-  bare.starts_with("(") and bare.ends_with(")") and not has_inner_parenthesis(written)
+  Word.parse(written, false) is some(word) and word.is_implied
 }
 
-// Returns none if there's nothing but punctuation. A period stays on the word, as in "Mr.", unless
-// it ends the sentence. It stays then too if the word has another, as "U.S." does.
+// Returns none if there's nothing but punctuation. A period that touches the word stays on it, as
+// in "Mr.", unless it ends the sentence. It stays then too if the word has another, as "U.S." does.
 pub fn Word.parse(written: Str, ends_sentence: Bool) -> Word? {
-  bare = unicode.trim_where(written, is_punctuation_or_period)
+  (opening, rest) = unicode.split_prefix_where(written, is_punctuation_or_period)
+  (bare, _) = unicode.split_suffix_where(rest, is_punctuation_or_period)
   if bare.is_empty() { return none }
 
-  is_implied = is_marked_implied(written)
-  keeps_parentheses = has_inner_parenthesis(written)
-  drops_period = (ends_sentence or is_implied) and not bare.contains(".")
-  (_, rest) = unicode.split_prefix_where(written, c => is_left_off(c, keeps_parentheses))
-  (spelling, _) = unicode.split_suffix_where(
-    rest,
-    c => is_left_off(c, keeps_parentheses) or (drops_period and c == '.'),
-  )
-  Word { written, spelling, is_implied }
-}
+  // A parenthesis that matches one inside the word, as in "friend(s)", is part of its spelling.
+  var start = opening.size, end = opening.size + bare.size
+  (unopened, unclosed) = unmatched_parentheses(bare)
+  for _ in 0..unopened { start = written[..start].find_last('(') else break }
+  for _ in 0..unclosed { end += 1 + (written[end..].find(')') else break) }
 
-fn is_left_off(c: Char, keeps_parentheses: Bool) -> Bool {
-  is_punctuation(c) and not (keeps_parentheses and is_parenthesis(c))
+  while written[..start].ends_with(".") { start -= 1 }
+  if not ends_sentence or bare.contains(".") { end = written.skip(end, ".") }
+
+  is_implied = written[..start].has('(') and written[end..].has(')')
+  Word { written, spelling: written[start..end], is_implied }
 }
 
 // What a word is called in another word's mark, where case and punctuation don't matter.

@@ -36,6 +36,18 @@ test "only an implied word has parentheses" {
   expect shown("later).", ends_sentence: true) == "later"
 }
 
+test "punctuation outside a word's own period or parentheses is left off" {
+  expect shown(each("U.S.).", "U.S.”."), ends_sentence: true) == "U.S."
+  expect shown(each("friend(s))", "(friend(s),")) == "friend(s)"
+  expect shown("((re)read") == "(re)read"
+}
+
+test "an implied word keeps its own period or parentheses" {
+  spelling = each("Mr.", "U.S.", "friend(s)", "(re)read", "colo(u)r")
+  written = "({spelling}){each("", ".", ",”")}"
+  expect Word.parse(written, false) == Word { written, spelling, is_implied: true }
+}
+
 expect name_of("Dog,") == name_of("(dog)")
 
 test "the sentence is put back as it was written" {
