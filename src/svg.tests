@@ -1,0 +1,224 @@
+// These tests read the SVG back as a viewer would, and measure what it draws against the boxes that
+// the collision checks saw.
+import unicode
+import ./diagram
+import ./geometry { Outline, Span, point }
+import ./samples
+import ./spellings
+
+// Measured from DejaVu Sans at 20 pixels, and rounded up.
+const advances: List<(Int, Text)> = [
+  (0, "\u{301}"),
+  (6, "'IJijl"),
+  (7, ` ,./:;\|’`),
+  (8, "()-[]ft"),
+  (9, "!r¡"),
+  (10, "\"*_`"),
+  (11, "?csz“”¿"),
+  (12, "FLkvxy"),
+  (13, `$0123456789EPSTYabdeghnopqu{}«»éÉÈñß`),
+  (14, "ABCKRVXZ"),
+  (15, "NU"),
+  (16, "&DGHOQ"),
+  (17, "#+<=>^w~"),
+  (18, "M"),
+  (20, "%@Wm…"),
+]
+
+const ascent = 18.6
+const descent = 4.8
+
+// A tag with its attributes, including those that it inherits, and the text just after it.
+data Element { name: Text, attributes: Map<Text, Text>, text: Text }
+
+fn Element.get(self, name: Str) -> Text { @attributes.get(name) else "" }
+
+// A position that's left out is 0.
+fn Element.number(self, name: Str) -> F64 {
+  (@attributes.get(name) else "0").to_float() else panic("{name} isn't a number")
+}
+
+fn unescaped(source: Str) -> Text {
+  var text = "{source}"
+  for (entity, c) in [("&lt;", "<"), ("&gt;", ">"), ("&quot;", "\""), ("&#39;", "'")] {
+    text = text.replace(entity, c)
+  }
+
+  if text.count("&") != text.count("&amp;") { panic("a bare ampersand in {source}") }
+  text.replace("&amp;", "&")
+}
+
+fn elements_in(image: Str) -> List<Element> {
+  var elements = List<Element>(), open = List<Element>()
+  for piece in image.split('<').list()[1..] {
+    (tag, some(after)) = piece.cut('>') else panic("a tag isn't closed")
+    if tag.strip_prefix("/") is some(name) {
+      if open.pop()?.name != name or not after.is_blank() { panic("a stray </{name}>") }
+      continue
+    }
+
+    (name, listed) = tag.cut(' ')
+    var attributes = copy open.last()?.attributes else Map()
+    for pair in (listed else "").split('"').list().chunks(2) {
+      [key, value] = pair else continue
+      if key == "transform=" and attributes.has("transform") { panic("transforms are nested") }
+      attributes[key.trim().trim_suffix("=")] = value
+    }
+
+    element = Element { name, attributes, text: unescaped(after.trim()) }
+    elements.push(element)
+    if not tag.ends_with("/") { open.push(element) }
+  }
+
+  if not open.is_empty() { panic("an element isn't closed") }
+  elements
+}
+
+// Returns where a rectangle's corners land on the page, after the element's transform.
+fn Element.place(self, left: F64, top: F64, right: F64, bottom: F64) -> List<(F64, F64)> {
+  transform = @attributes.get("transform") else "translate(0 0) rotate(0)"
+  ["translate", x, y, "", "rotate", degrees, ""] =
+    transform.split_in(ascii_set("( )")).list() else panic("can't read {transform}")
+  [dx, dy, turn] = [x, y, degrees].map(it => it.to_float() else panic("can't read {transform}"))
+    else panic("there are three")
+  (sin, cos) = (turn.to_radians().sin(), turn.to_radians().cos())
+  [(left, top), (right, top), (right, bottom), (left, bottom)].map(
+    ((a, b)) => (dx + a * cos - b * sin, dy + a * sin + b * cos)
+  )
+}
+
+fn advance(c: Char) -> Int {
+  (advances.first_where(((_, chars)) => chars.chars.any(it => it == c)) else panic("no {c}")).0
+}
+
+fn Element.half_width(self) -> F64 { F64(@text.char_list().sum(advance)) / 2.0 }
+
+// Returns the corners of a blank, or of the room that a text's letters take up.
+fn Element.corners(self) -> List<(F64, F64)> {
+  (x, y) = (@number("x"), @number("y"))
+  if @name == "rect" {
+    return @place(x, y, x + @number("width"), y + @number("height"))
+  }
+
+  if @get("font-size") != "20" or @get("text-anchor") != "middle" {
+    panic("measure the font again")
+  }
+
+  @place(x - @half_width(), y - ascent, x + @half_width(), y + descent)
+}
+
+fn holds(span: Span, value: F64) -> Bool { F64(span.low) - 1e-6 <= value <= F64(span.high) + 1e-6 }
+
+fn Element.is_inside(self, box: Outline) -> Bool {
+  @corners().all(
+    ((x, y)) => holds(box.x, x)
+      and holds(box.y, y)
+      and holds(box.sum, x + y)
+      and holds(box.difference, x - y)
+  )
+}
+
+fn widened(span: Span, by: Int) -> Span { Span { low: span.low - by, high: span.high + by } }
+
+// Checks the picture's size and lines, and returns the texts and blanks that are left, in order.
+fn lettering_of(sheet: Page) -> List<Element> {
+  elements = elements_in(render(sheet)).filter(element => element.name != "g")
+  [root, background, ..] = elements else panic("the picture is empty")
+  expect [root.get("width"), root.get("height")] == ["{sheet.width}", "{sheet.height}"]
+  expect root.get("viewBox") == "0 0 {sheet.width} {sheet.height}"
+  expect background.name == "rect" and background.get("fill") == "white"
+
+  boxes = sheet.entries.map(entry => entry.label.outline())
+  for index, stroke in sheet.strokes {
+    line = elements[2 + index]
+    expect line.name == "line" and line.get("stroke") != "" and line.get("transform") == ""
+    expect ["x1", "y1", "x2", "y2"].map(name => line.get(name))
+      == [stroke.from.x, stroke.from.y, stroke.to.x, stroke.to.y].map(number => "{number}")
+    expect line.attributes.has("stroke-dasharray") == (stroke.pen is :dashed)
+
+    // The checks take a line to have no thickness, but its ink has to miss the boxes too.
+    ink = (line.number("stroke-width") / 2.0).ceil().to_int() else panic("no width")
+    Outline { x, y, sum, difference } = stroke.outline()
+    inked = Outline {
+      x: widened(x, ink),
+      y: widened(y, ink),
+      sum: widened(sum, 2 * ink),
+      difference: widened(difference, 2 * ink),
+    }
+
+    expect boxes.all(box => box.is_apart_from(inked))
+  }
+
+  elements[2 + sheet.strokes.size..]
+}
+
+fn check_finished(sheet: Page, written: spellings.Written) {
+  texts = lettering_of(sheet)
+  expect texts.map(text => text.text).sorted() == written.shown.sorted()
+  for index, entry in sheet.entries {
+    expect texts[index].name == "text" and texts[index].text == written.shown[entry.label.word]
+    expect texts[index].is_inside(entry.label.outline())
+  }
+}
+
+fn check_practice(sheet: Page, written: spellings.Written) {
+  var rest = lettering_of(sheet).reversed()
+  for entry in sheet.entries {
+    blank = rest.pop() else panic("a blank is missing")
+    expect blank.name == "rect" and blank.is_inside(entry.label.outline())
+
+    // These are 7 mm, and 4 mm for each letter, at 96 pixels to the inch.
+    var room = blank.number("width")
+    var letters = unicode.grapheme_count(written.shown[entry.label.word])
+    if written.is_implied[entry.label.word] {
+      (some(open), some(close)) = (rest.pop(), rest.pop()) else panic("a parenthesis is missing")
+      expect (open.text, close.text) == ("(", ")")
+      expect open.is_inside(entry.label.outline()) and close.is_inside(entry.label.outline())
+      room = close.number("x") - close.half_width() - open.number("x") - open.half_width()
+      letters -= 2
+    }
+
+    expect blank.number("height") >= 26.0 and room >= 15.2 * F64(letters)
+  }
+
+  check_sentence(sheet, rest.reversed(), written.sentence)
+}
+
+// Each of its lines is on the page, and below all that came before.
+fn check_sentence(sheet: Page, lines: [Element], sentence: Str) {
+  expect lines.map(line => line.text).join(" ") == sentence
+  drawn = sheet.strokes.map(it => it.outline()) + sheet.entries.map(it => it.label.outline())
+  var floor = F64(drawn.map(outline => outline.y.high).max() else 0)
+  for line in lines {
+    [(left, top), _, (right, bottom), _] = line.corners() else panic("a line has four corners")
+    expect 0.0 < left and right < F64(sheet.width) and floor < top and bottom < F64(sheet.height)
+    floor = bottom
+  }
+}
+
+fn check_both(written: spellings.Written) {
+  copies = page.copies(diagram.of(written.text))
+  check_finished(copies.finished, written)
+  check_practice(copies.practice, written)
+}
+
+test "the SVG has each word or its blank inside its box, with the lines and the sentence" (
+  seed: u64,
+) {
+  for size in [4, 30] {
+    check_both(spellings.respell(samples.marks_in(samples.sentence(seed, size).lines), seed))
+  }
+}
+
+test "a long run of any one letter fits its box, level or slanted, and fits the page" {
+  for c in advances[1..].flat_map(((_, chars)) => chars.char_list()).filter(c => c != ' ') {
+    word = "x{"{c}".repeat(60)}x"
+    check_both(spellings.Written {
+      text: "{word}a interjection\n{word}b adjective {word}a",
+      line_numbers: [1, 2],
+      shown: ["{word}a", "{word}b"],
+      is_implied: [false, false],
+      sentence: "{word}a {word}b",
+    })
+  }
+}
