@@ -3,12 +3,15 @@ import ./collisions
 import ./figure { Figure, Label }
 import ./grammar
 import ./layout
+import ./lettering
 import ./sentence
 import ./word { Word }
 
 pub type Diagram { pub readonly words: List<Word>, pub readonly figure: Figure }
   claim @figure.labels.size == @words.size
   claim every id in 0..@words.size { @figure.labels.count(label => label.word == id) == 1 }
+  claim every label in @figure.labels { 0 <= label.word < @words.size }
+  claim every label in @figure.labels { has_room(label, @words[label.word]) }
   claim collisions.words_are_apart(@figure.labels)
   claim collisions.words_are_off_lines(@figure.labels, @figure.strokes)
   claim collisions.lines_meet_at_joints(@figure.strokes, @figure.joints)
@@ -23,6 +26,10 @@ fn has_each_word_once(labels: [Label], word_count: Int) -> Bool {
     and every id in 0..word_count { labels.count(label => label.word == id) == 1 }
 }
 
+pub fn has_room(label: Label, word: Word) -> Bool {
+  label.length() >= lettering.room_to_write(word.shown())
+}
+
 // Fails with a `sentence.Mistake` if the marks make no sense.
 pub fn of(marks: Str) -> Diagram {
   marked = sentence.parse(marks)
@@ -30,6 +37,10 @@ pub fn of(marks: Str) -> Diagram {
   drawing = layout.draw(words, grammar.arrange(marked))
   if not has_each_word_once(drawing.labels, words.size) {
     panic("the layout lost or repeated a word")
+  }
+
+  if not drawing.labels.all(label => has_room(label, words[label.word])) {
+    panic("the layout left too little room for a word")
   }
 
   if not collisions.is_clear(drawing) { panic("the layout has a collision") }

@@ -75,6 +75,13 @@ test "the word check refuses a lost word, a repeated one and a stray one" {
   expect not has_each_word_once(labels, 2)
 }
 
+test "the room check refuses a box that's a pixel too short" {
+  word = Word { written: "learner,", spelling: "learner", is_implied: false }
+  steps = each(111, 112)
+  expect has_room(Label { word: 0, start: figure.origin, direction: :level, steps }, word)
+    == (steps == 112)
+}
+
 test "a describing word is on a slant from its owner's line" {
   diagram = drawn("The article dog / old adjective dog / dog subject sat / sat verb")
   word = each("The", "old")

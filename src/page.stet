@@ -44,6 +44,10 @@ pub fn copies(drawn: Diagram) -> Copies {
     }
   }
 
+  claim every entry in result.practice.entries {
+    diagram.has_room(entry.label, drawn.words[entry.label.word])
+  }
+
   claim result.finished.entries.size == drawn.figure.labels.size
   claim every i, label in drawn.figure.labels {
     result.finished.entries[i].label.word == label.word

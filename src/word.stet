@@ -34,6 +34,13 @@ pub fn is_marked_implied(written: Str) -> Bool {
 // Returns none if there's nothing but punctuation. A period that touches the word stays on it, as
 // in "Mr.", unless it ends the sentence. It stays then too if the word has another, as "U.S." does.
 pub fn Word.parse(written: Str, ends_sentence: Bool) -> Word? {
+  // Nothing inside a word is changed, whatever is left off its ends.
+  claim if result is some(word) {
+    word.written == written
+      and not word.spelling.is_empty()
+      and any at in 0..written.size { written.bytes[at..].starts_with(word.spelling) }
+  }
+
   (opening, rest) = unicode.split_prefix_where(written, is_punctuation_or_period)
   (bare, _) = unicode.split_suffix_where(rest, is_punctuation_or_period)
   if bare.is_empty() { return none }
@@ -58,6 +65,9 @@ pub fn name_of(written: Str) -> Text {
 
 // The text that goes on the word's line in the finished diagram.
 pub fn Word.shown(self) -> Text {
+  claim @is_implied or result == @spelling
+  claim if @is_implied { result.bytes == ['('] + @spelling.bytes + [')'] }
+
   if @is_implied { "({@spelling})" } else { @spelling }
 }
 
