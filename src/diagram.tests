@@ -1,8 +1,10 @@
 // These tests find each word in the figure, and look at the strokes around it.
+import unicode
 import ./attachments
 import ./figure { Stroke }
 import ./geometry { Point }
 import ./samples
+import ./spellings
 
 fn drawn(marks: Str) -> Diagram { of(marks.replace(" / ", "\n")) }
 
@@ -152,6 +154,28 @@ test "a helper that a raised clause's verbs share is on the raised line" {
 fn refused_line(marks: Str) -> Int? {
   _ = of(marks) catch mistake { return mistake.line_number }
   none
+}
+
+test "a slip on any one line is reported on that line" (seed: u64) {
+  marks = samples.marks_in(samples.sentence(seed, 12).lines)
+  written = spellings.respell(marks, seed)
+  lines = written.text.lines()
+  for id, line_number in written.line_numbers {
+    fields = unicode.words(lines[line_number - 1])
+    (word, role) = (fields[0], fields[1])
+    var slips: List<Text> = [
+      "{word}",
+      "{word} {role}x",
+      "{word} {role} nobody",
+      "{word} {role} a b",
+    ]
+    if marks[id].owner is not none { slips.push("{word} {role}") }
+    for slip in slips {
+      var spoiled = lines.map(line => "{line}")
+      spoiled[line_number - 1] = slip
+      expect refused_line(spoiled.join("\n")) == line_number
+    }
+  }
 }
 
 test "whatever word a helper is given to, it's never drawn as a joining word" (seed: u64, at: u8) {

@@ -33,6 +33,10 @@ Options is cli.Cli {
   file as "FILE", finished as "-f --finished", practice as "-p --practice"
 }
 
+// No file changes until the marks have become a diagram, which has passed its checks.
+claim before io.save_or_print(_, _) { diagram.of returned _ }
+claim never uses files except [files.read, io.is_same_file, io.save_or_print]
+
 // Why a run stopped, with the exit code that says so.
 type Failure { exit_code: u8, message: Text }
 
@@ -55,6 +59,8 @@ fn write(file: cli.File?, sheet: page.Page) {
 }
 
 fn run(options: Options) {
+  claim if fails Mistake(_) { io.save_or_print never called }
+
   Options { file, finished, practice } = options
   require_different(file, finished)
   require_different(file, practice)

@@ -67,6 +67,15 @@ test "a run that's refused changes no file" with scenarios {
   })
 }
 
+test "a mistake that's found at any stage saves neither copy" with scenarios {
+  with_tool(() => {
+    input = each("go verb\nI subjekt go", "go verb\nI subject went", "Oh interjection\ngo verb")
+    refused = run_command(each("-f old.svg -p new.svg", "-f new.svg -p old.svg"), input)
+    expect refused.exit_code == 1 and refused.stderr.starts_with("diagram: line 2: ")
+    expect read_file("old.svg") == "old" and read_file("new.svg") is none
+  })
+}
+
 test "whatever fails, a saved diagram is the old one or the new one" with scenarios {
   with_tool(() => check_all_or_nothing("in -f old.svg"))
 }
