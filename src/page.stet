@@ -1,6 +1,6 @@
 // Puts a diagram on a page, as the finished copy or as the practice copy.
 import ./diagram { Diagram }
-import ./figure { Figure, Label, Spot, Stroke, has_spot, is_around, is_in, is_on }
+import ./figure { Figure, Label, Stroke, is_around, is_in, is_on }
 import ./geometry { Outline, Point, covers_halves, point }
 import ./lettering
 import ./word { Word }
@@ -152,10 +152,6 @@ proof fn stays_within(drawing: Figure, bounds: Outline, sheet: Page, dx: Int, dy
   require is_moved_by(drawing, sheet, dx, dy), is_around(bounds, drawing)
   claim every x: Int, y: Int {
     if is_drawn_at(sheet, x, y) { covers_halves(bounds, x - 2 * dx, y - 2 * dy) }
-  }
-
-  prove every x: Int, y: Int {
-    if is_drawn_at(sheet, x, y) { has_spot(drawing, Spot { x: x - 2 * dx, y: y - 2 * dy }) }
   }
 }
 
