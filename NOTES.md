@@ -18,7 +18,7 @@
 - As in the schoolroom, only a clause that acts as a noun is raised on a stilt, and only nouns and verbs are forked.
 - The finished copy leaves empty the strip where the practice copy has the sentence, so that no word is on it twice.
 - A file holds one sentence. Only the first mistake in it is reported.
-- Commas, double quotes and the like at a word's ends are left off the diagram, and kept in the practice copy's sentence. Apostrophes and hyphens always stay. A period stays, as in "Mr.", except on the last word, and there too if the word has another, as "U.S." does. A period that's outside other punctuation is always left off.
+- Commas, double quotes and the like at a word's ends are left off the diagram, and kept in the practice copy's sentence. Apostrophes and hyphens always stay. A period stays, as in "Mr.", except on the last word that the learner wrote or an implied one after it, and there too if the word has another, as "U.S." does. A period that's outside other punctuation is always left off.
 - A parenthesis that matches one inside a word is part of its spelling. So `friend(s)` is as the learner wrote it, and `(friend(s))` is implied.
 - Case and punctuation don't matter in the third column.
 - The practice copy's sentence leaves out implied words, with any punctuation that's typed on them, and rejoins a contraction that was marked as two words, such as `do` and `n't`.
@@ -26,7 +26,7 @@
 - An appositive follows an equals sign, and isn't in the usual parentheses, which would make it look implied.
 - Every clause needs a subject and every preposition an object, even if it's implied.
 - "Either" and "both" are marked as a `part` of their conjunction. A conjunction that opens the sentence goes on a small line above the first verb.
-- Helpers that verbs share stand in the sentence's order, whichever of the fork's conjunctions they belong to. Describing words that the verbs share hang beneath them, and a post or a link for the clause meets that stretch of line.
+- Helpers that verbs share stand in the sentence's order, whichever of the fork's conjunctions they belong to. Describing words that the verbs share hang beneath them, and a post or a link for the clause meets that stretch of line. If the stretch has no words, a dashed line from above may meet it at the very point where something hangs from it.
 - A helper that belongs to any other conjunction, or to a subordinator, is a mistake on the helper's line.
 - An adjective clause's link points at the subject, object or complement that opens the clause, even if its verbs share that word. If it opens with anything else, as "to whom I spoke" does, or with a word that's on a fork's branch or a stilt, the link points at the verb, or at the stem of its verbs' fork.
 - A line stretches past all that hangs from it, except a clause on a dashed link, which goes below the rest and may spread out there.

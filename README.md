@@ -58,17 +58,29 @@ Describing words here include phrases, participles, and infinitives and clauses 
 
 ## What's proved, checked and tested
 
+The checks and proofs treat a word as its box, and a line as having no thickness. They stop at the finished page, before it's written as SVG.
+
+**Checked on every run,** before anything is written. It's proved that no diagram gets by without meeting these rules. If one ever broke them, the program would stop with an error and draw nothing. That this doesn't happen is only tested.
+- Each word has exactly one box, which is at least as long as the room that's worked out for writing it.
+- No box touches another box or a line.
+- Two lines only touch where one of them ends, at a point that the layout has declared to be a joint. That it declares the right ones is only tested.
+
 **Proved**
-- The two copies have the same page size, the same lines and the same boxes for words. Each box holds its own word on the finished copy, and a blank on the practice copy, which has parentheses just if the word is implied. Working out a word's text, with its spelling and any parentheses, and writing the page as SVG are only tested.
-- The distance that's worked out for sliding one set of outlines past another leaves them with no point in common. Whether the layout uses it rightly is left to the check below.
+- Each copy has just the lines and boxes that were checked, moved as a whole. The two copies have the same page size, and the same lines and boxes in the same places.
+- No line or box comes within 24 pixels of the page's edge. The practice copy's sentence is below them and fits the page, going by the program's own estimate of its width.
+- Each box holds its own word on the finished copy, and a blank on the practice copy. Parentheses are added to the word, and to its blank, just if it's implied.
+- A word's spelling is an unbroken piece of what was typed. Which marks come off its ends, and whether it was marked as implied, are only tested.
+- No file is changed until the marks have been accepted and the diagram has passed its checks. So a mistake in the marks changes none.
+- The distance that's worked out for sliding one set of outlines past another leaves them with no point in common. Whether the layout uses it rightly is left to the checks above.
 
-**Checked on every run,** before anything is written. If a check ever failed, the program would stop with an error and draw nothing.
-- Each word has exactly one box.
-- No box touches another box or a line. Lines may end on each other, but none cuts through another or runs along it.
+**Only tested,** on examples and on generated sentences that nest every shape
+- Each word has its role's shape and is attached to its owner, each dashed link points at the right word, and a helper is never drawn as a joining word. A test reads this back from the lines and boxes alone, accounts for every stroke, and compares what it finds with the marks. It also reads marks that were spoiled at random and still accepted.
+- Things that are raised from one line stay 14 pixels apart, with all that hangs from them. That includes a fork's branch that runs straight on from its stem.
+- Words keep their spelling and their owners among punctuation, capitals, repeats and contractions, and the practice copy's sentence is as it was written.
+- The SVG has the page's lines, and their ink misses every box. Each word's letters, or its blank, lie inside its box, a blank has 4 mm for each letter, and the sentence is on the page. Letters are measured as DejaVu Sans draws them, for ASCII and a few others.
+- A mistake is reported with its line. Generated sentences try a missing or unknown role or owner on every line, and other mistakes have examples.
+- Well-formed sentences pass the checks, including one of 2,500 words.
 
-**Only tested**
-- Each role gets its shape, and mistakes are reported with their line and change no file.
-- A helper is never drawn as a joining word, and things that are raised from one line stay 14 pixels apart, with all that hangs from them. Both are tried on generated sentences.
-- Well-formed sentences pass those checks, stay on the page and have room to write. That's tried on generated ones that nest every shape, and on one of 2,500 words.
+Each copy being saved whole, and never over the marks or the other copy, is tested on examples.
 
-Whether a word's letters fit its box depends on the viewer's font. The boxes are sized for a wide one, such as Verdana or DejaVu Sans, but an unusually wide symbol can overrun.
+In another font, whether a word's letters fit its box is up to the viewer. The boxes are sized for a wide one, such as Verdana, but an unusually wide symbol can overrun.
