@@ -13,3 +13,10 @@ echo 'Stop verb' | "$PROGRAM" --finished finished.svg 2> error.txt || code=$?
 [ "$code" = 1 ]
 grep -q 'line 1: "Stop" has no subject' error.txt
 cmp printed.svg finished.svg
+
+# The marks are safe on standard input too.
+cp marks.txt before.txt
+code=0
+"$PROGRAM" --finished marks.txt < marks.txt 2> error.txt || code=$?
+cmp marks.txt before.txt
+[ "$code" = 2 ]
