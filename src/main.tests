@@ -1,5 +1,5 @@
 // These tests run the real main on a simulated machine.
-import server/scenarios { CommandResult, check_all_or_nothing, read_file, run_command }
+import server/scenarios { CommandResult, check_all_or_nothing, read_file, run_command, write_file }
 
 const marks = "Dogs subject chace\nchace verb\n<cats>&. object chace\n"
 
@@ -119,5 +119,26 @@ test "neither copy overwrites the marks or the other copy" with scenarios {
       == refusal(2, "new.svg and ./new.svg are the same file")
     expect read_file("new.svg") == run_command("in").stdout
     expect run_command("in -p only.svg") == CommandResult {}
+  })
+}
+
+test "however the marks are given, neither copy is saved over them" with scenarios {
+  with_tool(() => {
+    text = each("", "\u{feff}", "# Monday\r\n") + marks
+    write_file("in", text)
+    source = each("in", "./in", "")
+    target = each("in", "./in")
+    options = each("-f {target}", "-p {target}", "-f old.svg -p {target}", "-f {target} -p old.svg")
+    expect run_command("{source} {options}", input: if source == "" { text } else { "" }).exit_code
+      == 2
+    expect read_file("in") == text and read_file("old.svg") == "old"
+  })
+}
+
+test "a file that's only as long as the marks is saved over" with scenarios {
+  with_tool(() => {
+    write_file("old.svg", "x".repeat(marks.size))
+    expect run_command("-f old.svg", input: marks) == CommandResult {}
+    expect read_file("old.svg") == run_command("in").stdout
   })
 }
