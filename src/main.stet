@@ -51,6 +51,15 @@ fn require_different(first: cli.File?, second: cli.File?) {
   }
 }
 
+// Goes by what the file holds, since marks that come on standard input have no name to compare.
+fn require_not_marks(target: cli.File?, marks: Str) {
+  file = target else return
+  stat = io.stat(file.path()) else return
+  if stat.kind is :file and stat.size == marks.size and io.read(file.path()) == marks.bytes {
+    fail Failure { exit_code: 2, message: "{file.text()} holds the marks; save to another file" }
+  }
+}
+
 fn write(file: cli.File?, sheet: page.Page) {
   image = svg.render(sheet)
   io.save_or_print(file?.path(), add => add(image)) catch e {
@@ -60,13 +69,15 @@ fn write(file: cli.File?, sheet: page.Page) {
 
 fn run(options: Options) {
   claim if fails Mistake(_) { io.save_or_print never called }
+  claim before write(saved, _) { require_not_marks(target: saved) returned _ }
 
   Options { file, finished, practice } = options
-  require_different(file, finished)
-  require_different(file, practice)
   require_different(finished, practice)
 
-  copies = page.copies(diagram.of(read_marks(file)))
+  marks = read_marks(file)
+  copies = page.copies(diagram.of(marks))
+  require_not_marks(finished, marks)
+  require_not_marks(practice, marks)
   if finished is not none or practice is none { write(finished, copies.finished) }
   if practice is not none {
     // Two names for a new file can only be compared once it exists.

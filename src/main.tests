@@ -61,7 +61,7 @@ test "a run that's refused changes no file" with scenarios {
       == refusal(1, `line 2: "subjekt" isn't a role; --help lists them`)
     expect run_command("-f old.svg", input: [0xff]) == refusal(2, "the input isn't UTF-8 text")
     expect run_command("x -f old.svg") == refusal(2, `"x": no such file or folder`)
-    expect run_command("in -f ./in") == refusal(2, "in and ./in are the same file")
+    expect run_command("in -f ./in") == refusal(2, "./in holds the marks; save to another file")
     expect run_command("in -f no/out.svg") == refusal(3, `"no/out.svg": no such file or folder`)
     expect read_file("old.svg") == "old" and read_file("in") == marks
   })
@@ -110,7 +110,7 @@ fn geometry_of(image: Str) -> List<Str> {
 
 test "neither copy overwrites the marks or the other copy" with scenarios {
   with_tool(() => {
-    expect run_command("in -p in") == refusal(2, "in and in are the same file")
+    expect run_command("in -p in") == refusal(2, "in holds the marks; save to another file")
     expect run_command("in -f old.svg -p ./old.svg")
       == refusal(2, "old.svg and ./old.svg are the same file")
     expect read_file("old.svg") == "old" and read_file("in") == marks

@@ -14,9 +14,16 @@ echo 'Stop verb' | "$PROGRAM" --finished finished.svg 2> error.txt || code=$?
 grep -q 'line 1: "Stop" has no subject' error.txt
 cmp printed.svg finished.svg
 
-# The marks are safe on standard input too.
+# The marks are safe on standard input too, and behind a link.
+spares_marks() {
+  code=0
+  "$PROGRAM" "$@" 2> error.txt || code=$?
+  cmp marks.txt before.txt
+  [ "$code" = 2 ]
+}
+
 cp marks.txt before.txt
-code=0
-"$PROGRAM" --finished marks.txt < marks.txt 2> error.txt || code=$?
-cmp marks.txt before.txt
-[ "$code" = 2 ]
+ln -s marks.txt link.svg
+spares_marks --finished marks.txt < marks.txt
+cat before.txt | spares_marks --practice marks.txt
+spares_marks marks.txt --finished link.svg
