@@ -27,3 +27,9 @@ ln -s marks.txt link.svg
 spares_marks --finished marks.txt < marks.txt
 cat before.txt | spares_marks --practice marks.txt
 spares_marks marks.txt --finished link.svg
+
+# A name that leads nowhere is a picture that can't be saved, and not a file that can't be read.
+ln -s loop.svg loop.svg
+code=0
+"$PROGRAM" marks.txt --finished loop.svg 2> error.txt || code=$?
+[ "$code" = 3 ]
