@@ -1,5 +1,7 @@
 // These tests run the real main on a simulated machine.
-import server/scenarios { CommandResult, check_all_or_nothing, read_file, run_command, write_file }
+import server/scenarios {
+  main_host, CommandResult, check_all_or_nothing, read_file, run_command, write_file,
+}
 
 const marks = "Dogs subject chace\nchace verb\n<cats>&. object chace\n"
 
@@ -140,5 +142,14 @@ test "a file that's only as long as the marks is saved over" with scenarios {
     write_file("old.svg", "x".repeat(marks.size))
     expect run_command("-f old.svg", input: marks) == CommandResult {}
     expect read_file("old.svg") == run_command("in").stdout
+  })
+}
+
+test "the exit code says whether it's the marks or a picture that's out of reach" with scenarios {
+  with_tool(() => {
+    write_file("new.svg", "new")
+    name = each("in", "old.svg", "new.svg")
+    main_host().edit_disk(disk => disk.denied.push(name))
+    expect run_command("in -f old.svg -p new.svg").exit_code == if name == "in" { 2 } else { 3 }
   })
 }
