@@ -41,7 +41,10 @@ claim never uses files except [files.read, io.is_same_file, io.save_or_print]
 type Failure { exit_code: u8, message: Text }
 
 fn read_marks(file: cli.File?) -> Text {
-  bytes = io.reader_or_stdin(file?.path()).read_all()
+  bytes = io.reader_or_stdin(file?.path()).read_all() catch e {
+    fail Failure { exit_code: 2, message: "{e}" }
+  }
+
   bytes.into_text() else fail Failure { exit_code: 2, message: "the input isn't UTF-8 text" }
 }
 
@@ -62,9 +65,7 @@ fn require_not_marks(target: cli.File?, marks: Str) {
 
 fn write(file: cli.File?, sheet: page.Page) {
   image = svg.render(sheet)
-  io.save_or_print(file?.path(), add => add(image)) catch e {
-    fail Failure { exit_code: 3, message: "{e}" }
-  }
+  io.save_or_print(file?.path(), add => add(image))
 }
 
 fn run(options: Options) {
@@ -96,7 +97,7 @@ fn main() -> u8 {
     return match e {
       Mistake(mistake) => report(1, "line {mistake.line_number}: {mistake.message}")
       Failure(failure) => report(failure.exit_code, failure.message)
-      io.Error(error) => report(2, "{error}")
+      io.Error(error) => report(3, "{error}")  // It's about a picture's file.
     }
   }
 
