@@ -316,3 +316,17 @@ test "strokes really meet at every joint" (seed: u64) {
     expect drawing.strokes.count(stroke => passes_through(stroke, joint)) >= 2
   }
 }
+
+test "a raised line doesn't run into a fork's branch" {
+  diagram = drawn(
+    "To marker understand / understand subject-infinitive helps / it object understand / helps verb / to marker go / go infinitive helps / and conjunction pays / pays. verb"
+  )
+  (raised, branch) = (diagram.line_of("it"), diagram.line_of("helps"))
+  corner = diagram.line_of("and").from
+  expect raised.to.x + 9 <= corner.x or (raised.to.y - branch.to.y).abs() >= 9
+}
+
+test "a raised line doesn't run into the small line of an opening conjunction" {
+  diagram = drawn("But conjunction helps / I subject try / try subject-clause helps / helps verb")
+  expect diagram.line_of("try").to.x + 9 <= diagram.line_of("But").from.x
+}
