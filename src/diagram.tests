@@ -2,7 +2,7 @@
 import unicode
 import ./attachments
 import ./figure { Stroke }
-import ./geometry { Point }
+import ./geometry { Outline, Point, Span }
 import ./samples
 import ./spellings
 
@@ -13,7 +13,7 @@ fn Diagram.label(self, shown: Str) -> Label {
 }
 
 fn passes_through(stroke: Stroke, place: Point) -> Bool {
-  not stroke.outline().is_apart_from(geometry.Outline.at(place))
+  not stroke.outline().is_apart_from(Outline.at(place))
 }
 
 // Returns the stroke that runs under the whole of a word.
@@ -329,4 +329,36 @@ test "a raised line doesn't run into a fork's branch" {
 test "a raised line doesn't run into the small line of an opening conjunction" {
   diagram = drawn("But conjunction helps / I subject try / try subject-clause helps / helps verb")
   expect diagram.line_of("try").to.x + 9 <= diagram.line_of("But").from.x
+}
+
+fn touch(a: Stroke, b: Stroke) -> Bool { not a.outline().is_apart_from(b.outline()) }
+
+// Whether there are less than 9 pixels between them. That's 13 in a diagonal measure.
+fn are_close(a: Outline, b: Outline) -> Bool {
+  is_within(a.x, b.x, 9)
+    and is_within(a.y, b.y, 9)
+    and is_within(a.sum, b.sum, 13)
+    and is_within(a.difference, b.difference, 13)
+}
+
+fn is_within(a: Span, b: Span, room: Int) -> Bool {
+  a.low - b.high < room and b.low - a.high < room
+}
+
+fn is_equals_sign(a: Stroke, b: Stroke) -> Bool {
+  a == b.moved(0, -7) and a.to == a.from.moved(12, 0)
+}
+
+test "lines only come close where they're joined, directly or by a third" (seed: u64) {
+  // Few sentences have two things at nearly one height, so this tries several.
+  for size in 6..=30 by 3 {
+    strokes = of(samples.sentence(seed +% u64(size), size).lines.join("\n")).figure.strokes
+    outlines = strokes.map(stroke => stroke.outline())
+    for i, a in strokes {
+      for j, b in strokes[..i] {
+        if not are_close(outlines[i], outlines[j]) or is_equals_sign(a, b) { continue }
+        expect strokes.any(third => touch(third, a) and touch(third, b))
+      }
+    }
+  }
 }
