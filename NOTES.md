@@ -30,5 +30,6 @@
 - A helper that belongs to any other conjunction, or to a subordinator, is a mistake on the helper's line.
 - An adjective clause's link points at the subject, object or complement that opens the clause, even if its verbs share that word. If it opens with anything else, as "to whom I spoke" does, or with a word that's on a fork's branch or a stilt, the link points at the verb, or at the stem of its verbs' fork.
 - A line stretches past all that hangs from it, except a clause on a dashed link, which goes below the rest and may spread out there.
+- Two lines stay at least 9 pixels apart, unless they're joined, directly or by a third, or are the bars of an equals sign.
 - Where two stilts stand on one level line, everything on the later one, with all that hangs from it, begins at least 14 pixels to the right of everything on the earlier one. A fork's branch is a line of its own, unless it runs straight on from the stem.
 - Neither copy may be saved over the other, or over any file that holds exactly the marks that were read, even from standard input. Each is saved whole or not at all, the finished one first, which stays if the practice copy can't be saved.

@@ -148,9 +148,9 @@ pub fn Figure.by_loose_end(self) -> Figure {
   Figure { ..@moved(-end.x, -end.y), loose_end: none }
 }
 
-pub fn Figure.outlines(self) -> List<Outline> {
-  @strokes.map(stroke => stroke.outline()) + @labels.map(label => label.outline())
-}
+fn Figure.lines(self) -> List<Outline> { @strokes.map(stroke => stroke.outline()) }
+
+fn Figure.outlines(self) -> List<Outline> { @lines() + @labels.map(label => label.outline()) }
 
 // A point in half pixels. Unlike an Int, it can be moved any distance.
 pub spec data Spot { x: Int, y: Int }
@@ -177,7 +177,13 @@ pub fn Figure.bounds(self) -> Outline {
   bounds
 }
 
+// How far above or below something has to be to slide past. A word's box is only this far from its
+// own line, but two lines that close would seem to be joined.
+const box_gap = 3
+const line_gap = 12
+
 // Returns the first x, from `least` on, where `other` would be clear to the right of this figure.
 pub fn Figure.room_for(self, other: Figure, least: Int) -> Int {
-  geometry.clearance(@outlines(), other.outlines(), least)
+  past_lines = geometry.clearance(@lines(), other.lines(), line_gap, least)
+  geometry.clearance(@outlines(), other.outlines(), box_gap, past_lines)
 }

@@ -112,11 +112,11 @@ pub fn Outline.meets_only_at(self, other: Outline, place: Point) -> Bool {
 pub const gap = 14
 
 // Things that are closer than this vertically can't slide past each other.
-pub const vertical_gap = 3
+pub type VerticalGap = Int where it > 0
 
 // Whether `moving` is out of the way of `fixed` once it has slid right by `shift`: it's higher,
 // lower, or a gap further right.
-spec fn clears(fixed: Outline, moving: Outline, shift: Int) -> Bool {
+spec fn clears(fixed: Outline, moving: Outline, vertical_gap: Int, shift: Int) -> Bool {
   fixed.y.high + vertical_gap <= moving.y.low
     or moving.y.high + vertical_gap <= fixed.y.low
     or fixed.x.high + gap <= moving.x.low + shift
@@ -126,10 +126,15 @@ spec fn clears(fixed: Outline, moving: Outline, shift: Int) -> Bool {
 
 // Returns how far right the `moving` outlines have to slide to clear all of the `fixed` ones, or
 // `least` if that's further.
-pub fn clearance(fixed: [Outline], moving: [Outline], least: Int) -> Int {
+pub fn clearance(
+  fixed: [Outline],
+  moving: [Outline],
+  vertical_gap: VerticalGap,
+  least: Int,
+) -> Int {
   claim result >= least
   claim every a in fixed {
-    every b in moving { clears(a, b, result) }
+    every b in moving { clears(a, b, vertical_gap, result) }
   }
 
   var shift = least
@@ -145,8 +150,14 @@ pub fn clearance(fixed: [Outline], moving: [Outline], least: Int) -> Int {
 }
 
 // Outlines that have been slid clear have no point in common, however much further they slide.
-pub proof fn sliding_prevents_overlap(fixed: [Outline], moving: [Outline], least: Int, shift: Int) {
-  claim if shift >= clearance(fixed, moving, least) {
+pub proof fn sliding_prevents_overlap(
+  fixed: [Outline],
+  moving: [Outline],
+  vertical_gap: VerticalGap,
+  least: Int,
+  shift: Int,
+) {
+  claim if shift >= clearance(fixed, moving, vertical_gap, least) {
     every a in fixed {
       every b in moving {
         every x: Int, y: Int { not (covers(a, x, y) and covers(b, x - shift, y)) }
