@@ -362,3 +362,11 @@ test "lines only come close where they're joined, directly or by a third" (seed:
     }
   }
 }
+
+test "a clause's link doesn't run straight on into a slant that its verbs share" {
+  diagram = drawn(
+    "I subject left / left verb / because subordinator came / he subject came / loudly adverb and / came adverb-clause left / and conjunction sang / sang. adverb-clause left"
+  )
+  joint = diagram.line_of("loudly").from
+  expect not diagram.figure.strokes.any(link => link.pen is :dashed and link.to == joint)
+}
