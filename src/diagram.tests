@@ -370,3 +370,36 @@ test "a clause's link doesn't run straight on into a slant that its verbs share"
   joint = diagram.line_of("loudly").from
   expect not diagram.figure.strokes.any(link => link.pen is :dashed and link.to == joint)
 }
+
+// Whether it's the dashed line across a fork, whose two sides run from its ends to one point.
+fn is_across_fork(dashed: Stroke, strokes: [Stroke]) -> Bool {
+  x = dashed.from.x
+  sides = strokes
+    .filter(side => side.pen is :solid and (side.from.x == x) != (side.to.x == x))
+    .map(side => if side.from.x == x { (side.from, side.to) } else { (side.to, side.from) })
+  sides.any(((upper, tip)) => {
+    upper.y <= dashed.from.y
+      and sides.any(
+        ((lower, other)) => other == tip and lower.y >= dashed.from.y and lower != upper
+      )
+  })
+}
+
+fn top_and_bottom(stroke: Stroke) -> (Point, Point) {
+  if stroke.from.y < stroke.to.y { (stroke.from, stroke.to) } else { (stroke.to, stroke.from) }
+}
+
+test "a dashed line from above meets a line clear of all that hangs from it" (seed: u64) {
+  for size in [12, 30, 60] {
+    strokes = of(samples.sentence(seed, size).lines.join("\n")).figure.strokes
+    levels = strokes.filter(it => it.pen is :solid and it.from.y == it.to.y)
+    others = strokes.filter(it => it.from.y != it.to.y)
+    for dashed in others.filter(it => it.pen is :dashed and not is_across_fork(it, strokes)) {
+      (_, end) = top_and_bottom(dashed)
+      line = levels.first_where(it => passes_through(it, end)) else continue
+      for (joint, _) in others.map(top_and_bottom) {
+        if passes_through(line, joint) { expect (joint.x - end.x).abs() >= 14 }
+      }
+    }
+  }
+}
