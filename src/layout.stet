@@ -143,7 +143,7 @@ fn settle_heights(edit cells: List<Cell>) {
 
 // Adds a cell whose body is clear from `start` on, and returns where its stretch of the line ends.
 fn add_cell(edit drawing: Figure, cell: Cell, start: Int) -> Int {
-  var end = start + cell.width, last_joint = start
+  var end = start + cell.width, last_joint = start, joints = List<Int>()
   for index, hung in cell.hangers {
     least = max(start + hanger_inset, last_joint + hung.tie_room())
     joint = drawing.room_for(hung.figure, least)
@@ -155,13 +155,21 @@ fn add_cell(edit drawing: Figure, cell: Cell, start: Int) -> Int {
 
     end = max(end, joint + hung.reach())
     last_joint = joint
+    joints.push(joint)
   }
 
   // The words are centered over the places that things hang from. The body is all above the line if
   // there are any, and what's clear at `start` is clear further right.
   spare = if cell.hangers.is_empty() { 0 } else { last_joint + hanger_inset - start - cell.width }
-  drawing.add(cell.body, point(start + max(spare, 0) / 2, 0))
-  end
+  var x = start + max(spare, 0) / 2
+
+  // A dashed line that met the line where something hangs would seem to run straight on through it.
+  if cell.body.joints.has(cell.top) and joints.any(joint => (x + cell.top.x - joint).abs() < gap) {
+    x = last_joint + hanger_inset - cell.top.x
+  }
+
+  drawing.add(cell.body, point(x, 0))
+  max(end, x + cell.width)
 }
 
 fn Layout.cell(self, item: Item, ends: Ends) -> Cell {
