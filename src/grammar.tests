@@ -174,6 +174,14 @@ test "joined describing words are tied together" {
     == `7: "very" can't be shared by those words; give it to one of them`
 }
 
+test "a conjunction doesn't tie a describing word to an indirect object" {
+  rest = "read verb / me indirect-object read / it, object read / but conjunction well / well. adverb read"
+  expect sketch("She subject read / slowly adverb read / {rest}")
+    == "She + read[slowly, but: well, _me] | it"
+  expect sketch("She subject read / {rest}")
+    == `5: "but" has nothing before it to join; it belongs to the second of two words with the same role`
+}
+
 test "a clause that fills a slot is raised on a stilt" {
   expect sketch(
     "I subject know / know verb / that subordinator can / you subject can / can object-clause know"
