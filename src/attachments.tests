@@ -210,12 +210,27 @@ fn Reader.raised(edit self, line: Line, where_drawn: Position) -> WordId {
   }
 }
 
+fn Reader.describes(self, id: WordId) -> Bool {
+  @marks[id].role is "article" | "adjective" | "adverb" | "preposition" | "participle" | "infinitive" | "adjective-clause" | "adverb-clause"
+}
+
 // If they hang from the stem of a fork of verbs, `verbs` has those.
 fn Reader.hangers(edit self, hangers: [Hanger], owners: Words, verbs: Words = []) {
   var previous: WordId? = none
   for hanger in hangers {
     chief = @hanger(hanger.shape, owners, owners + verbs)
-    if not hanger.conjunction.is_empty() { expect previous is some(id) and id < chief }
+    if hanger.is_tied() {
+      expect previous is some(id) and id < chief and @describes(id)
+
+      // It passes over nothing that describes the same word, except the rest of a clause's verbs.
+      for between in (previous else chief) + 1..chief {
+        if @describes(between) and @marks[between].owner is some(owner) and owners.has(owner) {
+          expect @marks[between].role.ends_with("-clause")
+            and not @marks.any(mark => mark.owner == between and mark.role.starts_with("subject"))
+        }
+      }
+    }
+
     _ = @group(hanger.conjunction, position("conjunction", [chief]))
     previous = chief
   }

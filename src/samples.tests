@@ -146,8 +146,14 @@ fn Sample.add_opening(edit self, verb: Str) {
 
 fn Sample.add_rest_of_verb(edit self, verb: Str) {
   if @chance(15) { _ = @add("helper", verb) }
+  described = @lines.size
   @add_describers(verb)
-  if @chance(15) { @add_nouns("indirect-object", verb) }
+  if @chance(15) {
+    is_described = @lines.size > described
+    @add_nouns("indirect-object", verb)
+    @add_describers(verb, follows_another: is_described)
+  }
+
   if @chance(50) { @add_nouns("object", verb) }
   if @chance(20) { @add_nouns("complement", verb) }
 }
@@ -198,8 +204,8 @@ fn Sample.add_verb_form(edit self, word: Str, role: Str, owner: Str) {
   @add_rest_of_verb(word)
 }
 
-fn Sample.add_describers(edit self, owner: Str) {
-  var is_first = true
+fn Sample.add_describers(edit self, owner: Str, follows_another: Bool = false) {
+  var is_first = not follows_another
   while @chance(40) {
     is_joined = not is_first and @chance(40)
     is_first = false
