@@ -26,6 +26,7 @@
 - An appositive follows an equals sign, and isn't in the usual parentheses, which would make it look implied.
 - Every clause needs a subject and every preposition an object, even if it's implied.
 - "Either" and "both" are marked as a `part` of their conjunction. A conjunction that opens the sentence goes on a small line above the first verb.
+- A conjunction that belongs to a describing word ties it to the one before that describes the same word, whatever its kind. An indirect object between them hangs after both.
 - Helpers that verbs share stand in the sentence's order, whichever of the fork's conjunctions they belong to. Describing words that the verbs share hang beneath them, and a post or a link for the clause meets that stretch of line. If the stretch has no words, a dashed line from above meets it at least 14 pixels from the post and from all that hangs there.
 - A helper that belongs to any other conjunction, or to a subordinator, is a mistake on the helper's line.
 - An adjective clause's link points at the subject, object or complement that opens the clause, even if its verbs share that word. If it opens with anything else, as "to whom I spoke" does, or with a word that's on a fork's branch or a stilt, the link points at the verb, or at the stem of its verbs' fork.

@@ -211,7 +211,8 @@ fn Reader.raised(edit self, line: Line, where_drawn: Position) -> WordId {
 }
 
 fn Reader.describes(self, id: WordId) -> Bool {
-  @marks[id].role is "article" | "adjective" | "adverb" | "preposition" | "participle" | "infinitive" | "adjective-clause" | "adverb-clause"
+  @marks[id].role is "article" | "adjective" | "adverb" | "preposition" | "participle"
+    | "infinitive" | "adjective-clause" | "adverb-clause"
 }
 
 // If they hang from the stem of a fork of verbs, `verbs` has those.

@@ -119,16 +119,18 @@ fn dependents_of(marked: Sentence, owners: [WordId]) -> List<WordId> {
 fn hangers_of(marked: Sentence, owners: [WordId]) -> List<Hanger> {
   hanging = dependents_of(marked, owners).filter(id => marked.role(id).hangs())
   indirect_objects = in_slot(marked, hanging, :indirect_object)
-  var hangers = List<Hanger>()
+  var hangers = List<Hanger>(), after_describers = 0
   for unit in split_into_units(marked, hanging) {
     id = unit[0]
     if marked.role(id).slot() is not :indirect_object {
-      if hangers.is_empty() { require_unjoined(marked, id) }
+      if after_describers == 0 { require_unjoined(marked, id) }
       require_shareable(marked, id, _ => false)
-      hangers.push(Hanger {
-        conjunction: conjunction_words(marked, id),
-        shape: shape_of(marked, unit),
-      })
+      hanger = Hanger { conjunction: conjunction_words(marked, id), shape: shape_of(marked, unit) }
+
+      // Describing words that are tied together stay side by side, ahead of an indirect object.
+      at = if hanger.is_tied() { after_describers } else { hangers.size }
+      hangers.insert(at, hanger)
+      after_describers = at + 1
     } else if id == indirect_objects[0] {
       // All of a verb's indirect objects share one slant.
       line = nouns_line(marked, indirect_objects, :indirect_object)
