@@ -51,6 +51,8 @@ test "words can't belong to each other in a circle" {
   circle = "never leads to a main verb, since words belong to each other in a circle"
   expect mistake_in("go verb / so adverb very / very adverb so") == "2: \"so\" {circle}"
   expect mistake_in("go verb / so adverb so") == "2: \"so\" {circle}"
+  expect mistake_in("My adjective dog / dog appositive Rex / Rex appositive dog / ran verb")
+    == "2: \"dog\" {circle}"
 }
 
 test "the period comes off the last word that the learner wrote" {
