@@ -178,6 +178,22 @@ test "a slip on any one line is reported on that line" (seed: u64) {
   }
 }
 
+test "a slip that makes a circle is reported on a line in that circle" (seed: u64) {
+  lines = samples.sentence(seed, 12).lines
+  marks = samples.marks_in(lines)
+  for id, mark in marks {
+    // Each word above this one is given to it in turn.
+    var circle: List<Int> = [id], above = id
+    loop {
+      var spoiled = copy lines
+      spoiled[above] = "{marks[above].word} {marks[above].role} {mark.word}"
+      expect refused_line(spoiled.join("\n")) is some(number) and circle.has(number - 1)
+      above = marks[above].owner else break
+      circle.push(above)
+    }
+  }
+}
+
 test "whatever word a helper is given to, it's never drawn as a joining word" (seed: u64, at: u8) {
   sample = samples.sentence(seed, 20)
   index = at % (sample.lines.size + 1)
