@@ -142,7 +142,13 @@ fn Sentence.reject_circles(self) {
     pending.extend(@owned[id])
   }
 
-  if is_reached.find(false) is some(id) {
-    fail @mistake(id, "never leads to a main verb, since words belong to each other in a circle")
+  // That word may only hang from the circle, so this follows its owners until one comes round
+  // again.
+  var id = is_reached.find(false) else return
+  var seen = Set<WordId>()
+  while seen.add(id) {
+    id = @owned.find_where(ids => ids.has(id)) else panic("only a root has no owner")
   }
+
+  fail @mistake(id, "never leads to a main verb, since words belong to each other in a circle")
 }
