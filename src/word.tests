@@ -29,6 +29,15 @@ test "the sentence's punctuation is left off" {
   expect shown(each("?", "...", "()")) is none
 }
 
+test "the sentence's period isn't taken for part of a price or an address" {
+  spelling = each("$3.50", "gmail.com", "9.30am")
+  expect shown("{spelling}.", ends_sentence: true) == spelling
+}
+
+test "a row of dots is left off, however it's typed" {
+  expect shown(each("well…", "well...", "…well", "...well", "well..")) == "well"
+}
+
 test "only an implied word has parentheses" {
   expect shown("(you)") == "(you)"
   expect shown("(is).") == "(is)"
