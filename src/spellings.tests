@@ -8,7 +8,7 @@ import ./samples { Mark }
 const spellings: List<Text> = """
   a I the The THE dog Dog becuz tHe mmm WWW dogs' 'cause o’clock x-ray -ish Mr. etc. U.S. e.g.
   .5 1,000 9:30 $20 100% #1 R&B <3 a>b &amp;c </text> jpg|q_y café cafe\u{301} ÉLÈVE niño Straße
-  friend(s) (re)read (s)he(s) colo(u)r
+  $3.50 gmail.com Ph.D. friend(s) (re)read (s)he(s) colo(u)r
   """.words()
   .map(word => "{word}")
 
@@ -79,10 +79,10 @@ fn Pen.punctuate(edit self, spelling: Str, is_implied: Bool, is_last: Bool) -> T
     else => "{spelling}"
   }
 
-  // The sentence's period would be taken for the word's own, right after one like "U.S.".
-  can_end =
-    is_last and not (word.ends_with(spelling) and without_final_period(spelling).contains("."))
-  @maybe(15, openings) + word + if can_end { @pick(endings) } else { @maybe(25, closings) }
+  // Nobody could tell a row of dots from the word's own period, if they touched.
+  before = if word.starts_with(".") { "" } else { @maybe(5, ["...", ".."]) }
+  after = if word.ends_with(".") { "" } else { @maybe(5, ["...", "...."]) }
+  @maybe(15, openings) + before + word + if is_last { @pick(endings) } else { after + @maybe(25, closings) }
 }
 
 fn Pen.recase(edit self, text: Str) -> Text {
