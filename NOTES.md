@@ -18,7 +18,7 @@
 - As in the schoolroom, only a clause that acts as a noun is raised on a stilt, and only nouns and verbs are forked.
 - The finished copy leaves empty the strip where the practice copy has the sentence, so that no word is on it twice.
 - A file holds one sentence. Only the first mistake in it is reported.
-- Commas, double quotes and the like at a word's ends are left off the diagram, and kept in the practice copy's sentence. Apostrophes and hyphens always stay. A period stays, as in "Mr.", except on the last word that the learner wrote or an implied one after it, and there too if the word has another, as "U.S." does. A period that's outside other punctuation is always left off.
+- Commas, double quotes, rows of dots and the like at a word's ends are left off the diagram, and kept in the practice copy's sentence. Apostrophes and hyphens always stay. A period stays, as in "Mr.", except on the last word that the learner wrote or an implied one after it, and there too if the word ends in a period and one letter, as "U.S." does and "$3.50" doesn't. A period that's outside other punctuation is always left off.
 - A parenthesis that matches one inside a word is part of its spelling. So `friend(s)` is as the learner wrote it, and `(friend(s))` is implied.
 - Case and punctuation don't matter in the third column.
 - The practice copy's sentence leaves out implied words, with any punctuation that's typed on them, and rejoins a contraction that was marked as two words, such as `do` and `n't`.

@@ -82,7 +82,10 @@ fn Pen.punctuate(edit self, spelling: Str, is_implied: Bool, is_last: Bool) -> T
   // Nobody could tell a row of dots from the word's own period, if they touched.
   before = if word.starts_with(".") { "" } else { @maybe(5, ["...", ".."]) }
   after = if word.ends_with(".") { "" } else { @maybe(5, ["...", "...."]) }
-  @maybe(15, openings) + before + word + if is_last { @pick(endings) } else { after + @maybe(25, closings) }
+  @maybe(15, openings)
+    + before
+    + word
+    + if is_last { @pick(endings) } else { after + @maybe(25, closings) }
 }
 
 fn Pen.recase(edit self, text: Str) -> Text {

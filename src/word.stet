@@ -31,8 +31,13 @@ pub fn is_marked_implied(written: Str) -> Bool {
   Word.parse(written, false) is some(word) and word.is_implied
 }
 
-// Returns none if there's nothing but punctuation. A period that touches the word stays on it, as
-// in "Mr.", unless it ends the sentence. It stays then too if the word has another, as "U.S." does.
+// Whether it ends in a period and one letter, as "U.S" and "Ph.D" do.
+fn ends_in_initial(bare: Str) -> Bool {
+  bare.cut_last('.').1 is some(tail) and tail.char_list() is [c] and unicode.is_letter(c)
+}
+
+// Returns none if there's nothing but punctuation. A lone period that touches the word stays on it,
+// as in "Mr." and ".5", unless it ends the sentence. An initial, as in "U.S.", always keeps one.
 pub fn Word.parse(written: Str, ends_sentence: Bool) -> Word? {
   // Nothing inside a word is changed, whatever is left off its ends.
   claim if result is some(word) {
@@ -51,8 +56,9 @@ pub fn Word.parse(written: Str, ends_sentence: Bool) -> Word? {
   for _ in 0..unopened { start = written[..start].find_last('(') else break }
   for _ in 0..unclosed { end += 1 + (written[end..].find(')') else break) }
 
-  while written[..start].ends_with(".") { start -= 1 }
-  if not ends_sentence or bare.contains(".") { end = written.skip(end, ".") }
+  if written[..start].ends_with(".") and not written[..start].ends_with("..") { start -= 1 }
+  periods = written.skip(end, ".") - end
+  if (periods == 1 and not ends_sentence) or (periods > 0 and ends_in_initial(bare)) { end += 1 }
 
   is_implied = written[..start].has('(') and written[end..].has(')')
   Word { written, spelling: written[start..end], is_implied }
