@@ -65,3 +65,10 @@ test "the sentence is put back as it was written" {
   )
   expect as_written(words) == ["Well,", "don’t", "'cause", "I'm", "here."]
 }
+
+// An editor curls an apostrophe at the start of a line the wrong way.
+test "it doesn't matter which way an apostrophe is curled" {
+  ending = each("’m", "‘m")
+  expect as_written(["I", ending].filter_map(w => Word.parse(w, false))) == ["I{ending}"]
+  expect name_of(ending) == name_of("'m")
+}
