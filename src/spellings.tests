@@ -12,7 +12,8 @@ const spellings: List<Text> = """
   """.words()
   .map(word => "{word}")
 
-const contraction_endings: List<Text> = ["'m", "'s", "’re", "'ve", "'LL", "'d", "n't", "n’t"]
+const contraction_endings: List<Text> = ["'m", "'s", "'re", "'ve", "'LL", "'d", "n't"]
+const apostrophes: List<Text> = ["'", "’", "‘"]
 const openings: List<Text> = ["\"", "“", "«", "¿", "¡", "…"]
 const closings: List<Text> = [",", ";", ":", "!", "?", "\"", "”", "»", "…", ",”", "?!", "!\""]
 const endings: List<Text> = [".", ".", ".", "!", "?", ".\"", "”.", "...", ""]
@@ -45,7 +46,7 @@ pub fn respell(marks: [Mark], seed: u64) -> Written {
   var spelled = List<Text>(), typed = List<Text>(), shown = List<Text>(), sentence = ""
   for id in 0..marks.size {
     is_ending = not sentence.is_empty() and not is_implied[id] and pen.chance(8)
-    spelling = pen.pick(if is_ending { contraction_endings } else { spellings })
+    spelling = pen.recurl(pen.pick(if is_ending { contraction_endings } else { spellings }))
     kept = if id >= last { without_final_period(spelling) } else { spelling }
     spelled.push(spelling)
     shown.push(if is_implied[id] { "({kept})" } else { kept })
@@ -96,13 +97,19 @@ fn Pen.recase(edit self, text: Str) -> Text {
   }
 }
 
+fn Pen.recurl(edit self, text: Str) -> Text { straightened(text).replace("'", @pick(apostrophes)) }
+
 // What the third column calls that word.
 fn Pen.name(edit self, spelled: [Text], id: Int) -> Text {
   key = key_of(spelled[id])
   number = spelled[..=id].count(other => key_of(other) == key)
   is_repeated = spelled.count(other => key_of(other) == key) > 1
-  name = @recase(spelled[id]) + @maybe(10, closings)
+  name = @recurl(@recase(spelled[id])) + @maybe(10, closings)
   if is_repeated or @chance(10) { "{name}#{number}{@maybe(10, closings)}" } else { name }
 }
 
-fn key_of(spelling: Str) -> Text { unicode.nfc(spelling).lower_ascii() }
+fn key_of(spelling: Str) -> Text { straightened(unicode.nfc(spelling).lower_ascii()) }
+
+fn straightened(text: Str) -> Text {
+  unicode.split_where(text, c => apostrophes.has("{c}")).join("'")
+}

@@ -10,7 +10,7 @@ import ./spellings
 const advances: List<(Int, Text)> = [
   (0, "\u{301}"),
   (6, "'IJijl"),
-  (7, ` ,./:;\|’`),
+  (7, ` ,./:;\|‘’`),
   (8, "()-[]ft"),
   (9, "!r¡"),
   (10, "\"*_`"),
