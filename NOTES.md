@@ -20,7 +20,7 @@
 - A file holds one sentence. Only the first mistake in it is reported.
 - Commas, double quotes, rows of dots and the like at a word's ends are left off the diagram, and kept in the practice copy's sentence. Apostrophes and hyphens always stay. A period stays, as in "Mr.", except on the last word that the learner wrote or an implied one after it, and there too if the word ends in a period and one letter, as "U.S." does and "$3.50" doesn't. A period that's outside other punctuation is always left off.
 - A parenthesis that matches one inside a word is part of its spelling. So `friend(s)` is as the learner wrote it, and `(friend(s))` is implied.
-- Case and punctuation don't matter in the third column.
+- In the third column, case doesn't matter, and nor does punctuation that's left off the diagram, or whether an apostrophe is curled.
 - The practice copy's sentence leaves out implied words, with any punctuation that's typed on them, and rejoins a contraction that was marked as two words, such as `do` and `n't`.
 - A blank is about 7 mm tall and at least 4 mm long for each letter, when it's printed at full size. A diagram is never wrapped or shrunk to fit a sheet of paper.
 - An appositive follows an equals sign, and isn't in the usual parentheses, which would make it look implied.

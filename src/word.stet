@@ -64,9 +64,12 @@ pub fn Word.parse(written: Str, ends_sentence: Bool) -> Word? {
   Word { written, spelling: written[start..end], is_implied }
 }
 
-// What a word is called in another word's mark, where case and punctuation don't matter.
+fn with_straight_apostrophes(text: Str) -> Text { text.replace("’", "'").replace("‘", "'") }
+
+// What a word is called in another word's mark, where case, the punctuation at its ends and the
+// curl of an apostrophe don't matter.
 pub fn name_of(written: Str) -> Text {
-  unicode.name_key(unicode.trim_where(written, is_punctuation_or_period))
+  with_straight_apostrophes(unicode.name_key(unicode.trim_where(written, is_punctuation_or_period)))
 }
 
 // The text that goes on the word's line in the finished diagram.
@@ -79,7 +82,8 @@ pub fn Word.shown(self) -> Text {
 
 // A tutor marks the halves of "I'm" or "don't" as two words.
 fn is_contraction_ending(spelling: Str) -> Bool {
-  spelling.lower_ascii().replace("’", "'") is "'m" | "'s" | "'re" | "'ve" | "'ll" | "'d" | "n't"
+  with_straight_apostrophes(spelling.lower_ascii()) is "'m" | "'s" | "'re" | "'ve" | "'ll" | "'d"
+    | "n't"
 }
 
 // Returns the words as the learner wrote them, with their punctuation and without the implied ones.
