@@ -37,3 +37,5 @@ expect printed_width("WWW") > printed_width("nnn")
 expect printed_width("猫") > font_size
 expect room_to_write("a") == shortest_blank
 expect room_to_write("learner") == 7 * handwritten_letter
+expect printed_width("1\u{fe0f}\u{20e3}") >= 25  // an emoji that begins with a digit
+expect printed_width("‱") >= 35
