@@ -6,7 +6,7 @@ import ./geometry { Outline, Span, point }
 import ./samples
 import ./spellings
 
-// Measured from DejaVu Sans at 20 pixels, and rounded up.
+// Measured from DejaVu Sans at 20 pixels, and rounded up. All that are wider than 28 are here.
 const advances: List<(Int, Text)> = [
   (0, "\u{301}"),
   (6, "'IJijl"),
@@ -23,7 +23,14 @@ const advances: List<(Int, Text)> = [
   (17, "#+<=>^w~"),
   (18, "M"),
   (20, "%@Wm…"),
+  (29, "ǄǱ⋘⋙⌦⌨⌫⟵⟶⟷⟸⟹⟺⟻⟼⟽⟾⟿𐌌"),
+  (31, "ﬗ"),
+  (33, "ᙱᙲᙵᙶ😴"),
+  (35, "‱"),
 ]
+
+// These emoji begin with an ASCII character. Noto Color Emoji draws them 25 pixels wide.
+const keycaps: List<Text> = "0123456789#*".char_list().map(c => "{c}\u{fe0f}\u{20e3}")
 
 const ascent = 18.6
 const descent = 4.8
@@ -91,7 +98,11 @@ fn advance(c: Char) -> Int {
   (advances.first_where(((_, chars)) => chars.chars.any(it => it == c)) else panic("no {c}")).0
 }
 
-fn Element.half_width(self) -> F64 { F64(@text.char_list().sum(advance)) / 2.0 }
+fn Element.half_width(self) -> F64 {
+  widths = unicode.graphemes(@text)
+    .map(letter => if keycaps.has(letter) { 25 } else { letter.char_list().sum(advance) })
+  F64(widths.sum()) / 2.0
+}
 
 // Returns the corners of a blank, or of the room that a text's letters take up.
 fn Element.corners(self) -> List<(F64, F64)> {
@@ -211,8 +222,9 @@ test "the SVG has each word or its blank inside its box, with the lines and the 
 }
 
 test "a long run of any one letter fits its box, level or slanted, and fits the page" {
-  for c in advances[1..].flat_map(((_, chars)) => chars.char_list()).filter(c => c != ' ') {
-    word = "x{"{c}".repeat(60)}x"
+  measured = advances[1..].flat_map(((_, chars)) => chars.char_list()).filter(c => c != ' ')
+  for letter in measured.map(c => "{c}") + keycaps {
+    word = "x{letter.repeat(60)}x"
     check_both(spellings.Written {
       text: "{word}a interjection\n{word}b adjective {word}a",
       line_numbers: [1, 2],
