@@ -9,15 +9,24 @@ const printed_letter = 13
 const handwritten_letter = 16  // about 4 mm
 const wide_letter = 21
 const other_letter = 28  // enough for an ideograph or an emoji
+const widest_letter = 35
 const shortest_blank = 44
 
+// All the characters in DejaVu Sans that need more room than an ideograph.
+const widest_letters = "ǄǱᙱᙲᙵᙶ‱⋘⋙⌦⌨⌫⟵⟶⟷⟸⟹⟺⟻⟼⟽⟾⟿ﬗ𐌌😴"
+
+const keycap = "\u{20e3}"  // makes an emoji of the digit before it
+
 fn letter_width(grapheme: Str, ordinary_letter: Int) -> Int {
+  if grapheme.ends_with(keycap) { return other_letter }
+
   // An accent doesn't make a letter any wider.
   base = unicode.nfd(grapheme).chars.first() else panic("a grapheme is never empty")
   match base {
     'm' | 'w' | 'A'..='Z' | '@' | '%' | '&' | '#' | '+' | '<'..='>' | '^' | '~' => wide_letter
     ' ' => space
     '!'..='~' => ordinary_letter
+    _ if widest_letters.chars.any(c => c == base) => widest_letter
     // In some scripts, one grapheme has several letters side by side.
     else => other_letter * max(1, grapheme.char_list().count(c => unicode.char_width(c) > 0))
   }
