@@ -7,7 +7,7 @@ Build it with `stet build`, and then:
     tmp/main examples/dog.txt --finished tmp/dog.svg --practice tmp/dog-practice.svg
     tmp/main examples/chores.txt > tmp/chores.svg
 
-With neither option, it prints the finished copy. With no file, it reads standard input. Open a picture in a browser to print it. It exits with 1 for a mistake in the marks, 2 for a wrong command or a file that can't be read, and 3 if a picture can't be saved.
+With neither option, it prints the finished copy. With no file, it reads standard input. Open a picture in a browser to print it. It exits with 1 for a mistake in the marks, 2 for a wrong command or marks that can't be read, and 3 if a picture can't be saved.
 
 ## Marking a sentence
 
@@ -22,7 +22,7 @@ Write one word on each line, in order: the word, its role, and the word that it 
     the      article      dishes
     dishes.  object       and
 
-Put an implied word in parentheses. If "dog" is there twice, call them `dog#1` and `dog#2` in the third column.
+Put an implied word in parentheses. A `#` by itself always begins a comment, so it can't be a word. If "dog" is there twice, call them `dog#1` and `dog#2` in the third column.
 
 | Role | Belongs to | Is drawn |
 |-|-|-|
@@ -61,7 +61,7 @@ Describing words here include phrases, participles, and infinitives and clauses 
 The checks and proofs treat a word as its box, and a line as having no thickness. They stop at the finished page, before it's written as SVG.
 
 **Checked on every run,** before anything is written. It's proved that no diagram gets by without meeting these rules. If one ever broke them, the program would stop with an error and draw nothing. That this doesn't happen is only tested.
-- Each word has exactly one box, which is at least as long as the room that's worked out for writing it.
+- Each word that was read from the marks has exactly one box, which is at least as long as the room that's worked out for writing it. That every marked line is read is only tested.
 - No box touches another box or a line.
 - Two lines only touch where one of them ends, at a point that the layout has declared to be a joint. That it declares the right ones is only tested.
 
@@ -71,16 +71,18 @@ The checks and proofs treat a word as its box, and a line as having no thickness
 - Each box holds its own word on the finished copy, and a blank on the practice copy. Parentheses are added to the word, and to its blank, just if it's implied.
 - A word's spelling is an unbroken piece of what was typed. Which marks come off its ends, and whether it was marked as implied, are only tested.
 - No file is changed until the marks have been accepted and the diagram has passed its checks. So a mistake in the marks changes none.
+- Neither copy is written until its file has been compared with the marks. The comparison itself is only tested.
 - The distance that's worked out for sliding one set of outlines past another leaves them with no point in common. Whether the layout uses it rightly is left to the checks above.
 
 **Only tested,** on examples and on generated sentences that nest every shape
-- Each word has its role's shape and is attached to its owner, each dashed link points at the right word, and a helper is never drawn as a joining word. A test reads this back from the lines and boxes alone, accounts for every stroke, and compares what it finds with the marks. It also reads marks that were spoiled at random and still accepted.
+- Each word has its role's shape and is attached to its owner, each dashed link points at the right word, a conjunction between slants joins two describing words, and a helper is never drawn as a joining word. A test reads this back from the lines and boxes alone, accounts for every stroke, and compares what it finds with the marks. It also reads marks that were spoiled at random and still accepted.
+- Lines that aren't joined stay 9 pixels apart, and a dashed line never runs on into something that hangs below the line it meets.
 - Things that are raised from one line stay 14 pixels apart, with all that hangs from them. That includes a fork's branch that runs straight on from its stem.
 - Words keep their spelling and their owners among punctuation, capitals, repeats and contractions, and the practice copy's sentence is as it was written.
-- The SVG has the page's lines, and their ink misses every box. Each word's letters, or its blank, lie inside its box, a blank has 4 mm for each letter, and the sentence is on the page. Letters are measured as DejaVu Sans draws them, for ASCII and a few others.
-- A mistake is reported with its line. Generated sentences try a missing or unknown role or owner on every line, and other mistakes have examples.
+- The SVG has the page's lines, and their ink misses every box. Each word's letters, or its blank, lie inside its box, a blank has 4 mm for each letter, and the sentence is on the page. Letters are measured as DejaVu Sans draws them, for ASCII, that font's widest characters and a few others.
+- A mistake is reported with its line. Generated sentences try a missing or unknown role or owner on every line, and every circle that one slip can make. Other mistakes have examples.
 - Well-formed sentences pass the checks, including one of 2,500 words.
 
 Each copy being saved whole, and never over the marks or the other copy, is tested on examples.
 
-In another font, whether a word's letters fit its box is up to the viewer. The boxes are sized for a wide one, such as Verdana, but an unusually wide symbol can overrun.
+In another font, whether a word's letters fit its box is up to the viewer. The boxes are sized for a wide one, such as Verdana, but a symbol that DejaVu Sans lacks can overrun. Two stacked accents, as on Ễ, can stand a pixel or so above a box.

@@ -142,8 +142,7 @@ fn Sentence.reject_circles(self) {
     pending.extend(@owned[id])
   }
 
-  // That word may only hang from the circle, so this follows its owners until one comes round
-  // again.
+  // A word that wasn't reached may just hang from a circle, so this follows its owners into that.
   var id = is_reached.find(false) else return
   var seen = Set<WordId>()
   while seen.add(id) {
