@@ -153,3 +153,44 @@ test "the exit code says whether it's the marks or a picture that's out of reach
     expect run_command("in -f old.svg -p new.svg").exit_code == if name == "in" { 2 } else { 3 }
   })
 }
+
+test "the sign for a missing space isn't drawn, and takes no room" with scenarios {
+  with_tool(() => {
+    input = "I subject m\n~m verb\nnot adverb ~m\ntired. complement m\n"
+    expect run_command("", input).stdout == """
+      <svg xmlns="http://www.w3.org/2000/svg" width="318" height="215" viewBox="0 0 318 215">
+      <rect width="318" height="215" fill="white"/>
+      <g stroke="#33415c" stroke-width="2" stroke-linecap="round">
+      <line x1="92" y1="44" x2="92" y2="74"/>
+      <line x1="92" y1="74" x2="92" y2="89"/>
+      <line x1="112" y1="74" x2="177" y2="139"/>
+      <line x1="163" y1="44" x2="193" y2="74"/>
+      <line x1="24" y1="74" x2="294" y2="74"/>
+      </g>
+      <g font-family="Verdana, 'DejaVu Sans', sans-serif" font-size="20" text-anchor="middle">
+      <g transform="translate(34 74) rotate(0)"><text x="22" y="-9">I</text></g>
+      <g transform="translate(137 99) rotate(45)"><text x="24" y="-9">not</text></g>
+      <g transform="translate(106 74) rotate(0)"><text x="22" y="-9">m</text></g>
+      <g transform="translate(204 74) rotate(0)"><text x="40" y="-9">tired</text></g>
+      </g>
+      </svg>
+
+      """
+  })
+}
+
+test "the practice copy joins the words that the learner ran together" with scenarios {
+  with_tool(() => {
+    input = "I subject swim\ncan helper swim\n~not adverb swim\nswim verb\nand conjunction care\nI subject care\ndo helper care\n~nt adverb care\ncare. verb\n"
+    expect run_command("--finished finished.svg --practice practice.svg", input) == CommandResult {}
+    expect texts_in(read_file("practice.svg") else panic("no practice copy"))
+      == ["I cannot swim and I dont care."]
+  })
+}
+
+test "the sign needs a word before it that the learner wrote" with scenarios {
+  with_tool(() => {
+    expect run_command("", input: "(you) subject Go\n~Go verb\nhome. adverb Go\n")
+      == refusal(1, `line 2: "Go" has a ~, but the learner wrote no word before it`)
+  })
+}
