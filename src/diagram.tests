@@ -178,6 +178,19 @@ test "a slip on any one line is reported on that line" (seed: u64) {
   }
 }
 
+test "a ~ on any word changes no line or box, or is refused on that word's line" (seed: u64) {
+  lines = samples.sentence(seed, 12).lines
+  plain = of(lines.join("\n"))
+  for index, line in lines {
+    marks = (lines[..index] + ["~{line}"] + lines[index + 1..]).join("\n")
+    if line.starts_with("(") or lines[..index].all(earlier => earlier.starts_with("(")) {
+      expect refused_line(marks) == index + 1
+    } else {
+      expect of(marks).figure == plain.figure
+    }
+  }
+}
+
 test "a slip that makes a circle is reported on a line in that circle" (seed: u64) {
   lines = samples.sentence(seed, 12).lines
   marks = samples.marks_in(lines)

@@ -8,7 +8,7 @@ import ./samples { Mark }
 const spellings: List<Text> = """
   a I the The THE dog Dog becuz tHe mmm WWW dogs' 'cause o’clock x-ray -ish Mr. etc. U.S. e.g.
   .5 1,000 9:30 $20 100% #1 R&B <3 a>b &amp;c </text> jpg|q_y café cafe\u{301} ÉLÈVE niño Straße
-  $3.50 gmail.com Ph.D. friend(s) (re)read (s)he(s) colo(u)r
+  $3.50 gmail.com Ph.D. friend(s) (re)read (s)he(s) colo(u)r ~7 9~5
   """.words()
   .map(word => "{word}")
 
@@ -45,15 +45,20 @@ pub fn respell(marks: [Mark], seed: u64) -> Written {
   last = is_implied.find_last_where(it => not it) else -1
   var spelled = List<Text>(), typed = List<Text>(), shown = List<Text>(), sentence = ""
   for id in 0..marks.size {
-    is_ending = not sentence.is_empty() and not is_implied[id] and pen.chance(8)
+    can_join = not sentence.is_empty() and not is_implied[id]
+    is_ending = can_join and pen.chance(8)
     spelling = pen.recurl(pen.pick(if is_ending { contraction_endings } else { spellings }))
     kept = if id >= last { without_final_period(spelling) } else { spelling }
     spelled.push(spelling)
     shown.push(if is_implied[id] { "({kept})" } else { kept })
-    typed.push(pen.punctuate(spelling, is_implied[id], id == last))
-    if not is_implied[id] {
-      sentence += if is_ending or sentence.is_empty() { typed[id] } else { " {typed[id]}" }
-    }
+    word = pen.punctuate(spelling, is_implied[id], id == last)
+    is_joined = can_join and pen.chance(20)
+
+    // A learner's own ~ would be taken as the sign, if nothing came before it.
+    written = if word.starts_with("~") and not is_joined { "“{word}" } else { word }
+    typed.push(if is_joined { "~{written}" } else { written })
+    if can_join and not is_ending and not is_joined { sentence += " " }
+    if not is_implied[id] { sentence += written }
   }
 
   var lines = List<Text>(), line_numbers = List<Int>()
@@ -104,7 +109,7 @@ fn Pen.name(edit self, spelled: [Text], id: Int) -> Text {
   key = key_of(spelled[id])
   number = spelled[..=id].count(other => key_of(other) == key)
   is_repeated = spelled.count(other => key_of(other) == key) > 1
-  name = @recurl(@recase(spelled[id])) + @maybe(10, closings)
+  name = @maybe(15, ["~"]) + @recurl(@recase(spelled[id])) + @maybe(10, closings)
   if is_repeated or @chance(10) { "{name}#{number}{@maybe(10, closings)}" } else { name }
 }
 
