@@ -6,7 +6,6 @@
 - Where should an adjective clause's link point if the clause opens on a fork's branch, as "whose sons and daughters read" does? It points at the verb. It could point at that fork's stem.
 - How should a tutor mark a "#" that stands alone, as in "the # key"? Its line is taken for a comment, so the word is left out with no message. A comment that reads as a mark could be drawn, or refused.
 - How should a tutor mark a learner's own one-word aside, such as "(sadly)"? It's taken as implied, and so is left out of the practice copy's sentence. Telling them apart would need a new sign.
-- How should a tutor split "dont" or "cannot"? Only an ending with an apostrophe is rejoined, so the practice copy says "do nt". That would need a new sign too.
 - Should single quotes be left off the diagram? They look like apostrophes, so ‘Stop.’ is drawn whole, and has to be named that way.
 
 ## Rules that must always hold
@@ -18,6 +17,7 @@
 6. If my marks make no sense, I'm told which line to mend, and none of my files is changed.
 7. A helping verb is never drawn as if it were a conjunction.
 8. Two things raised from the same line never reach over or under each other.
+9. The practice copy's sentence is just as the learner wrote it, spaces included, when I mark it so.
 
 ## Other rules
 - As in the schoolroom, only a clause that acts as a noun is raised on a stilt, and only nouns and verbs are forked.
@@ -26,7 +26,8 @@
 - Commas, double quotes, rows of dots and the like at a word's ends are left off the diagram, and kept in the practice copy's sentence. Apostrophes and hyphens always stay. A period stays, as in "Mr.", except on the last word that the learner wrote or an implied one after it, and there too if the word ends in a period and one letter, as "U.S." does and "$3.50" doesn't. A period that's outside other punctuation is always left off.
 - A parenthesis that matches one inside a word is part of its spelling. So `friend(s)` is as the learner wrote it, and `(friend(s))` is implied.
 - In the third column, case doesn't matter, and nor does punctuation that's left off the diagram, or whether an apostrophe is curled.
-- The practice copy's sentence leaves out implied words, with any punctuation that's typed on them, and rejoins a contraction that was marked as two words, such as `do` and `n't`.
+- The practice copy's sentence leaves out implied words, with any punctuation that's typed on them, so a word with the sign `~` joins the last one before it that isn't implied. Its lines never break between words that are joined.
+- Only a word's very first character can be the sign, so `~~5` and `"~5` are both drawn as "~5". The sign doesn't count in telling repeats apart. A name's first `~` is taken as the sign, and as part of the spelling only if that finds no word.
 - A blank is about 7 mm tall and at least 4 mm long for each letter, when it's printed at full size. A diagram is never wrapped or shrunk to fit a sheet of paper.
 - An appositive follows an equals sign, and isn't in the usual parentheses, which would make it look implied.
 - Every clause needs a subject and every preposition an object, even if it's implied.

@@ -24,6 +24,8 @@ Write one word on each line, in order: the word, its role, and the word that it 
 
 Put an implied word in parentheses. A `#` by itself always begins a comment, so it can't be a word. If "dog" is there twice, call them `dog#1` and `dog#2` in the third column.
 
+To split a word such as "Im", "dont" or "cannot", begin each later piece with `~`, which says that the learner left no space before it. So `do` and `~nt` are two words on the diagram, and "dont" in the practice copy's sentence. The sign is drawn nowhere, and in the third column `~nt` is `nt` or `~nt`. It's a mistake on an implied word, before the first word that the learner wrote, or with nothing but punctuation after it. The endings `'m`, `'s`, `'re`, `'ve`, `'ll`, `'d` and `n't` rejoin without it.
+
 | Role | Belongs to | Is drawn |
 |-|-|-|
 | `verb` | nothing | on the baseline |

@@ -16,6 +16,7 @@ import ./svg
 //   cats.  object   chase
 //
 // Put an implied word in parentheses, as (you). Call the second "dog" dog#2.
+// Begin a word with ~ if the learner left no space before it, so that "dont" is do and ~nt.
 //
 // Roles: verb, helper, subject, object, indirect-object, complement, object-complement, appositive,
 // article, adjective, adverb, preposition, conjunction, part, interjection, address, participle,

@@ -82,3 +82,10 @@ test "punctuation, capitals and repeats change no word's spelling or owner" (see
     expect copies(drawn).practice.caption.map(line => line.text).join(" ") == written.sentence
   }
 }
+
+test "a line of the sentence never breaks between words that the learner ran together" {
+  word = "n".repeat(30)
+  marks = "I interjection\n{word} interjection\n{each("", "~")}{word} interjection"
+  lines = copies(diagram.of(marks)).practice.caption.map(line => line.text)
+  expect lines == if marks.has('~') { ["I", "{word}{word}"] } else { ["I {word}", word] }
+}

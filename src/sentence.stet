@@ -2,7 +2,7 @@
 // is the word that it belongs to.
 import unicode
 import ./roles { Role }
-import ./word { Word, is_marked_implied, name_of }
+import ./word { Word, is_marked_implied, name_of, sign, without_sign }
 
 // A word's position in its sentence, from 0.
 pub type WordId = Int
@@ -66,10 +66,20 @@ fn parse_marks(text: Str) -> List<Mark> {
   ) else 0
   var marks = List<Mark>()
   for index, line in lines {
-    if is_mark(line) { marks.push(parse_mark(line, index + 1, index >= last)) }
+    if not is_mark(line) { continue }
+    mark = parse_mark(line, index + 1, index >= last)
+    if mark.word.is_joined { require_joinable(mark, marks) }
+    marks.push(mark)
   }
 
   marks
+}
+
+fn require_joinable(mark: Mark, earlier: [Mark]) {
+  if mark.word.is_implied { fail mark.mistake("is implied, so it can't have a {sign}") }
+  if earlier.all(other => other.word.is_implied) {
+    fail mark.mistake("has a {sign}, but the learner wrote no word before it")
+  }
 }
 
 // The other lines are blank, or comments. A word such as #1 doesn't begin a comment.
@@ -90,7 +100,11 @@ fn parse_mark(line: Str, line_number: Int, ends_sentence: Bool) -> Mark {
 
   word = Word.parse(fields[0], ends_sentence) else fail Mistake {
     line_number,
-    message: "punctuation goes on the word beside it, as in \"dog,\"",
+    message: if fields[0].starts_with(sign) {
+      "a {sign} needs a word right after it, as in \"{sign}nt\""
+    } else {
+      "punctuation goes on the word beside it, as in \"dog,\""
+    },
   }
 
   role_name = fields[1].lower_ascii()
@@ -117,19 +131,21 @@ fn find_owner(mark: Mark, marks: [Mark], names: Map<Text, List<WordId>>) -> Word
 
 // Finds the word that `mark` calls `name`. The second "dog" in a sentence is dog#2.
 fn look_up(mark: Mark, name: Str, names: Map<Text, List<WordId>>) -> WordId {
-  key = name_of(name)
-  if names.get(key) is some(ids) {
-    if ids.size == 1 { return ids[0] }
-    fail mark.mistake(
-      "belongs to \"{name}\", which is there {ids.size} times; say which, as in {name}#2"
-    )
-  }
+  // A first ~ is taken as the sign, and only as the learner's own if that finds no word.
+  for key in [name_of(without_sign(name)), name_of(name)] {
+    if names.get(key) is some(ids) {
+      if ids.size == 1 { return ids[0] }
+      fail mark.mistake(
+        "belongs to \"{name}\", which is there {ids.size} times; say which, as in {name}#2"
+      )
+    }
 
-  (base, suffix) = key.cut_last('#')
-  if suffix?.to_int() is some(number)
-      and names.get(name_of(base)) is some(ids)
-      and 1 <= number <= ids.size {
-    return ids[number - 1]
+    (base, suffix) = key.cut_last('#')
+    if suffix?.to_int() is some(number)
+        and names.get(name_of(base)) is some(ids)
+        and 1 <= number <= ids.size {
+      return ids[number - 1]
+    }
   }
 
   fail mark.mistake("belongs to \"{name}\", which isn't in the sentence")

@@ -61,3 +61,26 @@ test "the period comes off the last word that the learner wrote" {
   expect parse("(Mr.) subject can\ncan verb\n(swim.) part can").words().map(word => word.shown())
     == ["(Mr.)", "can", "(swim)"]
 }
+
+test "the sign doesn't matter in a name, or in counting repeats" {
+  expect parse("I subject {each("m", "~m", "~M,")}\n{each("m", "~m")} verb").dependents(1) == [0]
+  expect parse("I subject {each("m#2", "~m#2")}\nm helper m#2\n~m verb").dependents(2) == [0, 1]
+  expect mistake_in("I subject ~m / m helper m#2 / ~m verb")
+    == `1: "I" belongs to "~m", which is there 2 times; say which, as in ~m#2`
+}
+
+test "a word with a ~ of its own is named with the sign or without it" {
+  expect parse("Oh part {each("~5", "~~5", "~5#1")}\n~~5 interjection").dependents(1) == [0]
+
+  sentence = parse("Oh part ~5\nah part ~~5\n~5 interjection\n~~5 interjection")
+  expect sentence.dependents(2) == [0] and sentence.dependents(3) == [1]
+}
+
+test "the sign has to stand between two words that the learner wrote" {
+  expect mistake_in("I subject am / {each("~(am)", "~“(am).")} verb")
+    == `2: "(am)" is implied, so it can't have a ~`
+  expect mistake_in("{each("# Monday", "(you) subject Go")} / ~Go verb")
+    == `2: "Go" has a ~, but the learner wrote no word before it`
+  expect mistake_in("go verb / {each("~", "~.", "~,”", "~...")} part go")
+    == `2: a ~ needs a word right after it, as in "~nt"`
+}

@@ -2,10 +2,16 @@
 import unicode
 
 pub data Word {
-  written: Text,   // as the tutor typed it, with any punctuation
+  written: Text,   // as the tutor typed it, with any punctuation, but without the sign
   spelling: Text,  // without the punctuation or an implied word's parentheses
   is_implied: Bool,
+  is_joined: Bool = false,  // whether it had the sign
 }
+
+// As a word's first character, this says that the learner left no space before the word.
+pub const sign = "~"
+
+pub fn without_sign(typed: Str) -> Str { typed.strip_prefix(sign) else typed }
 
 // Apostrophes and hyphens aren't here, since they're part of a word's spelling.
 fn is_punctuation(c: Char) -> Bool { "\",;:!?()“”«»¿¡…".chars.any(mark => mark == c) }
@@ -27,8 +33,8 @@ fn unmatched_parentheses(text: Str) -> (Int, Int) {
   (unopened, unclosed)
 }
 
-pub fn is_marked_implied(written: Str) -> Bool {
-  Word.parse(written, false) is some(word) and word.is_implied
+pub fn is_marked_implied(typed: Str) -> Bool {
+  Word.parse(typed, false) is some(word) and word.is_implied
 }
 
 // Whether it ends in a period and one letter, as "U.S" and "Ph.D" do.
@@ -38,14 +44,20 @@ fn ends_in_initial(bare: Str) -> Bool {
 
 // Returns none if there's nothing but punctuation. A lone period that touches the word stays on it,
 // as in "Mr." and ".5", unless it ends the sentence. An initial, as in "U.S.", always keeps one.
-pub fn Word.parse(written: Str, ends_sentence: Bool) -> Word? {
-  // Nothing inside a word is changed, whatever is left off its ends.
+pub fn Word.parse(typed: Str, ends_sentence: Bool) -> Word? {
+  // Only a first ~ is the sign, and nothing else that was typed is lost.
   claim if result is some(word) {
-    word.written == written
-      and not word.spelling.is_empty()
-      and any at in 0..written.size { written.bytes[at..].starts_with(word.spelling) }
+    word.is_joined == (typed.bytes[0] == '~')
+      and word.written.bytes == if word.is_joined { typed.bytes[1..] } else { typed.bytes }
   }
 
+  // Nothing inside a word is changed, whatever is left off its ends.
+  claim if result is some(word) {
+    not word.spelling.is_empty()
+      and any at in 0..word.written.size { word.written.bytes[at..].starts_with(word.spelling) }
+  }
+
+  written = without_sign(typed)
   (opening, rest) = unicode.split_prefix_where(written, is_punctuation_or_period)
   (bare, _) = unicode.split_suffix_where(rest, is_punctuation_or_period)
   if bare.is_empty() { return none }
@@ -61,7 +73,7 @@ pub fn Word.parse(written: Str, ends_sentence: Bool) -> Word? {
   if (periods == 1 and not ends_sentence) or (periods > 0 and ends_in_initial(bare)) { end += 1 }
 
   is_implied = written[..start].has('(') and written[end..].has(')')
-  Word { written, spelling: written[start..end], is_implied }
+  Word { written, spelling: written[start..end], is_implied, is_joined: typed.starts_with(sign) }
 }
 
 fn with_straight_apostrophes(text: Str) -> Text { text.replace("’", "'").replace("‘", "'") }
@@ -87,11 +99,12 @@ fn is_contraction_ending(spelling: Str) -> Bool {
 }
 
 // Returns the words as the learner wrote them, with their punctuation and without the implied ones.
+// Those with no space between them come as one.
 pub fn as_written(words: [Word]) -> List<Text> {
   var written = List<Text>()
   for word in words {
     if word.is_implied { continue }
-    if is_contraction_ending(word.spelling) and not written.is_empty() {
+    if (word.is_joined or is_contraction_ending(word.spelling)) and not written.is_empty() {
       written[written.size - 1].add(word.written)
     } else {
       written.push(word.written)

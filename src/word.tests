@@ -72,3 +72,16 @@ test "it doesn't matter which way an apostrophe is curled" {
   expect as_written(["I", ending].filter_map(w => Word.parse(w, false))) == ["I{ending}"]
   expect name_of(ending) == name_of("'m")
 }
+
+test "only a ~ that comes first is the sign" {
+  expect shown(each("~nt", "~“nt,")) == "nt"
+  expect shown(each("~~5", "“~5")) == "~5"
+  expect shown("9~5") == "9~5"
+}
+
+test "each word with the sign joins the last one that the learner wrote" {
+  words = ["I", "(really)", "~d", "~ve", "do", "~n't", "go,", "~Al", "~~5"].filter_map(
+    w => Word.parse(w, false)
+  )
+  expect as_written(words) == ["Idve", "don't", "go,Al~5"]
+}
