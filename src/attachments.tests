@@ -42,7 +42,7 @@ fn Reader.group(edit self, words: Words, where_drawn: Position) -> Words {
   for id in words {
     mark = @marks[id]
     if mark.role is "part" | "helper" and mark.owner is some(owner) and words.has(owner) {
-      expect mark.role == "part" or @marks[owner].role is not "conjunction" | "subordinator"
+      expect mark.role == "part" or samples.is_verb(@marks[owner].role)
     } else {
       expect where_drawn.roles.has(mark.role)
       expect if mark.owner is some(owner) {

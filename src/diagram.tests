@@ -207,7 +207,7 @@ test "a slip that makes a circle is reported on a line in that circle" (seed: u6
   }
 }
 
-test "whatever word a helper is given to, it's never drawn as a joining word" (seed: u64, at: u8) {
+test "whatever word a helper is given to, it's drawn with a verb or refused" (seed: u64, at: u8) {
   sample = samples.sentence(seed, 20)
   index = at % (sample.lines.size + 1)
   for line in sample.lines {
@@ -215,7 +215,7 @@ test "whatever word a helper is given to, it's never drawn as a joining word" (s
     marks = (sample.lines[..index] + ["can helper {owner}"] + sample.lines[index..]).join("\n")
     if sample.verb_conjunctions.has(owner) {
       expect of(marks).is_on_stem("can", owner)
-    } else if role is "conjunction" | "subordinator" | "part" | "helper" {
+    } else if not samples.is_verb(role) {
       expect refused_line(marks) == index + 1
     } else {
       diagram = of(marks)

@@ -80,6 +80,12 @@ pub const roles: List<Text> = [
   "subject-infinitive", "helper",
 ]
 
+// Whether a word that's marked so is some form of a verb.
+pub fn is_verb(role: Str) -> Bool {
+  role.cut_last('-').1 is some("clause" | "gerund" | "infinitive")
+    or role is "verb" | "participle" | "infinitive"
+}
+
 fn Sample.chance(edit self, percent: Int) -> Bool { @made < @budget and @rng.below(100) < percent }
 
 fn Sample.how_many(edit self) -> Int {
