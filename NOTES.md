@@ -2,7 +2,6 @@
 
 ## Open questions
 - Should a stilt on a fork's upper or lower branch keep apart from one on the fork's stem? In "Reading newspapers in my sunny kitchen helps to rest and nap", "to rest" stands under "newspapers". They aren't on one level line, and other diagrams were to stay as they are, so it's left. Applying rule 8 would widen such diagrams. The same goes for the small line of an opening "But" or "that", which may stand under a raised subject.
-- Which words may a `helper` belong to? One on a subordinator is refused, since rule 7 forbids drawing it there. One on a noun or a describing word is drawn beside that word, so the slip `can helper I` puts "I can" before the subject's bar. It could be refused too.
 - Where should an adjective clause's link point if the clause opens on a fork's branch, as "whose sons and daughters read" does? It points at the verb. It could point at that fork's stem.
 - How should a tutor mark a "#" that stands alone, as in "the # key"? Its line is taken for a comment, so the word is left out with no message. A comment that reads as a mark could be drawn, or refused.
 - How should a tutor mark a learner's own one-word aside, such as "(sadly)"? It's taken as implied, and so is left out of the practice copy's sentence. Telling them apart would need a new sign.
@@ -15,7 +14,7 @@
 4. A word's role decides the shape of its line, and the word is attached to the one that I said it belongs to.
 5. The practice copy has the same lines in the same places, with a blank that's big enough to write in wherever the finished copy has a word.
 6. If my marks make no sense, I'm told which line to mend, and none of my files is changed.
-7. A helping verb is never drawn as if it were a conjunction.
+7. A helping verb is only ever drawn with a verb, and never as if it were a conjunction.
 8. Two things raised from the same line never reach over or under each other.
 9. The practice copy's sentence is just as the learner wrote it, spaces included, when I mark it so.
 
@@ -34,7 +33,7 @@
 - "Either" and "both" are marked as a `part` of their conjunction. A conjunction that opens the sentence goes on a small line above the first verb.
 - A conjunction that belongs to a describing word ties it to the one before that describes the same word, whatever its kind. An indirect object between them hangs after both.
 - Helpers that verbs share stand in the sentence's order, whichever of the fork's conjunctions they belong to. Describing words that the verbs share hang beneath them, and a post or a link for the clause meets that stretch of line. If the stretch has no words, a dashed line from above meets it at least 14 pixels from the post and from all that hangs there.
-- A helper that belongs to any other conjunction, or to a subordinator, is a mistake on the helper's line.
+- A helper may belong to a main verb, a clause's verb, a participle, a gerund, an infinitive, or a conjunction that joins the verbs of one clause. Any other owner is a mistake on the helper's line.
 - An adjective clause's link points at the subject, object or complement that opens the clause, even if its verbs share that word. If it opens with anything else, as "to whom I spoke" does, or with a word that's on a fork's branch or a stilt, the link points at the verb, or at the stem of its verbs' fork.
 - A line stretches past all that hangs from it, except a clause on a dashed link, which goes below the rest and may spread out there.
 - Two lines stay at least 9 pixels apart, unless they're joined, directly or by a third, or are the bars of an equals sign.

@@ -35,7 +35,7 @@ To split a word such as "Im", "dont" or "cannot", begin each later piece with `~
 | `indirect-object` | its verb | at the foot of a bare slant |
 | `appositive` | the noun that it renames | after an equals sign |
 | `article`, `adjective`, `adverb`, `preposition` | what it describes | on a slant |
-| `helper` | its verb, as "has" does to "gone", or a conjunction that joins the verbs of one clause | beside that verb, or between the subject's bar and the fork |
+| `helper` | any form of a verb, as "has" does to "gone" and "Having" to "eaten", or a conjunction that joins the verbs of one clause | beside that verb, or between the subject's bar and the fork |
 | `part` | the chief word, as "New" does to "York" | beside that word |
 | `conjunction` | the word after it that it joins on | on a dashed line in a fork or between slants, or on a step between main clauses |
 | `interjection`, `address` | nothing | on a line of its own |
@@ -77,7 +77,7 @@ The checks and proofs treat a word as its box, and a line as having no thickness
 - The distance that's worked out for sliding one set of outlines past another leaves them with no point in common. Whether the layout uses it rightly is left to the checks above.
 
 **Only tested,** on examples and on generated sentences that nest every shape
-- Each word has its role's shape and is attached to its owner, each dashed link points at the right word, a conjunction between slants joins two describing words, and a helper is never drawn as a joining word. A test reads this back from the lines and boxes alone, accounts for every stroke, and compares what it finds with the marks. It also reads marks that were spoiled at random and still accepted.
+- Each word has its role's shape and is attached to its owner, each dashed link points at the right word, a conjunction between slants joins two describing words, and a helper is only ever drawn with a verb. A test reads this back from the lines and boxes alone, accounts for every stroke, and compares what it finds with the marks. It also reads marks that were spoiled at random and still accepted.
 - Lines that aren't joined stay 9 pixels apart, and a dashed line never runs on into something that hangs below the line it meets.
 - Things that are raised from one line stay 14 pixels apart, with all that hangs from them. That includes a fork's branch that runs straight on from its stem.
 - Words keep their spelling and their owners among punctuation, capitals, repeats and contractions, and the practice copy's sentence is as it was written.

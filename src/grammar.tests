@@ -122,7 +122,7 @@ test "a helper can't belong to a subordinator" {
   expect sketch(
     "I subject go / go verb / if subordinator pay / I subject pay / can helper if / pay adverb-clause go"
   )
-    == `5: "can" is marked helper, so it belongs to the chief word on its line, but "if" is marked subordinator`
+    == `5: "can" is marked helper, so it belongs to a verb or a conjunction that joins verbs, but "if" is marked subordinator`
 }
 
 test "only the verbs of one clause can share a helper" {

@@ -16,11 +16,11 @@ pub type Role =
   | infinitive  // one that describes something, where a noun's has a slot
   | adjective_clause
   | adverb_clause
-  | marker        // an infinitive's "to"
-  | conjunction   // joins its owner to the word before it that has the same role
+  | marker  // an infinitive's "to"
+  | conjunction  // joins its owner to the word before it that has the same role
   | subordinator  // begins a clause, as "that" does
-  | part          // shares its owner's line, as half of a name does
-  | helper        // a helping verb, which is like a part unless its owner is a joining word
+  | part  // shares its owner's line, as half of a name does
+  | helper  // a helping verb, which is like a part of its verb, or is shared by a fork's verbs
 
 // A slot's name may have a form's after it, as in object-clause.
 pub fn Role.named(name: Str) -> Role? {
@@ -100,7 +100,7 @@ pub fn Role.can_belong_to(self, owner: Role) -> Bool {
     :conjunction => not owner.is_bare() and owner is not :conjunction
     :subordinator => owner.heads_clause() and owner is not :verb
     :part => owner is not :part | :helper
-    :helper => owner is not :part | :helper | :subordinator
+    :helper => owner.is_verb_form() or owner is :conjunction
   }
 }
 
@@ -117,6 +117,7 @@ pub fn Role.possible_owners(self) -> Str {
     :marker => "an infinitive"
     :conjunction => "the word after it that it joins on"
     :subordinator => "the verb of a clause other than the main one"
-    :part | :helper => "the chief word on its line"
+    :part => "the chief word on its line"
+    :helper => "a verb or a conjunction that joins verbs"
   }
 }
