@@ -173,7 +173,14 @@ test "a slip on any one line is reported on that line" (seed: u64) {
     for slip in slips {
       var spoiled = lines.map(line => "{line}")
       spoiled[line_number - 1] = slip
-      expect refused_line(spoiled.join("\n")) == line_number
+      refused = refused_line(spoiled.join("\n"))
+      if word == "#" and slip != "# {role} nobody" {
+        // That slip makes the line a comment, which counts for no more than a blank one.
+        spoiled[line_number - 1] = ""
+        expect refused == refused_line(spoiled.join("\n"))
+      } else {
+        expect refused == line_number
+      }
     }
   }
 }

@@ -84,3 +84,11 @@ test "the sign has to stand between two words that the learner wrote" {
   expect mistake_in("go verb / {each("~", "~.", "~,”", "~...")} part go")
     == `2: a ~ needs a word right after it, as in "~nt"`
 }
+
+test "a line that begins with a lone # is a mark just if it has a role and an owner" {
+  start = "Go verb\n{each("", "  ")}#{each(" ", "\t")}"
+  expect parse("{start}{each("object", "Adverb", "object-gerund")} Go").dependents(0) == [1]
+  expect parse("{start}{each("", "verb", "objekt Go", "Go object", "object Go on")}").words().size
+    == 1
+  expect mistake_in("{start}object went") == `2: "#" belongs to "went", which isn't in the sentence`
+}

@@ -18,7 +18,17 @@ const openings: List<Text> = ["\"", "“", "«", "¿", "¡", "…"]
 const closings: List<Text> = [",", ";", ":", "!", "?", "\"", "”", "»", "…", ",”", "?!", "!\""]
 const endings: List<Text> = [".", ".", ".", "!", "?", ".\"", "”.", "...", ""]
 const separators: List<Text> = [" ", "\t", "    ", "\u{a0}"]
-const asides: List<Text> = ["", "  ", "#", "# Monday", "  # dog subject the"]
+
+const asides: List<Text> = [
+  "",
+  "  ",
+  "#",
+  "# Monday",
+  "  # dog subject the",
+  "# verb",
+  "# dog subject",
+  "# object of the verb",
+]
 
 pub data Written {
   text: Text,               // the tutor's file
@@ -47,7 +57,14 @@ pub fn respell(marks: [Mark], seed: u64) -> Written {
   for id in 0..marks.size {
     can_join = not sentence.is_empty() and not is_implied[id]
     is_ending = can_join and pen.chance(8)
-    spelling = pen.recurl(pen.pick(if is_ending { contraction_endings } else { spellings }))
+    spelling = if is_ending {
+      pen.recurl(pen.pick(contraction_endings))
+    } else if marks[id].owner is not none and pen.chance(5) {
+      "#"  // With no owner, its line would be a comment.
+    } else {
+      pen.recurl(pen.pick(spellings))
+    }
+
     kept = if id >= last { without_final_period(spelling) } else { spelling }
     spelled.push(spelling)
     shown.push(if is_implied[id] { "({kept})" } else { kept })
