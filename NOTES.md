@@ -3,7 +3,6 @@
 ## Open questions
 - Should a stilt on a fork's upper or lower branch keep apart from one on the fork's stem? In "Reading newspapers in my sunny kitchen helps to rest and nap", "to rest" stands under "newspapers". They aren't on one level line, and other diagrams were to stay as they are, so it's left. Applying rule 8 would widen such diagrams. The same goes for the small line of an opening "But" or "that", which may stand under a raised subject.
 - Where should an adjective clause's link point if the clause opens on a fork's branch, as "whose sons and daughters read" does? It points at the verb. It could point at that fork's stem.
-- How should a tutor mark a "#" that stands alone, as in "the # key"? Its line is taken for a comment, so the word is left out with no message. A comment that reads as a mark could be drawn, or refused.
 - How should a tutor mark a learner's own one-word aside, such as "(sadly)"? It's taken as implied, and so is left out of the practice copy's sentence. Telling them apart would need a new sign.
 - Should single quotes be left off the diagram? They look like apostrophes, so ‘Stop.’ is drawn whole, and has to be named that way.
 

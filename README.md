@@ -22,7 +22,9 @@ Write one word on each line, in order: the word, its role, and the word that it 
     the      article      dishes
     dishes.  object       and
 
-Put an implied word in parentheses. A `#` by itself always begins a comment, so it can't be a word. If "dog" is there twice, call them `dog#1` and `dog#2` in the third column.
+Put an implied word in parentheses. If "dog" is there twice, call them `dog#1` and `dog#2` in the third column.
+
+A `#` by itself begins a comment, unless just a role and one more word follow it. So `# adjective key` marks the "#" in "the # key". Check that line with care, since a misspelled role or a missing owner makes it a comment.
 
 To split a word such as "Im", "dont" or "cannot", begin each later piece with `~`, which says that the learner left no space before it. So `do` and `~nt` are two words on the diagram, and "dont" in the practice copy's sentence. The sign is drawn nowhere, and in the third column `~nt` is `nt` or `~nt`. It's a mistake on an implied word, before the first word that the learner wrote, or with nothing but punctuation after it. The endings `'m`, `'s`, `'re`, `'ve`, `'ll`, `'d` and `n't` rejoin without it.
 

@@ -82,8 +82,15 @@ fn require_joinable(mark: Mark, earlier: [Mark]) {
   }
 }
 
-// The other lines are blank, or comments. A word such as #1 doesn't begin a comment.
-fn is_mark(line: Str) -> Bool { unicode.words(line).first() is some(first) and first != "#" }
+// The other lines are blank, or comments. A # is a word if it has a role and an owner, and a word
+// such as #1 never begins a comment.
+fn is_mark(line: Str) -> Bool {
+  match unicode.words(line) {
+    ["#", role, _] => Role.named(role.lower_ascii()) is not none
+    [] | ["#", ..] => false
+    else => true
+  }
+}
 
 // An SVG file can't hold these, so the word would lose its spelling.
 fn is_unprintable(c: Char) -> Bool { unicode.category(c) is :control or Int(c) is 0xfffe | 0xffff }
