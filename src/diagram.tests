@@ -298,6 +298,32 @@ test "a stilt on a branch that carries the line straight on keeps apart from tha
   expect diagram.line_of("encyclopedias").to.x + 14 <= diagram.line_of("tu").from.x
 }
 
+test "stilts on a fork's branches begin to the right of all that's on a stilt on its stem" {
+  diagram = drawn(
+    "Reading subject-gerund helps / newspapers object Reading / in preposition Reading / my adjective kitchen / sunny adjective kitchen / kitchen object in / helps verb / to marker rest / rest object-infinitive helps / and conjunction nap / nap. object-infinitive helps"
+  )
+  earlier = diagram.line_of(each("Reading", "newspapers", "in", "my", "sunny", "kitchen"))
+  later = diagram.line_of(each("to", "rest", "nap"))
+  expect earlier.to.x + 14 <= later.from.x
+}
+
+test "an opening conjunction begins to the right of all that's on the subject's stilt" {
+  diagram = drawn(
+    "But conjunction helps / reading subject-gerund helps / newspapers object reading / in preposition reading / my adjective kitchen / kitchen object in / helps. verb"
+  )
+  earlier = diagram.line_of(each("reading", "newspapers", "in", "my", "kitchen"))
+  expect earlier.to.x + 14 <= diagram.line_of("But").from.x
+}
+
+test "a raised clause's subordinator keeps apart from the stilts on either side of it" {
+  diagram = drawn(
+    "I subject know / know verb / that subordinator is / reading subject-gerund is / in preposition reading / bed object in / is object-clause know / how adverb rest / grandmothers subject rest / rest. complement-clause is"
+  )
+  shelf = diagram.line_of("that")
+  expect diagram.line_of(each("reading", "in", "bed")).to.x + 14 <= shelf.from.x
+  expect shelf.to.x + 14 <= diagram.line_of("grandmothers").from.x
+}
+
 test "a describing clause hangs by a dashed line, below everything on its baseline" {
   diagram = drawn(
     "I subject ran / ran verb / because subordinator rained / it subject rained / rained adverb-clause ran / to preposition ran / my adjective car / car object to"
