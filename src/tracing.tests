@@ -37,14 +37,17 @@ fn is_between(place: Point, from: Point, to: Point) -> Bool {
 // The points where a fork opens and closes, and where each branch meets its dashed line.
 type Fork { opening: Point?, closing: Point?, branches: List<(Point, Words)> }
 
-// A level line, which is known by its start. A branch that runs straight on from a fork's stem is
-// part of the stem's line.
-pub data Level { start: Point, is_branch: Bool = false }
+// A way through a fork, as the points where its top branch and the chosen one meet its dashed line.
+pub data Turn { fork: Point, branch: Point }
 
-// `reach` is how far left and right it goes, with all that's on it or hangs from that.
-pub data Stilt { level: Level, reach: Span }
+// A level line, which is known by its start, or the branch that those turns lead to from it.
+pub data Level { start: Point, turns: List<Turn> = [] }
 
-pub data Tracing { lines: List<Line>, stilts: List<Stilt> }
+// A stilt, or a small line overhead. `reach` is how far left and right it goes, with all that's on
+// it or hangs from that.
+pub data Raised { level: Level, reach: Span, is_stilt: Bool }
+
+pub data Tracing { lines: List<Line>, raised: List<Raised> }
 
 type Tracer {
   arms: Map<(Point, Heading, Pen), Point>,  // from each end or junction to the next
@@ -52,7 +55,7 @@ type Tracer {
   forks: List<Fork> = [],
   anchors: List<(Point, Anchor)> = [],  // the ends of posts and links whose lines aren't read yet
   ties: Map<Point, Words> = Map(),      // the right ends of ties whose hangers aren't read yet
-  stilts: List<Stilt> = [],
+  raised: List<Raised> = [],
   // how far left and right each thing went, in the order they were read
   rubbed_out: List<Span> = [],
 }
@@ -70,7 +73,7 @@ pub fn trace_figure(drawing: Figure, roots: [WordId]) -> Tracing {
   if tracer.labels.first() is some(label) { panic("a stray word: {label}") }
   if not tracer.anchors.is_empty() { panic("a post or a link misses its line: {tracer.anchors}") }
   if not tracer.ties.is_empty() { panic("a tie misses its hanger: {tracer.ties}") }
-  Tracing { lines, stilts: tracer.stilts }
+  Tracing { lines, raised: tracer.raised }
 }
 
 fn Tracer.of(drawing: Figure) -> Tracer {
@@ -210,9 +213,8 @@ fn Tracer.start_of_trunk(self, place: Point) -> Point {
 fn Tracer.branches(edit self, fork: Fork, stem: Level) -> List<Branch> {
   var branches = List<Branch>()
   for (at, conjunction) in fork.branches {
-    start = @start_of(at)
-    level = if at.y == stem.start.y { Level { ..stem, is_branch: true } } else { Level { start } }
-    branches.push(Branch { conjunction, line: @line_on(level, start, fork.closing) })
+    level = Level { ..stem, turns: stem.turns + [Turn { fork: fork.branches[0].0, branch: at }] }
+    branches.push(Branch { conjunction, line: @line_on(level, @start_of(at), fork.closing) })
   }
 
   branches
@@ -258,13 +260,13 @@ fn Tracer.items(
   for at in (signs + stops).sorted_by(it => it.x) {
     if @hanger(at) is some(hanger) { hangers.push(hanger) }
     item = if signs.has(at) { :divider(:equals) } else { @item_on(level, at) else continue }
-    place = @place(from, at, replace(edit hangers, []))
+    place = @place(level, from, at, replace(edit hangers, []))
     if place != Place {} or (starts_with_stem and line.is_empty()) { line.push(:place(place)) }
     line.push(item)
     from = at
   }
 
-  place = @place(from, last_of(stops), hangers)
+  place = @place(level, from, last_of(stops), hangers)
   if place != Place {} or ends_with_stem or (starts_with_stem and line.is_empty()) {
     line.push(:place(place))
   }
@@ -314,14 +316,24 @@ fn Tracer.stilt(edit self, level: Level, left_foot: Point) -> Line {
   top = last_of(@run(apex, :up))
   @anchors.push((top, :post))
   line = @line(@start_of(top))
-
-  var reach = @rubbed_out[first]
-  for span in @rubbed_out[first..] { reach = reach.union(span) }
-  @stilts.push(Stilt { level, reach })
+  @raised.push(Raised { level, reach: @reach_since(first), is_stilt: true })
   line
 }
 
-fn Tracer.place(edit self, from: Point, to: Point, take hangers: List<Hanger>) -> Place {
+// How far left and right things have gone, from the one that was rubbed out at that index on.
+fn Tracer.reach_since(self, first: Int) -> Span {
+  var reach = @rubbed_out[first]
+  for span in @rubbed_out[first..] { reach = reach.union(span) }
+  reach
+}
+
+fn Tracer.place(
+  edit self,
+  level: Level,
+  from: Point,
+  to: Point,
+  take hangers: List<Hanger>,
+) -> Place {
   // A dashed line from above has to end over the words, or on the line if there are none.
   boxes = @labels.filter(label => is_between(label.start, from, to)).map(label => label.outline())
   var target = Outline.at(from).union(Outline.at(to))
@@ -342,8 +354,10 @@ fn Tracer.place(edit self, from: Point, to: Point, take hangers: List<Hanger>) -
 
   if @arms.keys().first_where(arm => arm.1 is :up and arm.2 is :dashed and is_in(target, arm.0))
       is some(arm) {
+    start = @rubbed_out.size
     middle = @step(arm.0, :up, :dashed)
     place.introduction = @words(@step(middle, :left), @step(middle, :right))
+    @raised.push(Raised { level, reach: @reach_since(start), is_stilt: false })
   }
 
   place
