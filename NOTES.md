@@ -1,7 +1,6 @@
 # Notes
 
 ## Open questions
-- Should a stilt on a fork's upper or lower branch keep apart from one on the fork's stem? In "Reading newspapers in my sunny kitchen helps to rest and nap", "to rest" stands under "newspapers". They aren't on one level line, and other diagrams were to stay as they are, so it's left. Applying rule 8 would widen such diagrams. The same goes for the small line of an opening "But" or "that", which may stand under a raised subject.
 - Where should an adjective clause's link point if the clause opens on a fork's branch, as "whose sons and daughters read" does? It points at the verb. It could point at that fork's stem.
 - How should a tutor mark a learner's own one-word aside, such as "(sadly)"? It's taken as implied, and so is left out of the practice copy's sentence. Telling them apart would need a new sign.
 - Should single quotes be left off the diagram? They look like apostrophes, so ‘Stop.’ is drawn whole, and has to be named that way.
@@ -14,7 +13,7 @@
 5. The practice copy has the same lines in the same places, with a blank that's big enough to write in wherever the finished copy has a word.
 6. If my marks make no sense, I'm told which line to mend, and none of my files is changed.
 7. A helping verb is only ever drawn with a verb, and never as if it were a conjunction.
-8. Two things raised from the same line never reach over or under each other.
+8. Two things raised from one line, or from its forks, never reach over or under each other, unless they're on different branches of one fork.
 9. The practice copy's sentence is just as the learner wrote it, spaces included, when I mark it so.
 
 ## Other rules
@@ -36,5 +35,5 @@
 - An adjective clause's link points at the subject, object or complement that opens the clause, even if its verbs share that word. If it opens with anything else, as "to whom I spoke" does, or with a word that's on a fork's branch or a stilt, the link points at the verb, or at the stem of its verbs' fork.
 - A line stretches past all that hangs from it, except a clause on a dashed link, which goes below the rest and may spread out there.
 - Two lines stay at least 9 pixels apart, unless they're joined, directly or by a third, or are the bars of an equals sign.
-- Where two stilts stand on one level line, everything on the later one, with all that hangs from it, begins at least 14 pixels to the right of everything on the earlier one. A fork's branch is a line of its own, unless it runs straight on from the stem.
+- Where two things are raised from one line, everything on the later one, with all that hangs from it, begins at least 14 pixels to the right of everything on the earlier one. What's raised from a fork's branch counts as raised from its stem too. The small line of an opening "But", or of a raised clause's "that", counts as raised from the line that it points at. If it has to move, its verb and all that hangs from that move with it.
 - Neither copy may be saved over the other, or over any file that holds exactly the marks that were read, even from standard input. Each is saved whole or not at all, the finished one first, which stays if the practice copy can't be saved.

@@ -81,7 +81,7 @@ The checks and proofs treat a word as its box, and a line as having no thickness
 **Only tested,** on examples and on generated sentences that nest every shape
 - Each word has its role's shape and is attached to its owner, each dashed link points at the right word, a conjunction between slants joins two describing words, and a helper is only ever drawn with a verb. A test reads this back from the lines and boxes alone, accounts for every stroke, and compares what it finds with the marks. It also reads marks that were spoiled at random and still accepted.
 - Lines that aren't joined stay 9 pixels apart, and a dashed line never runs on into something that hangs below the line it meets.
-- Things that are raised from one line stay 14 pixels apart, with all that hangs from them. That includes a fork's branch that runs straight on from its stem.
+- Things that are raised from one line stay 14 pixels apart, with all that hangs from them. That includes what's raised from the line's forks, unless the two are on different branches of one, and the small line of an opening "But" or a raised "that".
 - Words keep their spelling and their owners among punctuation, capitals, repeats and contractions, and the practice copy's sentence is as it was written.
 - The SVG has the page's lines, and their ink misses every box. Each word's letters, or its blank, lie inside its box, a blank has 4 mm for each letter, and the sentence is on the page. Letters are measured as DejaVu Sans draws them, for ASCII, that font's widest characters and a few others.
 - A mistake is reported with its line. Generated sentences try a missing or unknown role or owner on every line, and every circle that one slip can make. Other mistakes have examples.

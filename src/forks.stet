@@ -55,8 +55,8 @@ fn Layout.fork_cell(self, branches: [Branch], ends: Ends) -> Cell {
       body.connect(start.moved(tine.row.width, 0), point(width - y.abs(), y))
     }
 
-    // A branch that's level with the fork's point is one line with its stem.
-    if y == 0 { raised = tine.row.raised.map(span => span.moved(start.x)) }
+    // What's raised from any branch counts as raised from the stem too.
+    raised = widened(raised, tine.row.raised, start.x)
 
     if index == 0 { continue }
 

@@ -57,7 +57,7 @@ type Cell {
   width: Int,
   hangers: List<Hung> = [],
   replaces_line: Bool = false,
-  raised: Span? = none,  // how far left and right its stilts reach, with all that's on them
+  raised: Span? = none,  // how far left and right its stilts or its small line reach
   anchor: Anchor? = none,
   top: Point = origin,  // where a dashed line from above ends
 }
@@ -81,17 +81,20 @@ fn Layout.row(self, line: Line, ends: Ends) -> Row {
   // The line itself is kept apart until the end, since everything else is meant to touch it.
   var baseline = Figure {}, baseline_start = 0
   for cell in cells {
-    var start = drawing.room_for(cell.body, x)
-    if cell.raised is some(span) {
-      // Being clear isn't enough, since what's under another raised line seems to hang from it.
-      if raised is some(earlier) { start = max(start, earlier.high + gap - span.low) }
-      placed = span.moved(start)
-      raised = placed.union(raised else placed)
+    start = drawing.room_for(cell.body, x)
+    fitted = fit_cell(drawing, cell, start)
+
+    // Being clear isn't enough, since what's under another raised line seems to hang from it.
+    var shift = 0
+    if raised is some(earlier) and fitted.raised is some(span) {
+      shift = max(earlier.high + gap - span.low, 0)
     }
 
-    x = add_cell(edit drawing, cell, start)
+    drawing.add(fitted.figure, point(shift, 0))
+    raised = widened(raised, fitted.raised, shift)
+    x = fitted.end + shift
     if cell.replaces_line {
-      baseline.draw(point(baseline_start, 0), point(start, 0))
+      baseline.draw(point(baseline_start, 0), point(start + shift, 0))
       baseline_start = x
     }
   }
@@ -99,6 +102,12 @@ fn Layout.row(self, line: Line, ends: Ends) -> Row {
   baseline.draw(point(baseline_start, 0), point(x, 0))
   drawing.add(baseline, origin)
   Row { figure: drawing, width: x, raised }
+}
+
+// Widens `reach` to take in `other`, once that has slid right by `shift`.
+fn widened(reach: Span?, other: Span?, shift: Int) -> Span? {
+  span = other?.moved(shift) else return reach
+  span.union(reach else span)
 }
 
 // Draws the strokes that have to pass everything else on a line. Sliding changes no heights, so
@@ -141,12 +150,15 @@ fn settle_heights(edit cells: List<Cell>) {
   }
 }
 
-// Adds a cell whose body is clear from `start` on, and returns where its stretch of the line ends.
-fn add_cell(edit drawing: Figure, cell: Cell, start: Int) -> Int {
-  var end = start + cell.width, last_joint = start, joints = List<Int>()
+// A cell with its hangers, as far left on its line as they can go. Its stretch stops at `end`.
+type Fitted { figure: Figure, end: Int, raised: Span? }
+
+// Fits a cell after what's `earlier` on its line, of which its body is clear from `start` on.
+fn fit_cell(earlier: Figure, cell: Cell, start: Int) -> Fitted {
+  var drawing = Figure {}, end = start + cell.width, last_joint = start, joints = List<Int>()
   for index, hung in cell.hangers {
     least = max(start + hanger_inset, last_joint + hung.tie_room())
-    joint = drawing.room_for(hung.figure, least)
+    joint = drawing.room_for(hung.figure, earlier.room_for(hung.figure, least))
     drawing.attach(hung.figure, point(joint, 0))
     if hung.tie is some(words) {
       left = cell.hangers[index - 1].direction.step(point(last_joint, 0), tie_depth)
@@ -169,7 +181,7 @@ fn add_cell(edit drawing: Figure, cell: Cell, start: Int) -> Int {
   }
 
   drawing.add(cell.body, point(x, 0))
-  max(end, x + cell.width)
+  Fitted { figure: drawing, end: max(end, x + cell.width), raised: cell.raised?.moved(x) }
 }
 
 fn Layout.cell(self, item: Item, ends: Ends) -> Cell {
@@ -186,16 +198,18 @@ fn Layout.cell(self, item: Item, ends: Ends) -> Cell {
 fn Layout.place_cell(self, place: Place) -> Cell {
   writing = @write(place.words, :level)
   width = max(writing.steps + 2 * padding, 2 * hanger_inset)
-  var body = writing.figure.moved(padding, 0)
+  var body = writing.figure.moved(padding, 0), raised: Span? = none
   top = point(width / 2, if place.words.is_empty() { 0 } else { -word_top })
   if not place.introduction.is_empty() {
     shelf = @shelf(place.introduction)
-    body.add(shelf.figure, point(top.x - shelf.steps / 2, -introduction_height))
+    left = top.x - shelf.steps / 2
+    raised = Span { low: left, high: left + shelf.steps }
+    body.add(shelf.figure, point(left, -introduction_height))
     body.join(point(top.x, -introduction_height))
     point_at(edit body, point(top.x, -introduction_height), top)
   }
 
-  Cell { body, width, hangers: @hang_all(place.hangers), anchor: place.anchor, top }
+  Cell { body, width, hangers: @hang_all(place.hangers), raised, anchor: place.anchor, top }
 }
 
 // Draws a dashed line down to the top of a place, which is on its line if it has no words.
