@@ -1,9 +1,8 @@
 # Notes
 
 ## Open questions
-- Where should an adjective clause's link point if the clause opens on a fork's branch, as "whose sons and daughters read" does? It points at the verb. It could point at that fork's stem.
-- How should a tutor mark a learner's own one-word aside, such as "(sadly)"? It's taken as implied, and so is left out of the practice copy's sentence. Telling them apart would need a new sign.
-- Should single quotes be left off the diagram? They look like apostrophes, so ‘Stop.’ is drawn whole, and has to be named that way.
+- How should a tutor mark a space that the learner did leave before an ending, as in "do n't"? Such endings always rejoin, so the practice copy says "don't". Keeping the space would need another sign, or `~` on every ending.
+- Should a slip on a lone `#`'s line be reported? `# adjectve key` and `# adjective` are comments, so the word is left out with no message. They can't be told from a real comment.
 
 ## Rules that must always hold
 1. Every word of my sentence is on the diagram exactly once, spelled as the learner spelled it.

@@ -60,6 +60,15 @@ To split a word such as "Im", "dont" or "cannot", begin each later piece with `~
 
 Describing words here include phrases, participles, and infinitives and clauses that describe. So in "I want to read and write English", the two infinitives can't share "English". Give it to one of them.
 
+## Limits
+
+| The learner wrote | What happens | What to type instead |
+|-|-|-|
+| One word in parentheses, as "(sadly)" | It's taken as implied, and left out of the practice copy's sentence. | `sadly`, without the parentheses |
+| Single quotes, as in ‘Stop.’ | They look like apostrophes, so they stay on the word, and are part of its name. | Double quotes, as `“Stop.”`, which are left off the diagram and kept in the sentence |
+| A word that opens with `~`, as "~5" | That's taken as the sign, so "5" is drawn, and joins the word before. | `∼5`, with the look-alike U+223C. If the learner left no space before it, `~~5` |
+| A space before an ending, as in "do n't" | The ending rejoins in the practice copy's sentence. | Nothing keeps that space. |
+
 ## What's proved, checked and tested
 
 The checks and proofs treat a word as its box, and a line as having no thickness. They stop at the finished page, before it's written as SVG.
@@ -73,7 +82,7 @@ The checks and proofs treat a word as its box, and a line as having no thickness
 - Each copy has just the lines and boxes that were checked, moved as a whole. The two copies have the same page size, and the same lines and boxes in the same places.
 - No line or box comes within 24 pixels of the page's edge. The practice copy's sentence is below them and fits the page, going by the program's own estimate of its width.
 - Each box holds its own word on the finished copy, and a blank on the practice copy. Parentheses are added to the word, and to its blank, just if it's implied.
-- A word's spelling is an unbroken piece of what was typed. Which marks come off its ends, and whether it was marked as implied, are only tested.
+- A word's spelling is an unbroken piece of what was typed. A first `~`, and no other, is taken as the sign, and is no part of the spelling. Which other marks come off its ends, and whether it was marked as implied, are only tested.
 - No file is changed until the marks have been accepted and the diagram has passed its checks. So a mistake in the marks changes none.
 - Neither copy is written until its file has been compared with the marks. The comparison itself is only tested.
 - The distance that's worked out for sliding one set of outlines past another leaves them with no point in common. Whether the layout uses it rightly is left to the checks above.
@@ -82,9 +91,9 @@ The checks and proofs treat a word as its box, and a line as having no thickness
 - Each word has its role's shape and is attached to its owner, each dashed link points at the right word, a conjunction between slants joins two describing words, and a helper is only ever drawn with a verb. A test reads this back from the lines and boxes alone, accounts for every stroke, and compares what it finds with the marks. It also reads marks that were spoiled at random and still accepted.
 - Lines that aren't joined stay 9 pixels apart, and a dashed line never runs on into something that hangs below the line it meets.
 - Things that are raised from one line stay 14 pixels apart, with all that hangs from them. That includes what's raised from the line's forks, unless the two are on different branches of one, and the small line of an opening "But" or a raised "that".
-- Words keep their spelling and their owners among punctuation, capitals, repeats and contractions, and the practice copy's sentence is as it was written.
+- Words keep their spelling and their owners among punctuation, capitals, repeats, contractions, the sign `~` and a lone `#`. The sign changes no line or box. The practice copy's sentence is as it was written, and never breaks between joined words.
 - The SVG has the page's lines, and their ink misses every box. Each word's letters, or its blank, lie inside its box, a blank has 4 mm for each letter, and the sentence is on the page. Letters are measured as DejaVu Sans draws them, for ASCII, that font's widest characters and a few others.
-- A mistake is reported with its line. Generated sentences try a missing or unknown role or owner on every line, and every circle that one slip can make. Other mistakes have examples.
+- A mistake is reported with its line. Generated sentences try a missing or unknown role or owner on every line, a `~` and a helper on every word, and every circle that one slip can make. A slip that turns a lone `#`'s line into a comment isn't reported. Other mistakes have examples.
 - Well-formed sentences pass the checks, including one of 2,500 words.
 
 Each copy being saved whole, and never over the marks or the other copy, is tested on examples.

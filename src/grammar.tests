@@ -227,6 +227,12 @@ test "an adjective clause hangs by the word that opens it" {
     == "Men[straight(he + said*)] + left"
 }
 
+test "an adjective clause that opens on a fork's branch hangs by its verb" {
+  expect sketch(
+    "Men subject left / whose adjective sons / sons subject read / and conjunction daughters / daughters subject read / read adjective-clause Men / left verb"
+  ) == "Men[straight(<sons[whose]; and: daughters>  + read*)] + left"
+}
+
 test "an adjective clause hangs by an opening word that its verbs share" {
   rest = "I subject read / read adjective-clause Books / and conjunction love / love adjective-clause Books / help verb"
   expect sketch("Books subject help / which object and / {rest}")
