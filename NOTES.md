@@ -1,8 +1,7 @@
 # Notes
 
 ## Open questions
-- How should a tutor mark a space that the learner did leave before an ending, as in "do n't"? Such endings always rejoin, so the practice copy says "don't". Keeping the space would need another sign, or `~` on every ending.
-- Should a slip on a lone `#`'s line be reported? `# adjectve key` and `# adjective` are comments, so the word is left out with no message. They can't be told from a real comment.
+None.
 
 ## Rules that must always hold
 1. Every word of my sentence is on the diagram exactly once, spelled as the learner spelled it.
@@ -14,11 +13,14 @@
 7. A helping verb is only ever drawn with a verb, and never as if it were a conjunction.
 8. Two things raised from one line, or from its forks, never reach over or under each other, unless they're on different branches of one fork.
 9. The practice copy's sentence is just as the learner wrote it, spaces included, when I mark it so.
+10. Every sentence of my lesson is on exactly one sheet of each copy, whole, in order, and drawn just as it is alone, at full size.
+11. Nothing on a sheet touches another sentence, a number or the foot, or comes within 10 mm of the paper's edge.
+12. The key and the worksheet have the same sheets, with the same lines in the same places.
 
 ## Other rules
 - As in the schoolroom, only a clause that acts as a noun is raised on a stilt, and only nouns and verbs are forked.
 - The finished copy leaves empty the strip where the practice copy has the sentence, so that no word is on it twice.
-- A file holds one sentence. Only the first mistake in it is reported.
+- Without `--paper`, a file holds one sentence. Only the first mistake is reported, and in a lesson that's the earliest sentence's, even if it's only too large for the paper.
 - Commas, double quotes, rows of dots and the like at a word's ends are left off the diagram, and kept in the practice copy's sentence. Apostrophes and hyphens always stay. A period stays, as in "Mr.", except on the last word that the learner wrote or an implied one after it, and there too if the word ends in a period and one letter, as "U.S." does and "$3.50" doesn't. A period that's outside other punctuation is always left off.
 - A parenthesis that matches one inside a word is part of its spelling. So `friend(s)` is as the learner wrote it, and `(friend(s))` is implied.
 - In the third column, case doesn't matter, and nor does punctuation that's left off the diagram, or whether an apostrophe is curled.
@@ -36,3 +38,10 @@
 - Two lines stay at least 9 pixels apart, unless they're joined, directly or by a third, or are the bars of an equals sign.
 - Where two things are raised from one line, everything on the later one, with all that hangs from it, begins at least 14 pixels to the right of everything on the earlier one. What's raised from a fork's branch counts as raised from its stem too. The small line of an opening "But", or of a raised clause's "that", counts as raised from the line that it points at. If it has to move, its verb and all that hangs from that move with it.
 - Neither copy may be saved over the other, or over any file that holds exactly the marks that were read, even from standard input. Each is saved whole or not at all, the finished one first, which stays if the practice copy can't be saved.
+- With `--paper`, a line of three or more hyphens separates sentences, whatever space is around them. Each is read as if it were a file of its own, but lines are counted from the lesson's top. A stretch with no marks is skipped, and takes no number.
+- A sentence goes under the one before if it fits what's left of that sheet, as the sheet is already turned. Otherwise it starts a sheet, which is upright if it fits so, and else sideways. No sheet is turned later, or gone back to.
+- A sentence that fits neither way is a mistake on the line of its first mark. The size that's given includes its number's strip and is rounded up, and the room is rounded down, so that it never seems to fit.
+- A picture is centered to the nearest pixel. The numbers stand in a column at the sheet's left.
+- A sheet's number goes before a final `.svg`, in small letters, or else at the name's end. The name that was given is itself never read or changed. A sheet's name that's a link is followed, as a single picture's is.
+- No sheet may be saved over another, or over a file that holds exactly the marks. Both are looked for before any is saved. But some names only prove to be one file once it exists, as on a disk that ignores case, and then the earlier sheets stay.
+- The key's sheets are saved first, and each whole or not at all. The first that can't be saved, or whose line can't be printed, stops the run with 3, and the earlier ones stay.
