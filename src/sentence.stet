@@ -29,11 +29,14 @@ fn Mark.mistake(self, problem: Str) -> Mistake {
   Mistake { line_number: @line_number, message: "\"{@word.shown()}\" {problem}" }
 }
 
+pub const no_words = Mistake { line_number: 1, message: "there are no words to draw" }
+
+// An editor may begin a file with a byte-order mark.
+pub fn lines_of(text: Str) -> List<Str> { text.trim_prefix("\u{feff}").lines() }
+
 pub fn parse(text: Str) -> Sentence {
-  marks = parse_marks(text.trim_prefix("\u{feff}"))
-  if marks.is_empty() {
-    fail Mistake { line_number: 1, message: "there are no words to draw" }
-  }
+  marks = parse_marks(lines_of(text))
+  if marks.is_empty() { fail no_words }
 
   var names = Map<Text, List<WordId>>()
   for id, mark in marks { names.get_or_insert(name_of(mark.word.written), []).push(id) }
@@ -57,9 +60,7 @@ pub fn parse(text: Str) -> Sentence {
   sentence
 }
 
-fn parse_marks(text: Str) -> List<Mark> {
-  lines = text.lines()
-
+fn parse_marks(lines: [Str]) -> List<Mark> {
   // The sentence's period is on the last word that the learner wrote, or an implied one after it.
   last = lines.find_last_where(
     line => is_mark(line) and not is_marked_implied(unicode.words(line)[0])
@@ -84,12 +85,17 @@ fn require_joinable(mark: Mark, earlier: [Mark]) {
 
 // The other lines are blank, or comments. A # is a word if it has a role and an owner, and a word
 // such as #1 never begins a comment.
-fn is_mark(line: Str) -> Bool {
+pub fn is_mark(line: Str) -> Bool {
   match unicode.words(line) {
     ["#", role, _] => Role.named(role.lower_ascii()) is not none
     [] | ["#", ..] => false
     else => true
   }
+}
+
+// Such a line comes between the sentences of a lesson.
+pub fn is_separator(line: Str) -> Bool {
+  unicode.words(line) is [rule] and rule.size >= 3 and rule.bytes.all(byte => byte == '-')
 }
 
 // An SVG file can't hold these, so the word would lose its spelling.
@@ -102,7 +108,11 @@ fn parse_mark(line: Str, line_number: Int, ends_sentence: Bool) -> Mark {
   }
 
   if not 2 <= fields.size <= 3 {
-    fail Mistake { line_number, message: "expected a word, its role and the word it belongs to" }
+    hint = if is_separator(line) { "; to draw several sentences, use --paper" } else { "" }
+    fail Mistake {
+      line_number,
+      message: "expected a word, its role and the word it belongs to{hint}",
+    }
   }
 
   word = Word.parse(fields[0], ends_sentence) else fail Mistake {

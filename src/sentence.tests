@@ -92,3 +92,10 @@ test "a line that begins with a lone # is a mark just if it has a role and an ow
     == 1
   expect mistake_in("{start}object went") == `2: "#" belongs to "went", which isn't in the sentence`
 }
+
+test "a line of hyphens in one sentence suggests --paper" {
+  expected = "2: expected a word, its role and the word it belongs to"
+  expect mistake_in("Oh interjection / {each("---", " -------\t")} / Ah interjection")
+    == "{expected}; to draw several sentences, use --paper"
+  expect mistake_in("Oh interjection / {each("--", "---x", "———", "- - - -")}") == expected
+}

@@ -1,0 +1,66 @@
+import ./samples
+import ./spellings
+
+// Takes the lines with a slash between them.
+fn pictures_in(marks: Str) -> List<Copies> { draw(marks.replace(" / ", "\n")) }
+
+fn alone(marks: Str) -> Copies { page.copies(diagram.of(marks.replace(" / ", "\n"))) }
+
+fn mistake_in(marks: Str) -> Text {
+  _ = pictures_in(marks) catch e { return "{e.line_number}: {e.message}" }
+  "none"
+}
+
+test "three or more hyphens separate sentences, and nothing else does" {
+  expect pictures_in("Oh interjection / {each("---", "  ----- ", "---\r")} / Ah interjection")
+    == [alone("Oh interjection"), alone("Ah interjection")]
+  marks = "Oh interjection / {each("# ---", "--- interjection")} / Ah interjection"
+  expect pictures_in(marks) == [alone(marks)]
+  expect mistake_in("Oh interjection / {each("--", "---x", "———", "- - - -")}")
+    == "2: expected a word, its role and the word it belongs to"
+}
+
+test "a stretch with no marks is skipped, but a lesson needs a sentence" {
+  nothing = each("", "\u{feff}", "# Monday", "---", "\u{feff}--- /  / # adjectve key / ---")
+  expect pictures_in("{nothing} / --- / Oh interjection / --- / # the end / ---")
+    == [alone("Oh interjection")]
+  expect mistake_in(nothing) == "1: there are no words to draw"
+}
+
+test "files that were put end to end are read as they were alone" {
+  file = "\u{feff}# Monday\r\nOh interjection\r\n"
+  expect pictures_in("{file}---\n\u{feff}# Tuesday\n---\n{file}") == [alone(file), alone(file)]
+}
+
+test "names, repeats, the sign and the final period don't reach across" {
+  marks = "I subject ran / ran. verb"
+  expect pictures_in("{marks} / --- / {marks}") == [alone(marks), alone(marks)]
+  expect mistake_in("{marks} / --- / Oh interjection / so adverb ran")
+    == `5: "so" belongs to "ran", which isn't in the sentence`
+  expect mistake_in("{marks} / --- / I subject ran#2 / ran. verb")
+    == `4: "I" belongs to "ran#2", which isn't in the sentence`
+  expect mistake_in("{marks} / --- / ~I subject ran / ran. verb")
+    == `4: "I" has a ~, but the learner wrote no word before it`
+}
+
+test "the earliest sentence's mistake is reported, at whatever stage it's found" {
+  expect mistake_in("--- /  / --- / # Monday / go verb / --- / go vreb")
+    .starts_with(`5: "go" has no subject`)
+}
+
+test "each generated sentence is drawn as it is alone, and a slip is found on its line" (
+  seed: u64,
+) {
+  var marks = "", pictures = List<Copies>()
+  for index in 0..4 {
+    own_seed = seed +% u64(index)
+    lines = samples.sentence(own_seed, 3).lines
+    text = spellings.respell(samples.marks_in(lines), own_seed).text
+    marks.add("{text}\n{"-".repeat(3 + index)}\n")
+    pictures.push(page.copies(diagram.of(text)))
+  }
+
+  expect draw(marks) == pictures
+  expect draw("{marks}go vreb") fails Mistake(mistake)
+    and mistake.line_number == marks.count("\n") + 1
+}
