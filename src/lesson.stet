@@ -1,7 +1,16 @@
-// Reads a lesson, which has a line of hyphens between its sentences, and draws each as if alone.
+// Reads a lesson, which has a line of hyphens between its sentences. Each is drawn as if it were
+// alone, and given a place on a sheet of paper.
 import ./diagram
 import ./page { Copies }
+import ./paper { Extent, Paper, Sheet, pixels_per_inch, strip_height, tenths_per_inch }
 import ./sentence { Mistake }
+
+// The key and the worksheet share one list of sheets.
+pub type Lesson {
+  pub readonly paper: Paper,
+  pub readonly pictures: List<Copies>,
+  pub readonly sheets: List<Sheet>,
+}
 
 // The text between two lines of hyphens, and how many of the lesson's lines are above it.
 data Stretch { lines_above: Int, text: Text }
@@ -20,17 +29,44 @@ fn stretches(marks: Str) -> List<Stretch> {
 }
 
 // Fails with the `Mistake` of the earliest sentence that has one.
-pub fn draw(marks: Str) -> List<Copies> {
+pub fn of(marks: Str, paper: Paper) -> Lesson {
   var pictures = List<Copies>()
   for stretch in stretches(marks) {
-    if not sentence.lines_of(stretch.text).any(sentence.is_mark) { continue }
+    first_mark = sentence.lines_of(stretch.text).find_where(sentence.is_mark) else continue
     drawn = diagram.of(stretch.text) catch mistake {
       fail Mistake { ..mistake, line_number: stretch.lines_above + mistake.line_number }
     }
 
-    pictures.push(page.copies(drawn))
+    picture = page.copies(drawn)
+    if paper.turn_for(size_of(picture)) is none {
+      fail Mistake {
+        line_number: stretch.lines_above + first_mark + 1,
+        message: too_large(size_of(picture), paper),
+      }
+    }
+
+    pictures.push(picture)
   }
 
   if pictures.is_empty() { fail sentence.no_words }
-  pictures
+  Lesson { paper, sheets: paper.arrange(pictures.map(size_of)), pictures }
+}
+
+fn size_of(picture: Copies) -> Extent {
+  Extent { width: picture.finished.width, height: picture.finished.height }
+}
+
+// What's needed is rounded up, and the room down, so that the picture never seems to fit.
+fn too_large(picture: Extent, paper: Paper) -> Text {
+  needed = in_millimeters(Extent { ..picture, height: strip_height + picture.height }, Int.ceil_div)
+  upright = in_millimeters(paper.room(:upright), Int.floor_div)
+  sideways = in_millimeters(paper.room(:sideways), Int.floor_div)
+  "this sentence takes {needed} with its number, "
+    + "but {paper.name} paper has room for {upright} upright, or {sideways} sideways"
+}
+
+fn in_millimeters(size: Extent, divide: fn(Int, Int) -> Int) -> Text {
+  width = divide(size.width * tenths_per_inch, 10 * pixels_per_inch)
+  height = divide(size.height * tenths_per_inch, 10 * pixels_per_inch)
+  "{width} × {height} mm"
 }

@@ -2,7 +2,7 @@ import ./samples
 import ./spellings
 
 // Takes the lines with a slash between them.
-fn pictures_in(marks: Str) -> List<Copies> { draw(marks.replace(" / ", "\n")) }
+fn pictures_in(marks: Str) -> List<Copies> { of(marks.replace(" / ", "\n"), :a4).pictures }
 
 fn alone(marks: Str) -> Copies { page.copies(diagram.of(marks.replace(" / ", "\n"))) }
 
@@ -48,19 +48,33 @@ test "the earliest sentence's mistake is reported, at whatever stage it's found"
     .starts_with(`5: "go" has no subject`)
 }
 
-test "each generated sentence is drawn as it is alone, and a slip is found on its line" (
+test "each generated sentence is drawn as it is alone, or refused on the right line" (
   seed: u64,
+  paper: Paper,
 ) {
-  var marks = "", pictures = List<Copies>()
+  var marks = "Oh interjection\n---\n", pictures: List<Copies> = [alone("Oh interjection")]
   for index in 0..4 {
     own_seed = seed +% u64(index)
-    lines = samples.sentence(own_seed, 3).lines
-    text = spellings.respell(samples.marks_in(lines), own_seed).text
-    marks.add("{text}\n{"-".repeat(3 + index)}\n")
-    pictures.push(page.copies(diagram.of(text)))
+    written = spellings.respell(samples.marks_in(samples.sentence(own_seed, 6).lines), own_seed)
+    picture = page.copies(diagram.of(written.text))
+    if paper.turn_for(size_of(picture)) is none {
+      expect of(marks + written.text, paper) fails Mistake(mistake)
+        and mistake.line_number == marks.count("\n") + written.line_numbers[0]
+    } else {
+      marks.add("{written.text}\n{"-".repeat(3 + index)}\n")
+      pictures.push(picture)
+    }
   }
 
-  expect draw(marks) == pictures
-  expect draw("{marks}go vreb") fails Mistake(mistake)
+  expect of(marks, paper).pictures == pictures
+  expect of("{marks}go vreb", paper) fails Mistake(mistake)
     and mistake.line_number == marks.count("\n") + 1
+}
+
+test "a sentence that fits neither way is a mistake on its first mark's line" {
+  wide = "{"n".repeat(70)} interjection"
+  expect (alone(wide).finished.width, alone(wide).finished.height) == (1188, 149)
+  expect mistake_in("Oh interjection / --- / # a long one /  / {wide} / --- / go vreb")
+    == "5: this sentence takes 315 × 48 mm with its number, but a4 paper has room for 201 × 269 mm upright, or 288 × 182 mm sideways"
+  expect mistake_in("go vreb / --- / {wide}").starts_with(`1: "vreb" isn't a role`)
 }
