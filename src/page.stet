@@ -27,6 +27,15 @@ pub data CaptionLine { middle: Point, text: Text }
 
 pub data Copies { finished: Page, practice: Page }
 
+pub type Version = finished | practice
+
+pub fn Copies.get(self, version: Version) -> read Page {
+  match version {
+    :finished => @finished
+    :practice => @practice
+  }
+}
+
 // The practice copy has the sentence below its blanks. The finished copy leaves that strip empty,
 // so that the two print at the same scale.
 pub fn copies(drawn: Diagram) -> Copies {

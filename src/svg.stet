@@ -1,27 +1,95 @@
-// Writes a page as SVG.
+// Writes a page, or a sheet of a lesson, as SVG.
 import markup
 import ./figure { Direction, Label, Stroke }
+import ./geometry { Point, point }
+import ./lesson { Lesson }
 import ./lettering { font_size }
-import ./page { CaptionLine, Entry, Page }
+import ./page { CaptionLine, Entry, Page, Version }
+import ./paper { Paper, Turn, pixels_per_inch, room_top, strip_height, tenths_per_inch }
 
 // How far a word's letters stand above its line, which keeps their tails inside the word's box.
 const text_lift = 9
 
 const parenthesis_inset = 6  // from the end of a blank to the middle of its parenthesis
 
-pub fn render(sheet: Page) -> Text {
-  Page { width, height, strokes, entries, caption } = sheet
+const number_left = 48      // half an inch from the paper's edge
+const number_baseline = 22  // from the top of its strip
+const foot_font_size = 14
+const foot_baseline = 18  // below the room, which keeps the foot 10 mm from the paper's edge
+
+pub fn render(picture: Page) -> Text {
+  Page { width, height, .. } = picture
   image: Html = """
     <svg xmlns="http://www.w3.org/2000/svg" width="{width}" height="{height}" viewBox="0 0 {width} {height}">
     <rect width="{width}" height="{height}" fill="white"/>
-    <g stroke="#33415c" stroke-width="2" stroke-linecap="round">
-    {strokes.map(render_stroke)}</g>
-    <g font-family="Verdana, 'DejaVu Sans', sans-serif" font-size="{font_size}" text-anchor="middle">
-    {entries.map(render_entry)}{caption.map(render_caption)}</g>
+    {render_drawing(picture)}</svg>
+
+    """
+  image.xml()
+}
+
+// Writes the sheet at `index`, of the key or of the worksheet.
+pub fn render_sheet(lesson: Lesson, index: Int, version: Version) -> Text {
+  sheet = lesson.sheets[index]
+  size = lesson.paper.size(sheet.turn)
+  (width, height) = (in_pixels(size.width), in_pixels(size.height))
+  foot = point(
+    lesson.paper.width(sheet.turn) / 2,
+    room_top + lesson.paper.room(sheet.turn).height + foot_baseline,
+  )
+
+  var sentences = List<Html>()
+  for offset, corner in sheet.corners {
+    at = sheet.first + offset
+    sentences.push(render_numbered(at + 1, lesson.pictures[at].get(version), corner))
+  }
+
+  image: Html = """
+    <svg xmlns="http://www.w3.org/2000/svg" width="{in_millimeters(size.width)}mm" height="{in_millimeters(size.height)}mm" viewBox="0 0 {width} {height}">
+    {page_rule(lesson.paper, sheet.turn)}
+    <rect width="{width}" height="{height}" fill="white"/>
+    <g font-family="Verdana, 'DejaVu Sans', sans-serif">
+    {sentences}<text x="{foot.x}" y="{foot.y}" font-size="{foot_font_size}" text-anchor="middle">Sheet {index + 1} of {lesson.sheets.size}</text>
+    </g>
     </svg>
 
     """
   image.xml()
+}
+
+fn in_millimeters(tenths: Int) -> Text { "{F64(tenths) / 10.0}" }
+
+// A4 isn't a whole number of pixels, and rounding it to one would scale the pictures.
+fn in_pixels(tenths: Int) -> Text {
+  (F64(tenths * pixels_per_inch) / F64(tenths_per_inch)).to_fixed(4)
+}
+
+// With margins of its own, a browser would shrink the sheet to fit between them.
+table page_rule(paper: Paper, turn: Turn) -> Html {
+  :a4     | :upright  => "<style>@page \{ size: A4 portrait; margin: 0 }</style>"
+  :a4     | :sideways => "<style>@page \{ size: A4 landscape; margin: 0 }</style>"
+  :letter | :upright  => "<style>@page \{ size: letter portrait; margin: 0 }</style>"
+  :letter | :sideways => "<style>@page \{ size: letter landscape; margin: 0 }</style>"
+}
+
+fn render_numbered(number: Int, picture: Page, corner: Point) -> Html {
+  baseline = corner.y - strip_height + number_baseline
+  """
+    <text x="{number_left}" y="{baseline}" font-size="{font_size}">{number}.</text>
+    <g transform="translate({corner.x} {corner.y})">
+    {render_drawing(picture)}</g>
+
+    """
+}
+
+fn render_drawing(picture: Page) -> Html {
+  """
+    <g stroke="#33415c" stroke-width="2" stroke-linecap="round">
+    {picture.strokes.map(render_stroke)}</g>
+    <g font-family="Verdana, 'DejaVu Sans', sans-serif" font-size="{font_size}" text-anchor="middle">
+    {picture.entries.map(render_entry)}{picture.caption.map(render_caption)}</g>
+
+    """
 }
 
 fn render_stroke(stroke: Stroke) -> Html {

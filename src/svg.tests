@@ -2,7 +2,8 @@
 // the collision checks saw.
 import unicode
 import ./diagram
-import ./geometry { Outline, Span, point }
+import ./geometry { Outline, Span }
+import ./paper { Extent }
 import ./samples
 import ./spellings
 
@@ -69,7 +70,14 @@ fn elements_in(image: Str) -> List<Element> {
     for pair in (listed else "").split('"').list().chunks(2) {
       [key, value] = pair else continue
       if key == "transform=" and attributes.has("transform") { panic("transforms are nested") }
-      attributes[key.trim().trim_suffix("=")] = value
+
+      // A whole picture is moved to its corner on a sheet, and is never turned or scaled.
+      if key == "transform=" and not value.contains("rotate") {
+        if attributes.has("corner") { panic("pictures are nested") }
+        attributes["corner"] = value
+      } else {
+        attributes[key.trim().trim_suffix("=")] = value
+      }
     }
 
     element = Element { name, attributes, text: unescaped(after.trim()) }
@@ -233,4 +241,165 @@ test "a long run of any one letter fits its box, level or slanted, and fits the 
       sentence: "{word}a {word}b",
     })
   }
+}
+
+// A rectangle on a sheet, in pixels.
+data Area { left: F64, top: F64, right: F64, bottom: F64 }
+
+fn Area.holds(self, inner: Area) -> Bool {
+  @left <= inner.left and inner.right <= @right and @top <= inner.top and inner.bottom <= @bottom
+}
+
+fn Element.picture_corner(self) -> (F64, F64) {
+  moved = @attributes.get("corner") else "translate(0 0)"
+  ["translate", x, y, ""] = moved.split_in(ascii_set("( )")).list() else panic("can't read {moved}")
+  (x.to_float() else panic("no x"), y.to_float() else panic("no y"))
+}
+
+// Returns the area that a line, a blank or a text puts ink on.
+fn Element.ink(self) -> Area {
+  var points = List<(F64, F64)>()
+  if @name == "line" {
+    pen = @number("stroke-width") / 2.0
+    for (x, y) in [(@number("x1"), @number("y1")), (@number("x2"), @number("y2"))] {
+      points.extend([(x - pen, y - pen), (x + pen, y + pen)])
+    }
+  } else if @attributes.has("corner") {
+    points = @corners()
+  } else {
+    scale = @number("font-size") / 20.0
+    (width, y) = (2.0 * @half_width() * scale, @number("y"))
+    left = @number("x") - if @get("text-anchor") == "middle" { width / 2.0 } else { 0.0 }
+    points = [(left, y - ascent * scale), (left + width, y + descent * scale)]
+  }
+
+  (dx, dy) = @picture_corner()
+  var xs = points.map(it => it.0 + dx), ys = points.map(it => it.1 + dy)
+  xs.sort_by(x => x)
+  ys.sort_by(y => y)
+  Area { left: xs[0], top: ys[0], right: xs[xs.size - 1], bottom: ys[ys.size - 1] }
+}
+
+// Leaves out where the element's picture is, and what it inherits but has no use for.
+fn Element.look(self) -> Element {
+  var attributes = copy @attributes
+  attributes.retain((key, _) => match key {
+    "corner" | "viewBox" => false
+    "width" | "height" => @name == "rect"
+    "font-family" => @name == "text"
+    else => true
+  })
+
+  Element { ..self, attributes }
+}
+
+// Checks the sheet's size and how it's to be printed, and returns the paper's size in pixels.
+fn check_paper(root: Element, style: Element, paper: Paper, turn: Turn) -> (F64, F64) {
+  (name, short, long) = if paper is :a4 { ("A4", 210.0, 297.0) } else { ("letter", 215.9, 279.4) }
+  (way, width, height) = if turn is :upright {
+    ("portrait", short, long)
+  } else {
+    ("landscape", long, short)
+  }
+
+  expect (root.get("width"), root.get("height")) == ("{width}mm", "{height}mm")
+  expect style.name == "style" and style.text == "@page \{ size: {name} {way}; margin: 0 }"
+
+  view = root.get("viewBox").words().map(number => number.to_float() else panic("no view"))
+  expect view[..2] == [0.0, 0.0]
+  expect (view[2] - width * 96.0 / 25.4).abs() < 0.001
+  expect (view[3] - height * 96.0 / 25.4).abs() < 0.001
+  (view[2], view[3])
+}
+
+// Reads one copy's sheets from top to bottom, and compares them with each sentence drawn alone.
+// Returns the corner of each picture.
+fn check_sheets(sentences: [Text], paper: Paper, version: Version) -> List<(F64, F64)> {
+  whole = lesson.of(sentences.join("\n---\n"), paper)
+  var corners = List<(F64, F64)>()
+  for index, sheet in whole.sheets {
+    elements = elements_in(render_sheet(whole, index, version)).filter(it => it.name != "g")
+    [root, style, background, .., foot] = elements else panic("the sheet is empty")
+    (width, height) = check_paper(root, style, paper, sheet.turn)
+    expect background.name == "rect" and background.get("fill") == "white"
+
+    edge = 96.0 / 2.54  // 10 mm
+    printable = Area { left: edge, top: edge, right: width - edge, bottom: height - edge }
+    expect elements[3..].all(element => printable.holds(element.ink()))
+
+    var at = 3, floor = 0.0
+    while at < elements.size - 1 {
+      picture = page.copies(diagram.of(sentences[corners.size])).get(version)
+      alone = elements_in(render(picture)).filter(it => it.name != "g")[2..]
+      (number, drawn) = (elements[at], elements[at + 1..at + 1 + alone.size])
+      expect number.text == "{corners.size + 1}."
+      expect drawn.map(it => it.look()) == alone.map(it => it.look())
+
+      (left, top) = drawn[0].picture_corner()
+      place = Area {
+        left,
+        top,
+        right: left + F64(picture.width),
+        bottom: top + F64(picture.height),
+      }
+
+      expect drawn.all(it => it.picture_corner() == (left, top) and place.holds(it.ink()))
+      expect (place.left - (width - place.right)).abs() <= 1.0
+      expect floor <= top - 30.0 < number.ink().top and number.ink().bottom < top
+      corners.push((left, top))
+      floor = place.bottom
+      at += 1 + alone.size
+    }
+
+    expect at > 3
+    expect foot.text == "Sheet {index + 1} of {whole.sheets.size}" and floor < foot.ink().top
+  }
+
+  expect corners.size == sentences.size
+  corners
+}
+
+fn check_lesson(sentences: [Text], paper: Paper) {
+  expect check_sheets(sentences, paper, :finished) == check_sheets(sentences, paper, :practice)
+}
+
+test "each sentence is on one sheet, as it is alone, and clear of all else" (
+  seed: u64,
+  paper: Paper,
+) {
+  var sentences: List<Text> = ["Oh interjection"]
+  for size in 1..10 {
+    own_seed = seed +% u64(size)
+    text =
+      spellings.respell(samples.marks_in(samples.sentence(own_seed, size).lines), own_seed).text
+    Page { width, height, .. } = page.copies(diagram.of(text)).finished
+    if paper.turn_for(Extent { width, height }) is not none { sentences.push(text) }
+  }
+
+  check_lesson(sentences, paper)
+}
+
+// Returns a sentence whose picture is exactly as wide as the room.
+fn as_wide_as(width: Int) -> Text {
+  for wide_letters in 0..16 {
+    rest = width - 68 - 21 * wide_letters
+    if rest % 16 == 0 {
+      return "{"m".repeat(wide_letters)}{"n".repeat(rest / 16)} interjection"
+    }
+  }
+
+  panic("no word is that long")
+}
+
+test "a picture that fills the room stays 10 mm from the edges, and clear of the foot" {
+  (paper, turn) = (each(Paper.all), each(Turn.all))
+  room = paper.room(turn)
+  widest = as_wide_as(room.width)
+  check_lesson(List.filled(12, widest), paper)
+
+  // The foot is below the whole room, however much of that is used.
+  whole = lesson.of(widest, paper)
+  expect whole.pictures[0].finished.width == room.width and whole.sheets[0].turn == turn
+  foot = elements_in(render_sheet(whole, 0, :practice)).last() else panic("the sheet is empty")
+  expect F64(whole.sheets[0].corners[0].y - 30 + room.height) < foot.ink().top
 }
