@@ -1,9 +1,11 @@
-// The command: reads a marked sentence, and prints or saves its diagram.
+// The command: reads a marked sentence or a lesson, and prints or saves its diagrams.
 import cli
 import io
 import system
 import ./diagram
-import ./page
+import ./lesson
+import ./page { Version }
+import ./paper { Paper, Sheet }
 import ./sentence { Mistake }
 import ./svg
 
@@ -24,14 +26,20 @@ import ./svg
 //
 // A noun's role may have -clause, -gerund or -infinitive after it, as in object-clause.
 // Give a clause's role to its verb.
+//
+// With --paper, FILE is a lesson, with a line of --- between its sentences. Each copy is saved as
+// numbered sheets, so that --finished key.svg saves key-1.svg, key-2.svg and so on.
 data Options {
   file: cli.File?,      // the marked sentence, if it isn't on standard input
   finished: cli.File?,  // save the finished diagram here
   practice: cli.File?,  // save the practice copy here
+  paper: Paper?,        // put a whole lesson on sheets of this size
 }
+  where paper is none or finished is not none or practice is not none,
+    "--paper needs --finished or --practice"
 
 Options is cli.Cli {
-  file as "FILE", finished as "-f --finished", practice as "-p --practice"
+  file as "FILE", finished as "-f --finished", practice as "-p --practice", paper as "--paper"
 }
 
 // No file changes until the marks have become a diagram, which has passed its checks.
@@ -55,36 +63,80 @@ fn require_different(first: cli.File?, second: cli.File?) {
   }
 }
 
+// A file to save a picture in, and what the tutor calls it.
+type Target { path: Path, name: Text }
+
+fn Target.of(file: cli.File) -> Target { Target { path: file.path(), name: file.text() } }
+
 // Goes by what the file holds, since marks that come on standard input have no name to compare.
-fn require_not_marks(target: cli.File?, marks: Str) {
+fn require_not_marks(target: Target?, marks: Str) {
   file = target else return
-  stat = io.stat(file.path()) else return
-  if stat.kind is :file and stat.size == marks.size and io.read(file.path()) == marks.bytes {
-    fail Failure { exit_code: 2, message: "{file.text()} holds the marks; save to another file" }
+  stat = io.stat(file.path) else return
+  if stat.kind is :file and stat.size == marks.size and io.read(file.path) == marks.bytes {
+    fail Failure { exit_code: 2, message: "{file.name} holds the marks; save to another file" }
   }
 }
 
-fn write(file: cli.File?, sheet: page.Page) {
-  image = svg.render(sheet)
-  io.save_or_print(file?.path(), add => add(image))
-}
+fn write(target: Target?, image: Str) { io.save_or_print(target?.path, add => add(image)) }
 
 fn run(options: Options) {
   claim if fails Mistake(_) { io.save_or_print never called }
   claim before write(saved, _) { require_not_marks(target: saved) returned _ }
 
-  Options { file, finished, practice } = options
+  match options.paper {
+    some(paper) => draw_lesson(options, paper)
+    none => draw_sentence(options)
+  }
+}
+
+fn draw_sentence(options: Options) {
+  Options { file, finished, practice, .. } = options
   require_different(finished, practice)
 
   marks = read_marks(file)
   copies = page.copies(diagram.of(marks))
-  require_not_marks(finished, marks)
-  require_not_marks(practice, marks)
-  if finished is not none or practice is none { write(finished, copies.finished) }
+  (key, worksheet) = (finished.map(Target.of), practice.map(Target.of))
+  require_not_marks(key, marks)
+  require_not_marks(worksheet, marks)
+  if finished is not none or practice is none { write(key, svg.render(copies.finished)) }
   if practice is not none {
     // Two names for a new file can only be compared once it exists.
     require_different(finished, practice)
-    write(practice, copies.practice)
+    write(worksheet, svg.render(copies.practice))
+  }
+}
+
+// One sheet of one copy, and where it goes.
+type Output { version: Version, index: Int, target: Target }
+
+fn outputs_for(file: cli.File?, version: Version, sheet_count: Int) -> List<Output> {
+  named = file else return []
+  List.filled_by(sheet_count, index => {
+    // Only the number doesn't come from the command line, so the marks can't choose the file.
+    name = sheet_name(named.text(), index + 1)
+    Output { version, index, target: Target { path: system.any_path(name), name } }
+  })
+}
+
+fn sheet_name(name: Str, number: Int) -> Text {
+  if name.strip_suffix(".svg") is some(stem) { "{stem}-{number}.svg" } else { "{name}-{number}" }
+}
+
+fn describe(sheet: Sheet) -> Text {
+  (first, last) = (sheet.first + 1, sheet.end())
+  held = if first == last { "sentence {first}" } else { "sentences {first}-{last}" }
+  if sheet.turn is :sideways { "{held}, sideways" } else { held }
+}
+
+fn draw_lesson(options: Options, paper: Paper) {
+  marks = read_marks(options.file)
+  drawn = lesson.of(marks, paper)
+  outputs = outputs_for(options.finished, :finished, drawn.sheets.size)
+    + outputs_for(options.practice, :practice, drawn.sheets.size)
+  for output in outputs { require_not_marks(output.target, marks) }
+  for Output { version, index, target } in outputs {
+    write(target, svg.render_sheet(drawn, index, version))
+    io.write_stdout("{target.name}: {describe(drawn.sheets[index])}\n")
   }
 }
 
@@ -98,7 +150,7 @@ fn main() -> u8 {
     return match e {
       Mistake(mistake) => report(1, "line {mistake.line_number}: {mistake.message}")
       Failure(failure) => report(failure.exit_code, failure.message)
-      io.Error(error) => report(3, "{error}")  // It's about a picture's file.
+      io.Error(error) => report(3, "{error}")  // It's about a picture's file, or standard output.
     }
   }
 

@@ -256,3 +256,181 @@ test "a # that has a role and an owner is drawn" with scenarios {
       """
   })
 }
+
+// The sentences of the owner's lessons.
+const daughter = "My adjective daughter\ndaughter subject reads\nreads verb\nme indirect-object reads\nstorys object reads\nat preposition reads\nnite. object at\n"
+const bus = "I subject missed\nmissed verb\nthe article bus\nbus object missed\nbecuz subordinator was\nmy adjective son\nson subject was\nwas adverb-clause missed\nsick. complement was\n"
+const wow = "Wow, interjection\nSam, address\ndid helper pass\nyou subject pass\npass verb\nthe article test\ntest? object pass\n"
+const maria = "Maria subject work\nand conjunction I\nI subject work\nwork verb\nat preposition work\nthe article hospital\nhospital object at\nand conjunction take\ntake verb\nclasses object take\non preposition take\nMondays object on\nand conjunction Fridays\nFridays. object on\n"
+const tired = "I subject m\n~m verb\ntired complement m\nbut conjunction quit\nI subject quit\ndo helper quit\n~nt adverb quit\nquit. verb\n"
+const kitchen = "Reading subject-gerund helps\nnewspapers object Reading\nin preposition Reading\nmy adjective kitchen\nsunny adjective kitchen\nkitchen object in\nhelps verb\nto marker rest\nrest object-infinitive helps\nand conjunction nap\nnap. object-infinitive helps\n"
+const tutor = "My adjective tutor\ntutor, subject made\nMrs. part Lee\nLee, appositive tutor\nmade verb\nme object made\nproud. object-complement made\n"
+
+const press =
+  "Press verb\n(you) subject Press\nthe article key\n# adjective key\nkey. object Press\n"
+
+const woman = "I subject met\nmet verb\na article woman\nwoman object met\nwhose adjective son\nson subject teaches\nteaches adjective-clause woman\nmath. object teaches\n"
+const porch = "There interjection\nis verb\na article dog\ndog subject is\nsleeping participle dog\non preposition sleeping\nthe article porch\nporch. object on\n"
+const letters = "When subordinator came\nI subject came\nfirst adverb came\ncame adverb-clause could\nto preposition came\nthis adjective country\ncountry, object to\nI subject could\ncould verb\nnot adverb could\nread part could\nthe article letters\nletters object could\nthat object sent\nmy adjective teacher\ndaughters adjective teacher\nteacher subject sent\nsent adjective-clause letters\nhome adverb sent\nfrom preposition sent\nthe article school\nelementary adjective school\nschool. object from\n"
+
+fn lesson_of(sentences: [Text]) -> Text { sentences.join("---\n") }
+
+fn files_on_disk() -> Map<Text, List<u8>> {
+  var files = Map<Text, List<u8>>()
+  main_host().edit_disk(disk => files = copy disk.files)
+  files
+}
+
+// Expects each of a copy's sheets to have those sentences, as they're drawn alone, and no others.
+fn check_copy(option: Str, names: [Text], sheets: [List<Text>]) {
+  var number = 0
+  for index, sentences in sheets {
+    var rest = read_file(names[index]) else panic("no {names[index]}")
+    expect rest.count(`<g stroke=`) == sentences.size
+    for text in sentences {
+      number += 1
+      expect run_command("{option} alone.svg", input: text) == CommandResult {}
+      alone = (read_file("alone.svg") else panic("no picture")).lines()
+      rest = rest.cut_text(">{number}.<").1 else panic("no number {number}")
+      rest = rest.cut_text(alone[2..alone.size - 1].join("\n")).1 else panic("no picture {number}")
+    }
+
+    expect rest.contains(">Sheet {index + 1} of {sheets.size}<")
+  }
+}
+
+test "a lesson is saved as the key's sheets, and then the worksheet's" with scenarios {
+  with_tool(() => {
+    write_file("lesson.txt", "# Monday\n" + lesson_of([daughter, bus, wow, maria, tired]))
+    expect run_command("lesson.txt --paper a4 --finished key.svg --practice work.svg")
+      == CommandResult {
+        stdout: """
+          key-1.svg: sentences 1-3
+          key-2.svg: sentence 4, sideways
+          key-3.svg: sentence 5
+          work-1.svg: sentences 1-3
+          work-2.svg: sentence 4, sideways
+          work-3.svg: sentence 5
+
+          """,
+      }
+
+    sheets: List<List<Text>> = [[daughter, bus, wow], [maria], [tired]]
+    check_copy("--finished", ["key-1.svg", "key-2.svg", "key-3.svg"], sheets)
+    check_copy("--practice", ["work-1.svg", "work-2.svg", "work-3.svg"], sheets)
+  })
+}
+
+test "empty stretches take no number, and a small sentence joins a sideways sheet" with scenarios {
+  with_tool(() => {
+    sentences: List<Text> = [kitchen, tutor, press, maria]
+    input = "---\n{sentences.join("\n  -----\n# nothing here\n---\n")}---\n"
+    expect run_command("--paper a4 --practice week.2", input) == CommandResult {
+      stdout: "week.2-1: sentences 1-2, sideways\nweek.2-2: sentence 3\nweek.2-3: sentence 4, sideways\n",
+    }
+
+    check_copy(
+      "--practice",
+      ["week.2-1", "week.2-2", "week.2-3"],
+      [[kitchen, tutor], [press], [maria]],
+    )
+  })
+}
+
+test "a sheet is filled as far as it can be" with scenarios {
+  with_tool(() => {
+    input = lesson_of([daughter, bus, woman, bus, porch, press])
+    expect run_command("--paper a4 --finished key.svg", input) == CommandResult {
+      stdout: "key-1.svg: sentences 1-3\nkey-2.svg: sentences 4-5\nkey-3.svg: sentence 6\n",
+    }
+
+    check_copy(
+      "--finished",
+      ["key-1.svg", "key-2.svg", "key-3.svg"],
+      [[daughter, bus, woman], [bus, porch], [press]],
+    )
+  })
+}
+
+test "a sentence may fit one paper and not the other" with scenarios {
+  with_tool(() => {
+    input = lesson_of([press, "# a long one\n{letters}"])
+    before = files_on_disk()
+    refused = run_command("--paper a4 --practice work.svg --finished key.svg", input)
+    expect refused.exit_code == 1 and refused.stdout == "" and files_on_disk() == before
+    expect refused.stderr.starts_with("diagram: line 8: this sentence takes ")
+
+    expect run_command("--paper letter --practice work.svg --finished key.svg", input)
+      == CommandResult {
+        stdout: "key-1.svg: sentence 1\nkey-2.svg: sentence 2\nwork-1.svg: sentence 1\nwork-2.svg: sentence 2\n",
+      }
+
+    check_copy("--finished", ["key-1.svg", "key-2.svg"], [[press], [letters]])
+    check_copy("--practice", ["work-1.svg", "work-2.svg"], [[press], [letters]])
+  })
+}
+
+test "a lesson that's refused changes no file" with scenarios {
+  with_tool(() => {
+    write_file("work-2.svg", lesson_of([bus, maria]))
+    before = files_on_disk()
+    input = "Dogs subject bark\nbark. verb\n---\nCats subject purr\npurr verb\nloudly. adverb bark\n---\n~I subject ran\nran. verb\n"
+    expect run_command("--paper letter --finished key.svg", input)
+      == refusal(1, `line 6: "loudly" belongs to "bark", which isn't in the sentence`)
+    expect run_command("work-2.svg --paper a4 --finished key.svg --practice work.svg")
+      == refusal(2, "work-2.svg holds the marks; save to another file")
+    expect run_command("--paper a4 -f key.svg -p work.svg", input: lesson_of([bus, maria]))
+      == refusal(2, "work-2.svg holds the marks; save to another file")
+    expect run_command(
+      "--finished key.svg",
+      input: "Dogs subject bark\nbark. verb\n---\nCats subject purr\npurr. verb\n",
+    )
+      == refusal(
+        1,
+        "line 3: expected a word, its role and the word it belongs to; to draw several sentences, use --paper",
+      )
+    for command in ["in --paper a4", "in --paper a5 -f key.svg", "in -f key.svg --paper"] {
+      refused = run_command(command)
+      expect refused.exit_code == 2 and refused.stdout == "" and refused.stderr.contains("--paper")
+    }
+
+    expect files_on_disk() == before
+  })
+}
+
+test sheet_name {
+  "key.svg", 1            => "key-1.svg"
+  "a.svg/key.svg.svg", 12 => "a.svg/key.svg-12.svg"
+  "a.svg/key", 2          => "a.svg/key-2"
+  "KEY.SVG", 2            => "KEY.SVG-2"
+  "week/.svg", 3          => "week/-3.svg"
+}
+
+test "one sheet is numbered too, and other files are left alone" with scenarios {
+  with_tool(() => {
+    write_file("/week/key.svg", marks)
+    write_file("/week/key-1.svg", "old")
+    write_file("/week/key-2.svg", "old")
+    expect run_command("/week/key.svg --paper a4 -f /week/key.svg")
+      == CommandResult { stdout: "/week/key-1.svg: sentence 1\n" }
+    expect read_file("/week/key.svg") == marks and read_file("/week/key-2.svg") == "old"
+    check_copy("--finished", ["/week/key-1.svg"], [[marks]])
+  })
+}
+
+test "whatever fails, a saved sheet is the old one or the new one" with scenarios {
+  with_tool(() => {
+    write_file("key-1.svg", "old")
+    check_all_or_nothing("in --paper a4 -f key.svg")
+  })
+}
+
+test "a sheet that can't be saved stops the run, and the earlier ones stay" with scenarios {
+  with_tool(() => {
+    write_file("key-2.svg/inside", "old")
+    result = run_command("--paper a4 -f key.svg -p work.svg", input: lesson_of([bus, maria]))
+    expect result.exit_code == 3 and result.stdout == "key-1.svg: sentence 1\n"
+    expect result.stderr.contains("key-2.svg")
+    expect read_file("key-1.svg") is not none and read_file("work-1.svg") is none
+  })
+}
