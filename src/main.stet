@@ -57,9 +57,13 @@ fn read_marks(file: cli.File?) -> Text {
   bytes.into_text() else fail Failure { exit_code: 2, message: "the input isn't UTF-8 text" }
 }
 
+fn same_file(first: Str, second: Str) -> Failure {
+  Failure { exit_code: 2, message: "{first} and {second} are the same file" }
+}
+
 fn require_different(first: cli.File?, second: cli.File?) {
   if first is some(a) and second is some(b) and io.is_same_file(a.path(), b.path()) {
-    fail Failure { exit_code: 2, message: "{a.text()} and {b.text()} are the same file" }
+    fail same_file(a.text(), b.text())
   }
 }
 
@@ -128,15 +132,48 @@ fn describe(sheet: Sheet) -> Text {
   if sheet.turn is :sideways { "{held}, sideways" } else { held }
 }
 
+// A file's device and inode, which are the same by whatever name it's reached.
+type FileId = (Int, Int)
+
+fn Target.id(self) -> FileId? { io.stat(@path).map(stat => (stat.device, stat.inode)) }
+
+// `taken` has the names of the other sheets' files.
+fn require_free(target: Target, marks: Str, taken: Map<FileId, Text>) {
+  require_not_marks(target, marks)
+  if target.id() is some(id) and taken.get(id) is some(other) { fail same_file(other, target.name) }
+}
+
+// Looks for a sheet that would go over the marks or another sheet, before any file changes. A name
+// that can't be looked up is passed over, since it stops the run when its turn comes to be saved.
+fn require_all_free(key: [Output], worksheet: [Output], marks: Str) {
+  if key.first()?.target is some(a) and worksheet.first()?.target is some(b) {
+    // Unlike an id, this also compares files that don't exist yet.
+    is_same = (io.is_within(a.path, b.path) and io.is_within(b.path, a.path)) catch _ { false }
+    if is_same { fail same_file(a.name, b.name) }
+  }
+
+  var taken = Map<FileId, Text>()
+  for Output { target, .. } in key + worksheet {
+    id = (target.id() catch _ { none }) else continue
+    require_free(target, marks, taken)
+    taken[id] = target.name
+  }
+}
+
 fn draw_lesson(options: Options, paper: Paper) {
   marks = read_marks(options.file)
   drawn = lesson.of(marks, paper)
-  outputs = outputs_for(options.finished, :finished, drawn.sheets.size)
-    + outputs_for(options.practice, :practice, drawn.sheets.size)
-  for output in outputs { require_not_marks(output.target, marks) }
-  for Output { version, index, target } in outputs {
+  key = outputs_for(options.finished, :finished, drawn.sheets.size)
+  worksheet = outputs_for(options.practice, :practice, drawn.sheets.size)
+  require_all_free(key, worksheet, marks)
+
+  var saved = Map<FileId, Text>()
+  for Output { version, index, target } in key + worksheet {
+    // Some names only prove to be one file once it exists, as on a disk that ignores case.
+    require_free(target, marks, saved)
     write(target, svg.render_sheet(drawn, index, version))
     io.write_stdout("{target.name}: {describe(drawn.sheets[index])}\n")
+    if target.id() is some(id) { saved[id] = target.name }
   }
 }
 

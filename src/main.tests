@@ -427,10 +427,37 @@ test "whatever fails, a saved sheet is the old one or the new one" with scenario
 
 test "a sheet that can't be saved stops the run, and the earlier ones stay" with scenarios {
   with_tool(() => {
-    write_file("key-2.svg/inside", "old")
+    if each(false, true) {
+      write_file("key-2.svg/inside", "old")
+    } else {
+      write_file("key-2.svg", "old")
+      main_host().edit_disk(disk => disk.denied.push("key-2.svg"))
+    }
+
     result = run_command("--paper a4 -f key.svg -p work.svg", input: lesson_of([bus, maria]))
     expect result.exit_code == 3 and result.stdout == "key-1.svg: sentence 1\n"
     expect result.stderr.contains("key-2.svg")
     expect read_file("key-1.svg") is not none and read_file("work-1.svg") is none
+  })
+}
+
+test "two copies with one name are refused before either is saved" with scenarios {
+  with_tool(() => {
+    if each(false, true) { write_file("key-1.svg", "old") }
+    before = files_on_disk()
+    other = each("key", "./key")
+    expect run_command("in --paper a4 -f key.svg -p {other}.svg")
+      == refusal(2, "key-1.svg and {other}-1.svg are the same file")
+    expect files_on_disk() == before
+  })
+}
+
+test "on a disk that ignores case, the worksheet doesn't go over the key" with scenarios {
+  with_tool(() => {
+    main_host().edit_disk(disk => disk.ignores_case = true)
+    result = run_command("in --paper a4 -f key.svg -p KEY.svg")
+    expect result.exit_code == 2
+    expect result.stderr == "diagram: key-1.svg and KEY-1.svg are the same file\n"
+    check_copy("--finished", ["key-1.svg"], [[marks]])
   })
 }
