@@ -2,7 +2,10 @@
 // alone, and given a place on a sheet of paper.
 import ./diagram
 import ./page { Copies }
-import ./paper { Extent, Paper, Sheet, pixels_per_inch, strip_height, tenths_per_inch }
+import ./paper {
+  Extent, Paper, Sheet, have_each_once_in_order, is_clear, pixels_per_inch, strip_height,
+  tenths_per_inch,
+}
 import ./sentence { Mistake }
 
 // The key and the worksheet share one list of sheets.
@@ -11,6 +14,9 @@ pub type Lesson {
   pub readonly pictures: List<Copies>,
   pub readonly sheets: List<Sheet>,
 }
+  claim every picture in @pictures { page.have_same_geometry(picture.finished, picture.practice) }
+  claim have_each_once_in_order(@sheets, @pictures.size)
+  claim every sheet in @sheets { is_clear(@paper, sheet, @pictures.map(size_of)) }
 
 // The text between two lines of hyphens, and how many of the lesson's lines are above it.
 data Stretch { lines_above: Int, text: Text }
@@ -30,8 +36,13 @@ fn stretches(marks: Str) -> List<Stretch> {
 
 // Fails with the `Mistake` of the earliest sentence that has one.
 pub fn of(marks: Str, paper: Paper) -> Lesson {
+  claim if succeeds { result.paper == paper }
+  claim if succeeds { diagram.of returned _ and diagram.of never failed }
+
   var pictures = List<Copies>()
   for stretch in stretches(marks) {
+    invariant pictures.is_empty() or diagram.of returned _
+
     first_mark = sentence.lines_of(stretch.text).find_where(sentence.is_mark) else continue
     drawn = diagram.of(stretch.text) catch mistake {
       fail Mistake { ..mistake, line_number: stretch.lines_above + mistake.line_number }

@@ -161,6 +161,9 @@ fn require_all_free(key: [Output], worksheet: [Output], marks: Str) {
 }
 
 fn draw_lesson(options: Options, paper: Paper) {
+  claim before io.save_or_print(_, _) { diagram.of returned _ }
+  claim before io.save_or_print(_, _) { lesson.of returned _ and require_all_free returned _ }
+
   marks = read_marks(options.file)
   drawn = lesson.of(marks, paper)
   key = outputs_for(options.finished, :finished, drawn.sheets.size)

@@ -105,7 +105,7 @@ pub fn copies(drawn: Diagram) -> Copies {
   Copies { finished, practice }
 }
 
-spec fn have_same_geometry(a: Page, b: Page) -> Bool {
+pub spec fn have_same_geometry(a: Page, b: Page) -> Bool {
   a.width == b.width
     and a.height == b.height
     and a.strokes == b.strokes

@@ -1,9 +1,9 @@
 // Decides which sheet each of a lesson's pictures goes on, and where. It only knows their sizes.
 import ./geometry { Point, point }
 
-pub data Extent { width: Int, height: Int }
+pub data Extent { width: Size, height: Size }
 
-fn extent(width: Int, height: Int) -> Extent { Extent { width, height } }
+fn extent(width: Size, height: Size) -> Extent { Extent { width, height } }
 
 pub type Paper = a4 | letter
 
@@ -53,9 +53,63 @@ pub data Sheet { turn: Turn, first: Int, corners: List<Point> }
 // The position of the picture after its last.
 pub fn Sheet.end(self) -> Int { @first + @corners.size }
 
+// Each sheet takes up where the one before left off, from the first picture to the last.
+pub spec fn have_each_once_in_order(sheets: [Sheet], count: Int) -> Bool {
+  if sheets.is_empty() { return count == 0 }
+  sheets[0].first == 0
+    and end_of(sheets[sheets.size - 1]) == count
+    and every sheet in sheets { not sheet.corners.is_empty() }
+    and every i in 1..sheets.size { sheets[i].first == end_of(sheets[i - 1]) }
+}
+
+spec fn end_of(sheet: Sheet) -> Int { sheet.first + sheet.corners.size }
+
+pub spec fn is_clear(paper: Paper, sheet: Sheet, pictures: [Extent]) -> Bool {
+  0 <= sheet.first
+    and end_of(sheet) <= pictures.size
+    and every i, corner in sheet.corners {
+      is_on_paper(paper, sheet.turn, corner, pictures[sheet.first + i])
+    }
+    and are_apart(sheet.corners, pictures, sheet.first)
+}
+
+// Each picture's strip begins below every picture before it.
+spec fn are_apart(corners: [Point], pictures: [Extent], first: Int) -> Bool {
+  0 <= first and first + corners.size <= pictures.size and every i in 0..corners.size {
+    every j in 0..i {
+      corners[j].y + pictures[first + j].height <= corners[i].y - 30
+    }
+  }
+}
+
+// A picture is centered, and with its strip it's 10 mm from the top and the bottom, where there's
+// 24 pixels more for the foot. At its sides, 23 pixels of its own margin count toward the 10 mm,
+// which leaves one for a line's ink.
+spec fn is_on_paper(paper: Paper, turn: Turn, corner: Point, picture: Extent) -> Bool {
+  size = paper.size(turn)
+  is_centered(corner.x, picture.width, size.width)
+    and is_10_mm_inside(corner.x + 23, corner.x + picture.width - 23, size.width)
+    and is_10_mm_inside(corner.y - 30, corner.y + picture.height + 24, size.height)
+}
+
+// These compare pixels with the paper's length, which is in tenths of a millimeter.
+spec fn is_10_mm_inside(low: Int, high: Int, length: Int) -> Bool {
+  100 * 96 <= low * 254 and high * 254 <= (length - 100) * 96
+}
+
+spec fn is_centered(left: Int, width: Int, length: Int) -> Bool {
+  -254 <= (2 * left + width) * 254 - length * 96 <= 254
+}
+
 pub fn Paper.arrange(self, pictures: [Extent]) -> List<Sheet> {
+  claim have_each_once_in_order(result, pictures.size)
+  claim every sheet in result { is_clear(self, sheet, pictures) }
+
   var sheets = List<Sheet>(), next = 0
   while next < pictures.size {
+    invariant 0 <= next <= pictures.size and have_each_once_in_order(sheets, next)
+    invariant every done in sheets { is_clear(self, done, pictures) }
+
     sheet = @fill(pictures, next)
     next = sheet.end()
     sheets.push(sheet)
@@ -65,9 +119,19 @@ pub fn Paper.arrange(self, pictures: [Extent]) -> List<Sheet> {
 }
 
 fn Paper.fill(self, pictures: [Extent], first: Int) -> Sheet {
+  claim result.first == first and not result.corners.is_empty()
+  claim is_clear(self, result, pictures)
+
   turn = @turn_for(pictures[first]) else panic("a picture is too large for the paper")
   var corners = List<Point>(), used = 0
   for index in first..pictures.size {
+    invariant corners.size == index - first and used >= 0 and (index > first or used == 0)
+    invariant are_apart(corners, pictures, first)
+    invariant every i, corner in corners {
+      is_on_paper(self, turn, corner, pictures[first + i])
+        and corner.y + pictures[first + i].height <= room_top + used
+    }
+
     picture = pictures[index]
     if not fits(picture, @room(turn), used) { break }
     corners.push(point((@width(turn) - picture.width) / 2, room_top + used + strip_height))
