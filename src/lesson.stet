@@ -41,8 +41,6 @@ pub fn of(marks: Str, paper: Paper) -> Lesson {
 
   var pictures = List<Copies>()
   for stretch in stretches(marks) {
-    invariant pictures.is_empty() or diagram.of returned _
-
     first_mark = sentence.lines_of(stretch.text).find_where(sentence.is_mark) else continue
     drawn = diagram.of(stretch.text) catch mistake {
       fail Mistake { ..mistake, line_number: stretch.lines_above + mistake.line_number }

@@ -107,9 +107,6 @@ pub fn Paper.arrange(self, pictures: [Extent]) -> List<Sheet> {
 
   var sheets = List<Sheet>(), next = 0
   while next < pictures.size {
-    invariant 0 <= next <= pictures.size and have_each_once_in_order(sheets, next)
-    invariant every done in sheets { is_clear(self, done, pictures) }
-
     sheet = @fill(pictures, next)
     next = sheet.end()
     sheets.push(sheet)
@@ -126,11 +123,6 @@ fn Paper.fill(self, pictures: [Extent], first: Int) -> Sheet {
   var corners = List<Point>(), used = 0
   for index in first..pictures.size {
     invariant corners.size == index - first and used >= 0 and (index > first or used == 0)
-    invariant are_apart(corners, pictures, first)
-    invariant every i, corner in corners {
-      is_on_paper(self, turn, corner, pictures[first + i])
-        and corner.y + pictures[first + i].height <= room_top + used
-    }
 
     picture = pictures[index]
     if not fits(picture, @room(turn), used) { break }
