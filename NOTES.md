@@ -42,6 +42,6 @@ None.
 - A sentence goes under the one before if it fits what's left of that sheet, as the sheet is already turned. Otherwise it starts a sheet, which is upright if it fits so, and else sideways. No sheet is turned later, or gone back to.
 - A sentence that fits neither way is a mistake on the line of its first mark. The size that's given includes its number's strip and is rounded up, and the room is rounded down, so that it never seems to fit.
 - A picture is centered to the nearest pixel. The numbers stand in a column at the sheet's left.
-- A sheet's number goes before a final `.svg`, in small letters, or else at the name's end. The name that was given is itself never read or changed. A sheet's name that's a link is followed, as a single picture's is.
+- A sheet's number goes before a final `.svg`, in small letters, or else at the name's end. Nothing is saved under the name that was given, so that may be the lesson's own. A sheet's name that's a link is followed, as a single picture's is.
 - No sheet may be saved over another, or over a file that holds exactly the marks. Both are looked for before any is saved. But some names only prove to be one file once it exists, as on a disk that ignores case, and then the earlier sheets stay.
 - The key's sheets are saved first, and each whole or not at all. The first that can't be saved, or whose line can't be printed, stops the run with 3, and the earlier ones stay.

@@ -1,6 +1,6 @@
 # Sentence diagrams for tutors
 
-Draws a traditional schoolroom diagram of a sentence that you've marked. It makes two SVG pictures: a finished copy, and a practice copy with the same lines, a blank for each word and the sentence underneath.
+Draws a traditional schoolroom diagram of a sentence that you've marked. It makes two SVG pictures: a finished copy, and a practice copy with the same lines, a blank for each word and the sentence underneath. With `--paper`, it puts a whole lesson on sheets that are ready to print.
 
 Build it with `stet build`, and then:
 
@@ -60,6 +60,55 @@ To split a word such as "Im", "dont" or "cannot", begin each later piece with `~
 
 Describing words here include phrases, participles, and infinitives and clauses that describe. So in "I want to read and write English", the two infinitives can't share "English". Give it to one of them.
 
+## A lesson on paper
+
+Put a line of three or more hyphens between the sentences. This is examples/lessons/monday.txt:
+
+    # Monday
+    My       adjective    son
+    son      subject      reads
+    reads.   verb
+    ---
+    (you)    subject      Sign
+    Sign     verb
+    the      article      form
+    form.    object       Sign
+    ---
+    Maria    subject      work
+    and      conjunction  I
+    I        subject      work
+    work     verb
+    at       preposition  work
+    the      article      hospital
+    hospital object       at
+    and      conjunction  take
+    take     verb
+    classes  object       take
+    on       preposition  take
+    Mondays. object       on
+
+Choose `--paper a4` or `--paper letter`, and name the key, the worksheet or both:
+
+    tmp/main examples/lessons/monday.txt --paper a4 --finished key.svg --practice work.svg
+
+It saves each as numbered sheets, and prints what's on them:
+
+    key-1.svg: sentences 1-2
+    key-2.svg: sentence 3, sideways
+    work-1.svg: sentences 1-2
+    work-2.svg: sentence 3, sideways
+
+Open a sheet in a browser to print it. It asks for one page of that paper, at full size and turned the right way, so leave the browser's scale and margins at their defaults.
+
+Each sentence is read as if it were alone, and gets the picture that it has alone, centered under a 30-pixel strip with its number. It goes below the one before if it fits there. Otherwise it starts a new sheet, which is upright if it fits so, and else sideways. A sentence that fits neither way is a mistake. The room for pictures and their strips, in pixels at 96 to the inch, is:
+
+| Paper | Upright | Sideways |
+|-|-|-|
+| `a4` | 760 wide, 1020 tall | 1090 wide, 690 tall |
+| `letter` | 780 wide, 950 tall | 1020 wide, 710 tall |
+
+A mistake in any sentence changes no file. A sheet that would go over the marks or another sheet is refused, with 2. If a sheet can't be saved, the run stops with 3 and the earlier ones stay. Other files are left alone, so an earlier run's extra sheets are still there. The foot, such as "Sheet 2 of 3", says how many belong.
+
 ## Limits
 
 | The learner wrote | What happens | What to type instead |
@@ -71,7 +120,7 @@ Describing words here include phrases, participles, and infinitives and clauses 
 
 ## What's proved, checked and tested
 
-The checks and proofs treat a word as its box, and a line as having no thickness. They stop at the finished page, before it's written as SVG.
+The checks and proofs treat a word as its box, and a line as having no thickness. They stop at the finished page or sheet, before it's written as SVG.
 
 **Checked on every run,** before anything is written. It's proved that no diagram gets by without meeting these rules. If one ever broke them, the program would stop with an error and draw nothing. That this doesn't happen is only tested.
 - Each word that was read from the marks has exactly one box, which is at least as long as the room that's worked out for writing it. That every marked line is read is only tested.
@@ -83,8 +132,10 @@ The checks and proofs treat a word as its box, and a line as having no thickness
 - No line or box comes within 24 pixels of the page's edge. The practice copy's sentence is below them and fits the page, going by the program's own estimate of its width.
 - Each box holds its own word on the finished copy, and a blank on the practice copy. Parentheses are added to the word, and to its blank, just if it's implied.
 - A word's spelling is an unbroken piece of what was typed. A first `~`, and no other, is taken as the sign, and is no part of the spelling. Which other marks come off its ends, and whether it was marked as implied, are only tested.
-- No file is changed until the marks have been accepted and the diagram has passed its checks. So a mistake in the marks changes none.
-- Neither copy is written until its file has been compared with the marks. The comparison itself is only tested.
+- No file is changed until the marks have been accepted and the diagram has passed its checks. In a lesson, that's every sentence that was found. So a mistake in the marks changes none.
+- Neither copy, and no sheet, is written until its file has been compared with the marks. The comparison itself is only tested.
+- Each of a lesson's pictures has a place on exactly one sheet, in order, and no sheet is empty. The key and the worksheet share those places, and have the same lines and boxes in each picture. Finding the sentences in the file is only tested.
+- On a sheet, each picture is centered to within half a pixel, and its strip begins below every picture before it. Pictures and strips are 10 mm from the paper's top, and from its bottom with 24 pixels to spare for the foot. At the sides, no more than 23 pixels of a picture's own margin come within 10 mm of the edge. That it's given the right sizes, of the paper and of each picture, is only tested.
 - The distance that's worked out for sliding one set of outlines past another leaves them with no point in common. Whether the layout uses it rightly is left to the checks above.
 
 **Only tested,** on examples and on generated sentences that nest every shape
@@ -95,7 +146,9 @@ The checks and proofs treat a word as its box, and a line as having no thickness
 - The SVG has the page's lines, and their ink misses every box. Each word's letters, or its blank, lie inside its box, a blank has 4 mm for each letter, and the sentence is on the page. Letters are measured as DejaVu Sans draws them, for ASCII, that font's widest characters and a few others.
 - A mistake is reported with its line. Generated sentences try a missing or unknown role or owner on every line, a `~` and a helper on every word, and every circle that one slip can make. A slip that turns a lone `#`'s line into a comment isn't reported. Other mistakes have examples.
 - Well-formed sentences pass the checks, including one of 2,500 words.
+- A lesson's sentences are drawn as they are alone, and a mistake's line is counted from the top of the file. Sheets are filled and turned as a plain model of the rules says, including at an exact fit.
+- Read back from its SVG, a sheet has the paper's size and the rule for printing it. It has each picture unscaled, with its number, and the foot below them all. No ink comes within 10 mm of an edge. The largest lesson that's tested has 600 sentences.
 
-Each copy being saved whole, and never over the marks or the other copy, is tested on examples.
+Each copy or sheet being saved whole, and never over the marks or another, is tested on examples. Printing on one page at full size was tried by hand, in Chromium alone.
 
 In another font, whether a word's letters fit its box is up to the viewer. The boxes are sized for a wide one, such as Verdana, but a symbol that DejaVu Sans lacks can overrun. Two stacked accents, as on Ễ, can stand a pixel or so above a box.

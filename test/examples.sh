@@ -22,3 +22,28 @@ awk 'BEGIN {
   }
 }' > long.txt
 check long.txt
+
+# Checks that each copy's sheets have all the lesson's words, and its numbers in order.
+check_lesson() {
+  rm -f key-*.svg work-*.svg
+  "$PROGRAM" "$1" --paper a4 --finished key.svg --practice work.svg > saved.txt
+  words=$(grep -Evc '^(# |---)' "$1")
+  seq -f '%.0f.' "$(($(grep -c '^---' "$1") + 1))" > numbers.txt
+  for copy in key work; do
+    grep -o "^$copy-[^:]*" saved.txt | while read -r sheet; do cat "$sheet"; done > "$copy.txt"
+    [ "$(grep -c 'rotate(' "$copy.txt")" = "$words" ]
+    sed -n 's/^<text x="48".*>\([0-9]*\.\)<.*/\1/p' "$copy.txt" | cmp - numbers.txt
+  done
+  [ "$(grep '<line' key.txt)" = "$(grep '<line' work.txt)" ]
+}
+
+# The README shows this lesson, and what it prints.
+top="$(dirname "$0")/.."
+check_lesson "$top/examples/lessons/monday.txt"
+cat "$top/examples/lessons/monday.txt" saved.txt | while IFS= read -r line; do
+  grep -qxF "    $line" "$top/README.md"
+done
+
+# A year of lessons in one file.
+for _ in $(seq 200); do cat "$top/examples/lessons/monday.txt"; echo ---; done | sed '$d' > year.txt
+check_lesson year.txt
