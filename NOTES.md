@@ -1,7 +1,7 @@
 # Notes
 
 ## Open questions
-None.
+1. What should `--blank` do with a word that needs more room than it gives, as "grandmother" does with 25 mm? The ticket asks for every blank to be that long. But the blank would be too short to write in (rule 5), and on the finished copy the word could run into its neighbors (rule 3). So for now that word alone keeps the length that it has without `--blank`, and the tutor is told. That does hint at where it goes. The other ways are to lengthen every blank to match, or to refuse the sentence.
 
 ## Rules that must always hold
 1. Every word of my sentence is on the diagram exactly once, spelled as the learner spelled it.
@@ -16,6 +16,7 @@ None.
 10. Every sentence of my lesson is on exactly one sheet of each copy, whole, in order, and drawn just as it is alone, at full size.
 11. Nothing on a sheet touches another sentence, a number or the foot, or comes within 10 mm of the paper's edge.
 12. The key and the worksheet have the same sheets, with the same lines in the same places.
+13. `--blank` never changes a word's spelling, the shape of its line, or what it's attached to. Without it, each blank's length goes by its word alone.
 
 ## Other rules
 - As in the schoolroom, only a clause that acts as a noun is raised on a stilt, and only nouns and verbs are forked.
@@ -27,6 +28,8 @@ None.
 - The practice copy's sentence leaves out implied words, with any punctuation that's typed on them, so a word with the sign `~` joins the last one before it that isn't implied. Its lines never break between words that are joined.
 - Only a word's very first character can be the sign, so `~~5` and `"~5` are both drawn as "~5". The sign doesn't count in telling repeats apart. A name's first `~` is taken as the sign, and as part of the spelling only if that finds no word.
 - A blank is about 7 mm tall and at least 4 mm long for each letter, when it's printed at full size. A diagram is never wrapped or shrunk to fit a sheet of paper.
+- With `--blank MM`, each word's place on both copies is MM × 96 / 25.4 pixels long, rounded up, including an implied word's parentheses. A slant rounds that up by as much as 3 pixels more. Words that share a line each have their own blank. Sheets go by the pictures' new sizes.
+- `--blank` never makes a blank shorter than it is without it. If any is left longer than was asked, a run that succeeds ends with one line on standard error. It names the word that needs the most room, and the fewest millimeters that would hold it, even if that's over 60.
 - An appositive follows an equals sign, and isn't in the usual parentheses, which would make it look implied.
 - Every clause needs a subject and every preposition an object, even if it's implied.
 - "Either" and "both" are marked as a `part` of their conjunction. A conjunction that opens the sentence goes on a small line above the first verb.
