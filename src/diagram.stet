@@ -3,7 +3,7 @@ import ./collisions
 import ./figure { Figure, Label }
 import ./grammar
 import ./layout
-import ./lettering
+import ./lettering { BlankLength }
 import ./sentence
 import ./word { Word }
 
@@ -31,10 +31,10 @@ pub fn has_room(label: Label, word: Word) -> Bool {
 }
 
 // Fails with a `sentence.Mistake` if the marks make no sense.
-pub fn of(marks: Str) -> Diagram {
+pub fn of(marks: Str, blank: BlankLength? = none) -> Diagram {
   marked = sentence.parse(marks)
   words = marked.words()
-  drawing = layout.draw(words, grammar.arrange(marked))
+  drawing = layout.draw(words, grammar.arrange(marked), blank)
   if not has_each_word_once(drawing.labels, words.size) {
     panic("the layout lost or repeated a word")
   }

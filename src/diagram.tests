@@ -357,8 +357,8 @@ test "forks nested under slants don't double the diagram at each level" {
   expect drawn(marks).figure.bounds().y.high < 40 * 400
 }
 
-fn check_attachments(lines: [Text]) {
-  attachments.check(of(lines.join("\n")).figure, samples.marks_in(lines))
+fn check_attachments(lines: [Text], blank: BlankLength? = none) {
+  attachments.check(of(lines.join("\n"), blank).figure, samples.marks_in(lines))
 }
 
 test "every word has its role's shape, and is attached to its owner" (seed: u64) {
@@ -411,17 +411,20 @@ fn is_equals_sign(a: Stroke, b: Stroke) -> Bool {
   a == b.moved(0, -7) and a.to == a.from.moved(12, 0)
 }
 
+fn check_spacing(strokes: [Stroke]) {
+  outlines = strokes.map(stroke => stroke.outline())
+  for i, a in strokes {
+    for j, b in strokes[..i] {
+      if not are_close(outlines[i], outlines[j]) or is_equals_sign(a, b) { continue }
+      expect strokes.any(third => touch(third, a) and touch(third, b))
+    }
+  }
+}
+
 test "lines only come close where they're joined, directly or by a third" (seed: u64) {
   // Few sentences have two things at nearly one height, so this tries several.
   for size in 6..=30 by 3 {
-    strokes = of(samples.sentence(seed +% u64(size), size).lines.join("\n")).figure.strokes
-    outlines = strokes.map(stroke => stroke.outline())
-    for i, a in strokes {
-      for j, b in strokes[..i] {
-        if not are_close(outlines[i], outlines[j]) or is_equals_sign(a, b) { continue }
-        expect strokes.any(third => touch(third, a) and touch(third, b))
-      }
-    }
+    check_spacing(of(samples.sentence(seed +% u64(size), size).lines.join("\n")).figure.strokes)
   }
 }
 
@@ -451,17 +454,57 @@ fn top_and_bottom(stroke: Stroke) -> (Point, Point) {
   if stroke.from.y < stroke.to.y { (stroke.from, stroke.to) } else { (stroke.to, stroke.from) }
 }
 
+fn check_dashed_ends(strokes: [Stroke]) {
+  levels = strokes.filter(it => it.pen is :solid and it.from.y == it.to.y)
+  others = strokes.filter(it => it.from.y != it.to.y)
+  for dashed in others.filter(it => it.pen is :dashed and not is_across_fork(it, strokes)) {
+    (_, end) = top_and_bottom(dashed)
+    line = levels.first_where(it => passes_through(it, end)) else continue
+    for (joint, _) in others.map(top_and_bottom) {
+      if passes_through(line, joint) { expect (joint.x - end.x).abs() >= 14 }
+    }
+  }
+}
+
 test "a dashed line from above meets a line clear of all that hangs from it" (seed: u64) {
   for size in [12, 30, 60] {
-    strokes = of(samples.sentence(seed, size).lines.join("\n")).figure.strokes
-    levels = strokes.filter(it => it.pen is :solid and it.from.y == it.to.y)
-    others = strokes.filter(it => it.from.y != it.to.y)
-    for dashed in others.filter(it => it.pen is :dashed and not is_across_fork(it, strokes)) {
-      (_, end) = top_and_bottom(dashed)
-      line = levels.first_where(it => passes_through(it, end)) else continue
-      for (joint, _) in others.map(top_and_bottom) {
-        if passes_through(line, joint) { expect (joint.x - end.x).abs() >= 14 }
-      }
+    check_dashed_ends(of(samples.sentence(seed, size).lines.join("\n")).figure.strokes)
+  }
+}
+
+// Words of one length line things up in ways that other sentences seldom do.
+test "blanks of one length keep each word's shape and owner, and the lines apart" (
+  seed: u64,
+  blank: BlankLength,
+) {
+  for size in [6, 20, 60] {
+    lines = samples.sentence(seed, size).lines
+    check_attachments(lines, blank)
+    strokes = of(lines.join("\n"), blank).figure.strokes
+    check_spacing(strokes)
+    check_dashed_ends(strokes)
+  }
+}
+
+test "blanks of one length are laid out as words of that length are" (seed: u64) {
+  for (blank, pixels, stand_in) in [(25, 95, "mmmnn"), (60, 227, "mmmmmmmnnnnn")] {
+    expect lettering.room_to_write(stand_in) == pixels
+    lines = samples.sentence(seed, 30).lines
+    marks = samples.marks_in(lines)
+
+    // A word that needs more room stays as it is.
+    words = marks.map(mark => if lettering.room_to_write(mark.word) > pixels {
+      mark.word
+    } else {
+      "{stand_in}"
+    })
+
+    var replaced = ""
+    for id, mark in marks {
+      owner = mark.owner.map(at => "{words[at]}#{words[..=at].count(it => it == words[at])}")
+      replaced.add("{words[id]} {mark.role} {owner else ""}\n")
     }
+
+    expect of(lines.join("\n"), blank).figure == of(replaced).figure
   }
 }

@@ -4,7 +4,7 @@ part forks, hangers
 
 import ./figure { Direction, Figure, Label, origin }
 import ./geometry { Point, Span, gap, point }
-import ./lettering
+import ./lettering { BlankLength }
 import ./plan { Anchor, Branch, Divider, Hanger, Item, Line, Link, Place, Shape, Words }
 import ./word { Word }
 
@@ -22,8 +22,8 @@ const clause_clearance = 24  // above a clause that hangs by a link
 const line_spacing = 20      // between lines that aren't attached to each other
 
 // Draws the lines one below another.
-pub fn draw(words: [Word], lines: [Line]) -> Figure {
-  layout = Layout { rooms: words.map(word => lettering.room_to_write(word.shown())) }
+pub fn draw(words: [Word], lines: [Line], blank: BlankLength? = none) -> Figure {
+  layout = Layout { rooms: words.map(word => lettering.room_for(word.shown(), blank)) }
   var drawing = Figure {}
   for line in lines {
     row = layout.row(line, Ends {}).figure

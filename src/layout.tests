@@ -28,9 +28,10 @@ fn are_on_different_branches(a: Level, b: Level) -> Bool {
 
 // Measures between each two things that are raised from one line or its forks, unless they're on
 // different branches of one fork.
-fn gaps_between_raised(marks: Str) -> List<Gap> {
+fn gaps_between_raised(marks: Str, blank: BlankLength? = none) -> List<Gap> {
   marked = sentence.parse(marks.replace(" / ", "\n"))
-  raised = tracing.trace_figure(draw(marked.words(), grammar.arrange(marked)), marked.roots).raised
+  drawing = draw(marked.words(), grammar.arrange(marked), blank)
+  raised = tracing.trace_figure(drawing, marked.roots).raised
   var gaps = List<Gap>()
   for index, later in raised {
     for earlier in raised[..index].filter(other => other.level.start == later.level.start) {
@@ -102,6 +103,12 @@ test "stilts keep apart where a fork's branch runs straight on from their line" 
   gaps = gaps_between_raised(samples.stilts_and_level_branch(seed, 8).join("\n"))
   expect gaps.count(between => between.pairing is :level_branch) >= 2
   for between in gaps { expect between.room >= 14 }
+}
+
+test "raised things keep apart among blanks of one length" (seed: u64, blank: BlankLength) {
+  for lines in [samples.sentence(seed, 40).lines, samples.stilts_and_level_branch(seed, 4)] {
+    for between in gaps_between_raised(lines.join("\n"), blank) { expect between.room >= 14 }
+  }
 }
 
 test "the strokes and boxes show just what the plan says" (seed: u64) {

@@ -1,6 +1,7 @@
 // How much room text needs. An SVG's font is up to its viewer, so these widths are generous: they
 // hold a wide sans-serif font at `font_size`, and an adult's handwriting.
 import unicode
+import ./paper { pixels_per_inch, tenths_per_inch }
 
 pub const font_size = 20
 
@@ -38,8 +39,18 @@ fn width(text: Str, ordinary_letter: Int) -> Int {
 
 pub fn printed_width(text: Str) -> Int { width(text, printed_letter) }
 
-// The length of line that's kept for a word, on both copies.
+// The least length of line that a word can be written on.
 pub fn room_to_write(text: Str) -> Int { max(width(text, handwritten_letter), shortest_blank) }
+
+// The length that a tutor may ask every blank to have, in millimeters.
+pub type BlankLength = Int where 12 <= it <= 60, "must be a whole number from 12 to 60"
+
+// The length of line that's kept for a word, on both copies. A word that needs more than `blank`
+// gets it, or it couldn't be written there, and might run into its neighbors.
+pub fn room_for(text: Str, blank: BlankLength?) -> Int {
+  millimeters = blank else return room_to_write(text)
+  max((10 * millimeters * pixels_per_inch).ceil_div(tenths_per_inch), room_to_write(text))
+}
 
 expect room_to_write(each("cafe\u{301}", "café")) == room_to_write("cafe")
 expect printed_width("WWW") > printed_width("nnn")
@@ -48,3 +59,12 @@ expect room_to_write("a") == shortest_blank
 expect room_to_write("learner") == 7 * handwritten_letter
 expect printed_width("1\u{fe0f}\u{20e3}") >= 25  // an emoji that begins with a digit
 expect printed_width("‱") >= 35
+
+test room_for {
+  "I", 12      => 46
+  "We", 25     => 95
+  "bought", 30 => 114
+  "(you)", 60  => 227
+  "bought", 25 => 96
+  "We", none   => 44
+}

@@ -3,6 +3,7 @@
 import unicode
 import ./diagram
 import ./geometry { Outline, Span }
+import ./lettering { BlankLength }
 import ./paper { Extent }
 import ./samples
 import ./spellings
@@ -215,8 +216,8 @@ fn check_sentence(sheet: Page, lines: [Element], sentence: Str) {
   }
 }
 
-fn check_both(written: spellings.Written) {
-  copies = page.copies(diagram.of(written.text))
+fn check_both(written: spellings.Written, blank: BlankLength? = none) {
+  copies = page.copies(diagram.of(written.text, blank))
   check_finished(copies.finished, written)
   check_practice(copies.practice, written)
 }
@@ -226,6 +227,36 @@ test "the SVG has each word or its blank inside its box, with the lines and the 
 ) {
   for size in [4, 30] {
     check_both(spellings.respell(samples.marks_in(samples.sentence(seed, size).lines), seed))
+  }
+}
+
+// Returns the blanks in the practice copy's SVG, in the order of their words.
+fn blanks_of(marks: Str, blank: BlankLength?) -> List<Element> {
+  practice = page.copies(diagram.of(marks, blank)).practice
+  blanks = lettering_of(practice).filter(element => element.name == "rect")
+  List.filled_by(blanks.size, id => {
+    blanks[practice.entries.find_where(entry => entry.label.word == id) else panic("no blank")]
+  })
+}
+
+test "each blank has the length that's asked for, unless its word needs more" (
+  seed: u64,
+  blank: BlankLength,
+) {
+  written = spellings.respell(samples.marks_in(samples.sentence(seed, 20).lines), seed)
+  check_both(written, blank)
+
+  asked = (F64(blank) * 96.0 / 25.4).ceil()
+  usual = blanks_of(written.text, none)
+  for id, drawn in blanks_of(written.text, blank) {
+    extra = if drawn.get("transform").ends_with("rotate(45)") { 3.0 } else { 0.0 }
+    if F64(lettering.room_to_write(written.shown[id])) <= asked {
+      expect asked <= drawn.number("width") <= asked + extra
+    } else {
+      expect drawn.number("width") == usual[id].number("width")
+    }
+
+    expect drawn.number("height") == usual[id].number("height")
   }
 }
 
