@@ -1,6 +1,7 @@
 // Reads a lesson, which has a line of hyphens between its sentences. Each is drawn as if it were
 // alone, and given a place on a sheet of paper.
 import ./diagram
+import ./lettering { BlankLength }
 import ./page { Copies }
 import ./paper {
   Extent, Paper, Sheet, have_each_once_in_order, is_clear, pixels_per_inch, strip_height,
@@ -35,14 +36,14 @@ fn stretches(marks: Str) -> List<Stretch> {
 }
 
 // Fails with the `Mistake` of the earliest sentence that has one.
-pub fn of(marks: Str, paper: Paper) -> Lesson {
+pub fn of(marks: Str, paper: Paper, blank: BlankLength? = none) -> Lesson {
   claim if succeeds { result.paper == paper }
   claim if succeeds { diagram.of returned _ and diagram.of never failed }
 
   var pictures = List<Copies>()
   for stretch in stretches(marks) {
     first_mark = sentence.lines_of(stretch.text).find_where(sentence.is_mark) else continue
-    drawn = diagram.of(stretch.text) catch mistake {
+    drawn = diagram.of(stretch.text, blank) catch mistake {
       fail Mistake { ..mistake, line_number: stretch.lines_above + mistake.line_number }
     }
 

@@ -4,6 +4,7 @@ import io
 import system
 import ./diagram
 import ./lesson
+import ./lettering { BlankLength }
 import ./page { Version }
 import ./paper { Paper, Sheet }
 import ./sentence { Mistake }
@@ -29,17 +30,25 @@ import ./svg
 //
 // With --paper, FILE is a lesson, with a line of --- between its sentences. Each copy is saved as
 // numbered sheets, so that --finished key.svg saves key-1.svg, key-2.svg and so on.
+//
+// With --blank, a blank's length doesn't give its word away. But a word that needs more room than
+// that to be written, at a little over 4 mm a letter, keeps its longer blank.
 data Options {
   file: cli.File?,      // the marked sentence, if it isn't on standard input
   finished: cli.File?,  // save the finished diagram here
   practice: cli.File?,  // save the practice copy here
   paper: Paper?,        // put a whole lesson on sheets of this size
+  blank: BlankLength?,  // make every blank this many millimeters long
 }
   where paper is none or finished is not none or practice is not none,
     "--paper needs --finished or --practice"
 
 Options is cli.Cli {
-  file as "FILE", finished as "-f --finished", practice as "-p --practice", paper as "--paper"
+  file as "FILE",
+  finished as "-f --finished",
+  practice as "-p --practice",
+  paper as "--paper",
+  blank as "--blank MM"
 }
 
 // No file changes until the marks have become a diagram, which has passed its checks.
@@ -94,11 +103,11 @@ fn run(options: Options) {
 }
 
 fn draw_sentence(options: Options) {
-  Options { file, finished, practice, .. } = options
+  Options { file, finished, practice, blank, .. } = options
   require_different(finished, practice)
 
   marks = read_marks(file)
-  copies = page.copies(diagram.of(marks))
+  copies = page.copies(diagram.of(marks, blank))
   (key, worksheet) = (finished.map(Target.of), practice.map(Target.of))
   require_not_marks(key, marks)
   require_not_marks(worksheet, marks)
@@ -165,7 +174,7 @@ fn draw_lesson(options: Options, paper: Paper) {
   claim before io.save_or_print(_, _) { lesson.of returned _ and require_all_free returned _ }
 
   marks = read_marks(options.file)
-  drawn = lesson.of(marks, paper)
+  drawn = lesson.of(marks, paper, options.blank)
   key = outputs_for(options.finished, :finished, drawn.sheets.size)
   worksheet = outputs_for(options.practice, :practice, drawn.sheets.size)
   require_all_free(key, worksheet, marks)

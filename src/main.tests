@@ -461,3 +461,163 @@ test "on a disk that ignores case, the worksheet doesn't go over the key" with s
     check_copy("--finished", ["key-1.svg"], [[marks]])
   })
 }
+
+const sign = "(you) subject Sign\nSign verb\nthe article form\nform. object Sign\n"
+const groceries = "We subject bought\nbought verb\neggs, object bought\nmilk, object bought\nand conjunction bread\nbread. object bought\n"
+
+test "with --blank, each word of the finished copy is in the middle of a place that long"
+    with scenarios {
+  with_tool(() => {
+    expect run_command("--blank 30", input: groceries).stdout == """
+      <svg xmlns="http://www.w3.org/2000/svg" width="629" height="351" viewBox="0 0 629 351">
+      <rect width="629" height="351" fill="white"/>
+      <g stroke="#33415c" stroke-width="2" stroke-linecap="round">
+      <line x1="162" y1="144" x2="162" y2="174"/>
+      <line x1="162" y1="174" x2="162" y2="189"/>
+      <line x1="304" y1="144" x2="304" y2="174"/>
+      <line x1="471" y1="73" x2="605" y2="73"/>
+      <line x1="437" y1="73" x2="471" y2="73"/>
+      <line x1="471" y1="141" x2="605" y2="141"/>
+      <line x1="369" y1="141" x2="471" y2="141"/>
+      <line x1="437" y1="73" x2="437" y2="141" stroke-dasharray="3 6"/>
+      <line x1="471" y1="275" x2="605" y2="275"/>
+      <line x1="437" y1="275" x2="471" y2="275"/>
+      <line x1="437" y1="141" x2="437" y2="275" stroke-dasharray="3 6"/>
+      <line x1="336" y1="174" x2="437" y2="73"/>
+      <line x1="336" y1="174" x2="437" y2="275"/>
+      <line x1="24" y1="174" x2="336" y2="174"/>
+      </g>
+      <g font-family="Verdana, 'DejaVu Sans', sans-serif" font-size="20" text-anchor="middle">
+      <g transform="translate(34 174) rotate(0)"><text x="57" y="-9">We</text></g>
+      <g transform="translate(176 174) rotate(0)"><text x="57" y="-9">bought</text></g>
+      <g transform="translate(481 73) rotate(0)"><text x="57" y="-9">eggs</text></g>
+      <g transform="translate(481 141) rotate(0)"><text x="57" y="-9">milk</text></g>
+      <g transform="translate(481 275) rotate(0)"><text x="57" y="-9">bread</text></g>
+      <g transform="translate(437 151) rotate(90)"><text x="57" y="-9">and</text></g>
+      </g>
+      </svg>
+
+      """
+  })
+}
+
+test "an implied word and a slanted one get the same length" with scenarios {
+  with_tool(() => {
+    expect run_command("--blank 25", input: sign).stdout == """
+      <svg xmlns="http://www.w3.org/2000/svg" width="424" height="248" viewBox="0 0 424 248">
+      <rect width="424" height="248" fill="white"/>
+      <g stroke="#33415c" stroke-width="2" stroke-linecap="round">
+      <line x1="143" y1="44" x2="143" y2="74"/>
+      <line x1="143" y1="74" x2="143" y2="89"/>
+      <line x1="266" y1="44" x2="266" y2="74"/>
+      <line x1="286" y1="74" x2="384" y2="172"/>
+      <line x1="24" y1="74" x2="400" y2="74"/>
+      </g>
+      <g font-family="Verdana, 'DejaVu Sans', sans-serif" font-size="20" text-anchor="middle">
+      <g transform="translate(34 74) rotate(0)"><text x="47" y="-9">(you)</text></g>
+      <g transform="translate(157 74) rotate(0)"><text x="47" y="-9">Sign</text></g>
+      <g transform="translate(311 99) rotate(45)"><text x="48" y="-9">the</text></g>
+      <g transform="translate(280 74) rotate(0)"><text x="47" y="-9">form</text></g>
+      </g>
+      </svg>
+
+      """
+  })
+}
+
+test "the shortest blank is 12 mm" with scenarios {
+  with_tool(() => {
+    input = "I subject go\ngo. verb\n"
+    expect run_command("--blank 12", input).stdout == """
+      <svg xmlns="http://www.w3.org/2000/svg" width="188" height="165" viewBox="0 0 188 165">
+      <rect width="188" height="165" fill="white"/>
+      <g stroke="#33415c" stroke-width="2" stroke-linecap="round">
+      <line x1="94" y1="44" x2="94" y2="74"/>
+      <line x1="94" y1="74" x2="94" y2="89"/>
+      <line x1="24" y1="74" x2="164" y2="74"/>
+      </g>
+      <g font-family="Verdana, 'DejaVu Sans', sans-serif" font-size="20" text-anchor="middle">
+      <g transform="translate(34 74) rotate(0)"><text x="23" y="-9">I</text></g>
+      <g transform="translate(108 74) rotate(0)"><text x="23" y="-9">go</text></g>
+      </g>
+      </svg>
+
+      """
+  })
+}
+
+// Returns the length of each blank in a saved picture or sheet.
+fn blanks_in(name: Str) -> List<Int> {
+  pieces = (read_file(name) else panic("no {name}")).split_text(`<rect y="-29" width="`)
+  pieces.map(piece => piece.cut('"').0)[1..].map(width => width.to_int() else panic("no width"))
+}
+
+test "the longest blank is 60 mm, and both copies make room for it" with scenarios {
+  with_tool(() => {
+    input = "The article man\nman subject fixed\nwho subject lives\nlives adjective-clause man\nnext part door\ndoor adverb lives\nfixed verb\nmy adjective car\nold adjective car\nand conjunction rusty\nrusty adjective car\ncar. object fixed\n"
+    expect run_command("--blank 60 --finished finished.svg --practice practice.svg", input)
+      == CommandResult {}
+
+    // Six of the words are on slants.
+    expect blanks_in("practice.svg").sorted() == List.filled(6, 227) + List.filled(6, 230)
+    finished = read_file("finished.svg") else panic("no finished copy")
+    practice = read_file("practice.svg") else panic("no practice copy")
+    expect geometry_of(practice) == geometry_of(finished)
+    expect texts_in(practice) == ["The man who lives next door fixed my old and rusty car."]
+    expect run_command("--blank 60", input) == CommandResult { stdout: finished }
+  })
+}
+
+test "a lesson's sheets are filled and turned by the sizes that --blank gives" with scenarios {
+  with_tool(() => {
+    can_read = "I subject read\ncan helper read\nread verb\nand conjunction write\nwrite. verb\n"
+    write_file("lesson.txt", lesson_of([sign, bus, groceries, tutor, can_read]))
+    expect run_command("lesson.txt --blank 30 --paper a4 --finished key.svg --practice work.svg")
+      == CommandResult {
+        stdout: """
+          key-1.svg: sentences 1-2
+          key-2.svg: sentence 3
+          key-3.svg: sentences 4-5, sideways
+          work-1.svg: sentences 1-2
+          work-2.svg: sentence 3
+          work-3.svg: sentences 4-5, sideways
+
+          """,
+      }
+
+    sheets: List<List<Text>> = [[sign, bus], [groceries], [tutor, can_read]]
+    names: List<Text> = ["work-1.svg", "work-2.svg", "work-3.svg"]
+    check_copy("--blank 30 --finished", ["key-1.svg", "key-2.svg", "key-3.svg"], sheets)
+    check_copy("--blank 30 --practice", names, sheets)
+
+    // Five of the words are on slants.
+    expect names.flat_map(name => blanks_in(name)).sorted()
+      == List.filled(26, 114) + List.filled(5, 115)
+  })
+}
+
+test "a sentence that --blank makes too large for the paper is refused" with scenarios {
+  with_tool(() => {
+    before = files_on_disk()
+    refused = run_command(
+      "--blank 60 --paper a4 --finished key.svg --practice work.svg",
+      input: lesson_of([sign, tutor]),
+    )
+    expect refused.exit_code == 1 and refused.stdout == "" and files_on_disk() == before
+    expect refused.stderr.starts_with("diagram: line 6: this sentence takes ")
+  })
+}
+
+test "--blank takes only a whole number from 12 to 60" with scenarios {
+  with_tool(() => {
+    before = files_on_disk()
+    for value in ["11", "61", "0", "-25", "25.5", "25mm", "2e1", "0x19", "9".repeat(30), ""] {
+      refused =
+        run_command("--blank {value} --practice practice.svg", input: "I subject go\ngo. verb\n")
+      expect refused.exit_code == 2 and refused.stdout == "" and refused.stderr.contains("--blank")
+    }
+
+    expect files_on_disk() == before
+    expect run_command("--help").stdout.contains("--blank MM")
+  })
+}
