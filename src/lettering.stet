@@ -52,6 +52,11 @@ pub fn room_for(text: Str, blank: BlankLength?) -> Int {
   max((10 * millimeters * pixels_per_inch).ceil_div(tenths_per_inch), room_to_write(text))
 }
 
+// The fewest millimeters that hold a word, once they're rounded up to pixels.
+pub fn millimeters_to_write(text: Str) -> Int {
+  (room_to_write(text) - 1) * tenths_per_inch / (10 * pixels_per_inch) + 1
+}
+
 expect room_to_write(each("cafe\u{301}", "café")) == room_to_write("cafe")
 expect printed_width("WWW") > printed_width("nnn")
 expect printed_width("猫") > font_size

@@ -5,7 +5,7 @@ import system
 import ./diagram
 import ./lesson
 import ./lettering { BlankLength }
-import ./page { Version }
+import ./page { Copies, Version }
 import ./paper { Paper, Sheet }
 import ./sentence { Mistake }
 import ./svg
@@ -32,7 +32,7 @@ import ./svg
 // numbered sheets, so that --finished key.svg saves key-1.svg, key-2.svg and so on.
 //
 // With --blank, a blank's length doesn't give its word away. But a word that needs more room than
-// that to be written, at a little over 4 mm a letter, keeps its longer blank.
+// that to be written, at a little over 4 mm a letter, keeps its longer blank, and you're told.
 data Options {
   file: cli.File?,      // the marked sentence, if it isn't on standard input
   finished: cli.File?,  // save the finished diagram here
@@ -117,6 +117,20 @@ fn draw_sentence(options: Options) {
     require_different(finished, practice)
     write(worksheet, svg.render(copies.practice))
   }
+
+  mention_longer_blanks([copies], blank)
+}
+
+// A blank that's longer than the rest is a hint, which the tutor may not want in a quiz.
+fn mention_longer_blanks(pictures: [Copies], blank: BlankLength?) {
+  asked = blank else return
+  answers = pictures.flat_map(picture => picture.answers())
+  longest = answers.max_by(lettering.room_to_write) else panic("a picture has a word")
+  needed = lettering.millimeters_to_write(longest)
+  if needed > asked {
+    note = "\"{longest}\" needs {needed} mm to be written, so not every blank is {asked} mm long"
+    Log.line("diagram: {system.unquoted_line(note)}")
+  }
 }
 
 // One sheet of one copy, and where it goes.
@@ -187,6 +201,8 @@ fn draw_lesson(options: Options, paper: Paper) {
     io.write_stdout("{target.name}: {describe(drawn.sheets[index])}\n")
     if target.id() is some(id) { saved[id] = target.name }
   }
+
+  mention_longer_blanks(drawn.pictures, options.blank)
 }
 
 fn report(exit_code: u8, message: Str) -> u8 {

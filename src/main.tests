@@ -621,3 +621,43 @@ test "--blank takes only a whole number from 12 to 60" with scenarios {
     expect run_command("--help").stdout.contains("--blank MM")
   })
 }
+
+const visit = "My adjective grandmother\ngrandmother subject visits\nvisits. verb\n"
+
+test "a word that needs more room keeps it, and the tutor is told what would hold it"
+    with scenarios {
+  with_tool(() => {
+    expect run_command("--blank 25 -p work.svg", input: visit) == CommandResult {
+      stderr: "diagram: \"grandmother\" needs 48 mm to be written, so not every blank is 25 mm long\n",
+    }
+
+    expect blanks_in("work.svg").sorted() == [96, 96, 181]
+    expect run_command("--blank 47", input: visit).stderr.contains("needs 48 mm")
+    expect run_command("--blank 48 -p work.svg", input: visit) == CommandResult {}
+    expect blanks_in("work.svg").sorted() == [182, 182, 183]
+  })
+}
+
+test "a word that just fills its blank isn't mentioned, and one that's over 60 mm is"
+    with scenarios {
+  with_tool(() => {
+    expect run_command("--blank 60 -p work.svg", input: "mmmmmmmnnnnn interjection")
+      == CommandResult {}
+    expect blanks_in("work.svg") == [227]
+    result = run_command("--blank 60 -p work.svg", input: "(responsibility) interjection")
+    expect result.exit_code == 0 and result.stderr.contains(`"(responsibility)" needs 68 mm`)
+    expect blanks_in("work.svg") == [256]
+  })
+}
+
+test "only a lesson's longest word is mentioned, and only if the run succeeds" with scenarios {
+  with_tool(() => {
+    input = lesson_of([bus, visit, daughter])
+    result = run_command("--blank 20 --paper a4 -f key.svg -p work.svg", input)
+    expect result.exit_code == 0
+    expect result.stderr
+      == "diagram: \"grandmother\" needs 48 mm to be written, so not every blank is 20 mm long\n"
+    expect run_command("--blank 20 -f no/out.svg", input: visit)
+      == refusal(3, `"no/out.svg": no such file or folder`)
+  })
+}

@@ -36,6 +36,11 @@ pub fn Copies.get(self, version: Version) -> read Page {
   }
 }
 
+// Returns what the practice copy's blanks stand for.
+pub fn Copies.answers(self) -> List<Text> {
+  @finished.entries.filter_map(entry => if entry.content is :text(text) { text } else { none })
+}
+
 // The practice copy has the sentence below its blanks. The finished copy leaves that strip empty,
 // so that the two print at the same scale.
 pub fn copies(drawn: Diagram) -> Copies {
