@@ -48,12 +48,29 @@ pub type BlankLength = Int where 12 <= it <= 60, "must be a whole number from 12
 // The length of line that's kept for a word, on both copies. A word that needs more than `blank`
 // gets it, or it couldn't be written there, and might run into its neighbors.
 pub fn room_for(text: Str, blank: BlankLength?) -> Int {
+  // No word is ever left short of room, and no blank is longer than it has to be.
+  claim result >= room_to_write(text)
+  claim match blank {
+    none => result == room_to_write(text)
+    some(asked) => is_rounded_up(asked, result)
+      or (result == room_to_write(text) and (result - 1) * 254 >= asked * 960)
+  }
+
   millimeters = blank else return room_to_write(text)
   max((10 * millimeters * pixels_per_inch).ceil_div(tenths_per_inch), room_to_write(text))
 }
 
+// Whether `pixels` is `millimeters` × 96 / 25.4, rounded up.
+spec fn is_rounded_up(millimeters: Int, pixels: Int) -> Bool {
+  (pixels - 1) * 254 < millimeters * 960 <= pixels * 254
+}
+
 // The fewest millimeters that hold a word, once they're rounded up to pixels.
 pub fn millimeters_to_write(text: Str) -> Int {
+  claim every asked: BlankLength {
+    (asked >= result) == is_rounded_up(asked, room_for(text, asked))
+  }
+
   (room_to_write(text) - 1) * tenths_per_inch / (10 * pixels_per_inch) + 1
 }
 
