@@ -1,6 +1,6 @@
 # Sentence diagrams for tutors
 
-Draws a traditional schoolroom diagram of a sentence that you've marked. It makes two SVG pictures: a finished copy, and a practice copy with the same lines, a blank for each word and the sentence underneath. With `--paper`, it puts a whole lesson on sheets that are ready to print.
+Draws a traditional schoolroom diagram of a sentence that you've marked. It makes two SVG pictures: a finished copy, and a practice copy with the same lines, a blank for each word and the sentence underneath. With `--paper`, it puts a whole lesson on sheets that are ready to print, and with `--blank`, it makes the blanks one length.
 
 Build it with `stet build`, and then:
 
@@ -109,6 +109,20 @@ Each sentence is read as if it were alone, and gets the picture that it has alon
 
 A mistake in any sentence changes no file. A sheet that would go over the marks or another sheet is refused, with 2. If a sheet can't be saved, the run stops with 3 and the earlier ones stay. Other files are left alone, so an earlier run's extra sheets are still there. The foot, such as "Sheet 2 of 3", says how many belong.
 
+## Blanks of one length
+
+A blank is as long as its word, which helps a beginner but spoils a quiz. `--blank MM` makes every blank that many millimeters long, where MM is a whole number from 12 to 60:
+
+    tmp/main examples/dog.txt --blank 30 --finished quiz-key.svg --practice quiz.svg
+
+The finished copy has the same lines, with each word in the middle of its place. With `--paper`, it applies to every sentence, and the sheets go by the pictures' new sizes. So a sentence that fitted before may now be too large.
+
+A word needs a little over 4 mm for each letter, and more for a capital, an m or a w. If MM is too short for a word, that word keeps its longer blank, so that the learner can still write it. The pictures are saved as usual, and you're told what would hold the longest word. With `--blank 20`, the command above says:
+
+    diagram: "gardin" needs 26 mm to be written, so not every blank is 20 mm long
+
+So `--blank 26` is the shortest that makes those blanks alike. A word that needs over 60 mm, as one of 15 letters does, always has a longer blank.
+
 ## Limits
 
 | The learner wrote | What happens | What to type instead |
@@ -131,6 +145,7 @@ The checks and proofs treat a word as its box, and a line as having no thickness
 - Each copy has just the lines and boxes that were checked, moved as a whole. The two copies have the same page size, and the same lines and boxes in the same places.
 - No line or box comes within 24 pixels of the page's edge. The practice copy's sentence is below them and fits the page, going by the program's own estimate of its width.
 - Each box holds its own word on the finished copy, and a blank on the practice copy. Parentheses are added to the word, and to its blank, just if it's implied.
+- The length that's worked out for a word with `--blank` is MM × 96 / 25.4 pixels, rounded up, or else the word's usual room if that's more. The millimeters that a word is said to need are the fewest that avoid that. That each box is given its length, and that the longest word is the one named, are only tested.
 - A word's spelling is an unbroken piece of what was typed. A first `~`, and no other, is taken as the sign, and is no part of the spelling. Which other marks come off its ends, and whether it was marked as implied, are only tested.
 - No file is changed until the marks have been accepted and the diagram has passed its checks. In a lesson, that's every sentence that was found. So a mistake in the marks changes none.
 - Neither copy, and no sheet, is written until its file has been compared with the marks. The comparison itself is only tested.
@@ -144,6 +159,7 @@ The checks and proofs treat a word as its box, and a line as having no thickness
 - Things that are raised from one line stay 14 pixels apart, with all that hangs from them. That includes what's raised from the line's forks, unless the two are on different branches of one, and the small line of an opening "But" or a raised "that".
 - Words keep their spelling and their owners among punctuation, capitals, repeats, contractions, the sign `~` and a lone `#`. The sign changes no line or box. The practice copy's sentence is as it was written, and never breaks between joined words.
 - The SVG has the page's lines, and their ink misses every box. Each word's letters, or its blank, lie inside its box, a blank has 4 mm for each letter, and the sentence is on the page. Letters are measured as DejaVu Sans draws them, for ASCII, that font's widest characters and a few others.
+- With `--blank`, a diagram is laid out just as one is whose words take up that length, at 25 and 60 mm. At lengths from 12 to 60, each blank in the SVG is as long as was asked, or up to 3 pixels more on a slant, unless its word needs more. Spellings, shapes, owners and the distances above are tested at those lengths too.
 - A mistake is reported with its line. Generated sentences try a missing or unknown role or owner on every line, a `~` and a helper on every word, and every circle that one slip can make. A slip that turns a lone `#`'s line into a comment isn't reported. Other mistakes have examples.
 - Well-formed sentences pass the checks, including one of 2,500 words.
 - A lesson's sentences are drawn as they are alone, and a mistake's line is counted from the top of the file. Sheets are filled and turned as a plain model of the rules says, including at an exact fit.

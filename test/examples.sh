@@ -2,9 +2,10 @@
 # Draws both copies of each example, and of a sentence that's far longer than any learner's.
 set -eu
 
-# Checks that the finished copy has one text for each word, and the practice copy one blank.
+# Checks that the finished copy has one text for each word, and the practice copy one blank. It
+# takes the marks, and any more options.
 check() {
-  "$PROGRAM" "$1" --finished finished.svg --practice practice.svg
+  "$PROGRAM" "$@" --finished finished.svg --practice practice.svg
   words=$(grep -vc '^# ' "$1")
   [ "$(grep -c '<text' finished.svg)" = "$words" ]
   [ "$(grep -c '<rect y=' practice.svg)" = "$words" ]
@@ -22,11 +23,12 @@ awk 'BEGIN {
   }
 }' > long.txt
 check long.txt
+check long.txt --blank 60
 
 # Checks that each copy's sheets have all the lesson's words, and its numbers in order.
 check_lesson() {
   rm -f key-*.svg work-*.svg
-  "$PROGRAM" "$1" --paper a4 --finished key.svg --practice work.svg > saved.txt
+  "$PROGRAM" "$@" --paper a4 --finished key.svg --practice work.svg > saved.txt
   words=$(grep -Evc '^(# |---)' "$1")
   seq -f '%.0f.' "$(($(grep -c '^---' "$1") + 1))" > numbers.txt
   for copy in key work; do
@@ -47,3 +49,13 @@ done
 # A year of lessons in one file.
 for _ in $(seq 200); do cat "$top/examples/lessons/monday.txt"; echo ---; done | sed '$d' > year.txt
 check_lesson year.txt
+check_lesson year.txt --blank 34
+
+# The README shows this quiz, and what's said if its blanks are too short.
+grep -qxF '    tmp/main examples/dog.txt --blank 30 --finished quiz-key.svg --practice quiz.svg' "$top/README.md"
+check "$top/examples/dog.txt" --blank 30 2> note.txt
+[ ! -s note.txt ]
+[ "$(grep -Ec '<rect y="-29" width="11[45]"' practice.svg)" = 10 ]
+check "$top/examples/dog.txt" --blank 20 2> note.txt
+grep -qxF "    $(cat note.txt)" "$top/README.md"
+[ -s note.txt ]
