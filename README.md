@@ -134,24 +134,24 @@ So `--blank 26` is the shortest that makes those blanks alike. A word that needs
 
 ## What's proved, checked and tested
 
-The checks and proofs treat a word as its box, and a line as having no thickness. They stop at the finished page or sheet, before it's written as SVG.
+Each word has a box, which is the space that's kept for it on its line. The checks and proofs are about those boxes, and about lines with no thickness. They stop before a picture is written as SVG. So it's only tested that the SVG shows what was checked, and that every copy and sheet is saved, under the right name.
 
 **Checked on every run,** before anything is written. It's proved that no diagram gets by without meeting these rules. If one ever broke them, the program would stop with an error and draw nothing. That this doesn't happen is only tested.
-- Each word that was read from the marks has exactly one box, which is at least as long as the room that's worked out for writing it. That every marked line is read is only tested.
+- Each word that was read from the marks has exactly one box, at least as long as the program estimates that the word needs. That every marked line is read is only tested.
 - No box touches another box or a line.
-- Two lines only touch where one of them ends, at a point that the layout has declared to be a joint. That it declares the right ones is only tested.
+- Two lines only touch where one of them ends, at a point where the program meant to join lines. That it joins the right ones is only tested.
 
 **Proved**
-- Each copy has just the lines and boxes that were checked, moved as a whole. The two copies have the same page size, and the same lines and boxes in the same places.
-- No line or box comes within 24 pixels of the page's edge. The practice copy's sentence is below them and fits the page, going by the program's own estimate of its width.
-- Each box holds its own word on the finished copy, and a blank on the practice copy. Parentheses are added to the word, and to its blank, just if it's implied.
-- The length that's worked out for a word with `--blank` is MM × 96 / 25.4 pixels, rounded up, or else the word's usual room if that's more. The millimeters that a word is said to need are the fewest that avoid that. That each box is given its length, and that the longest word is the one named, are only tested.
-- A word's spelling is an unbroken piece of what was typed. A first `~`, and no other, is taken as the sign, and is no part of the spelling. Which other marks come off its ends, and whether it was marked as implied, are only tested.
-- No file is changed until the marks have been accepted and the diagram has passed its checks. In a lesson, that's every sentence that was found. So a mistake in the marks changes none.
-- Neither copy, and no sheet, is written until its file has been compared with the marks. The comparison itself is only tested.
-- Each of a lesson's pictures has a place on exactly one sheet, in order, and no sheet is empty. The key and the worksheet share those places, and have the same lines and boxes in each picture. Finding the sentences in the file is only tested.
-- On a sheet, each picture is centered to within half a pixel, and its strip begins below every picture before it. Pictures and strips are 10 mm from the paper's top, and from its bottom with 24 pixels to spare for the foot. At the sides, no more than 23 pixels of a picture's own margin come within 10 mm of the edge. That it's given the right sizes, of the paper and of each picture, is only tested.
-- The distance that's worked out for sliding one set of outlines past another leaves them with no point in common. Whether the layout uses it rightly is left to the checks above.
+- The finished copy and the practice copy are the same size, and have the checked lines and boxes in the same places.
+- Each box holds its own word on the finished copy, and a blank on the practice copy. Parentheses are added for implied words, and for no others. Telling which words you marked as implied is only tested.
+- Nothing in the middle of a word is changed. A `~` is taken as the sign only if it's the first character, and is then left off. That nothing else but punctuation comes off a word's ends is only tested.
+- No line or box comes within 24 pixels of the picture's edge. The practice copy's sentence is below them and fits, going by the program's estimate of its width. What that sentence says is only tested.
+- With `--blank`, a word's length is worked out as MM × 96 / 25.4 pixels, rounded up, or as its usual length if that's more. The millimeters that a word needs are worked out as the fewest that hold it, if that's 60 or less. That the blanks get those lengths, and that you're told about the longest word, are only tested.
+- If a mistake is found in the marks, no file is changed, even if it's in a lesson's last sentence. Finding the mistakes is only tested.
+- A picture or a sheet is only saved after a check that its file doesn't hold the marks. The check itself is only tested.
+- Each of a lesson's pictures has a place on exactly one sheet, in order, and no sheet is empty. The key and the worksheet share those places. That every sentence in the file gets its picture is only tested.
+- On a sheet, each picture is centered, and its number's strip is below the picture before. Pictures and strips stay at least 10 mm from the top and the bottom, with room left for the foot. A picture's lines and boxes stay 10 mm from the sides. That the right sizes are used for the paper and the pictures, and where the numbers and the foot are printed, are only tested.
+- When one part of a diagram is slid past another, the distance that's worked out is enough to clear it. The checks above would catch a collision from any other cause.
 
 **Only tested,** on examples and on generated sentences that nest every shape
 - Each word has its role's shape and is attached to its owner, each dashed link points at the right word, a conjunction between slants joins two describing words, and a helper is only ever drawn with a verb. A test reads this back from the lines and boxes alone, accounts for every stroke, and compares what it finds with the marks. It also reads marks that were spoiled at random and still accepted.
