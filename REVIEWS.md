@@ -40,3 +40,37 @@ Each of these follows the written rules, but could hurt a tutor. All but the fir
 6. **A learner's own "(sadly)." takes the period with it.** The practice copy says "I left", with neither the word nor the period. README.md lists the lost word as a limit.
 7. **Only the marks that were read are safe from being saved over.** `dog.txt --finished monday.txt` replaces that other lesson with a picture. Should a file that isn't an SVG be refused?
 8. **An earlier run's sheets can be printed with the new ones.** The README's lesson takes two sheets of A4 and one of letter. After both runs, key-1.svg has all three sentences, and the old key-2.svg is still there with the third. Only the feet tell them apart.
+
+## 2027-01-07, a second look, at 9cc93b1
+One more small bug was found. The bug above is still there.
+
+### What was tried
+- 60,000 random sets of marks with their lines shuffled, so that phrases interleave. About 53,000 were drawn and the rest refused. None panicked, or lost a word from the diagram or the practice sentence. With `--blank`, no blank was too short, or too long without the message.
+- The same marks through d0fcb8c, which is from before `--blank`. Both copies and every message were the same, byte for byte.
+- Printing single pictures from Chromium, where the first review printed sheets.
+- Joined files, invisible characters, other line ends, dashes, and parentheses inside words. Chromium's widths for 32 wide or foreign words, which all fit their boxes.
+- About 20 sentences with compound clauses, paired conjunctions, comparisons and shared words, looked at in Chromium.
+- Two runs saving the same 464 sheets at once, and runs that were interrupted or killed. Every sheet was whole. A stopped run can leave a hidden `.saving~` file.
+- Saving to a named pipe, a device, a hard link, and names that are very long or aren't UTF-8. Forks and clauses nested 300 deep took under a second.
+
+### Bugs
+**1. A byte-order mark below a heading stops a word from being implied.** So the worksheet gives that answer away. Some editors begin each file with that invisible mark, and it ends up there when a heading is put above such a file:
+
+    printf '\xef\xbb\xbf(you) subject Sign\nSign verb\nhere. adverb Sign\n' > sign.txt
+    (echo '# Monday'; cat sign.txt) > lesson.txt
+    tmp/main lesson.txt --paper a4 --practice work.svg
+
+The sentence should be `Sign here.`, with parentheses in the first blank, as it is for sign.txt alone. README.md says that a word in parentheses is implied, and that a lesson's sentence gets the picture that it has alone. The program wrote `(you) Sign here.` under a plain blank, and exited with 0 and no message. The key shows "(you)" either way, so checking it doesn't reveal the slip.
+
+The same happens without `--paper`, and with a left-to-right mark (U+200E) before `(you)`. A byte-order mark at the very top, or right after `---`, does no harm.
+
+### For the owner to decide
+None of these breaks a written rule, but each could hurt a tutor. The first three give no message.
+
+1. **A wide picture loses words when it's printed.** README.md says to open a picture in a browser to print it. On upright letter paper, Chromium shrinks one that's over about 740 pixels wide, and cuts off whatever is past about 1,110. The sentence below is 1,264 wide. Its key printed without "a" and "teacher", and its practice copy without their blanks, at two thirds of full size. Sideways it printed whole, at 78%, so `--blank 30` wouldn't be 30 mm there. `--paper` refuses it on both papers, which leaves the tutor only this way to print it. Should the program or README.md warn of that?
+
+   `My adjective daughter / daughter subject helps / helps verb / me object helps / with preposition helps / my adjective homework / homework object with / after preposition helps / dinner object after / because subordinator wants / she subject wants / wants adverb-clause helps / to marker become / become object-infinitive wants / a article teacher / teacher. complement become`
+2. **Two verbs of three can't share a word.** In "I wash and dry dishes and go home", `dishes object and#1` makes "dishes" the object of "go" too. In "I can read and write but hate math", `can helper and` is drawn as "can hate" too. README.md does say that all the branches share it. Should a word that's given to one of several conjunctions be refused, or be shared by just its two verbs?
+3. **A conjunction in mid-sentence can be drawn as if it opened the sentence.** The slip `Tom subject run / and conjunction run / Ann subject run / run. verb` puts "and" on the small line above "run", and leaves the fork bare. NOTES.md keeps that line for a conjunction that opens the sentence. Should this be a mistake?
+4. **A long dash is part of a word's spelling and its name.** `left—` is drawn with its dash, and `I subject left` is then told that "left" isn't in the sentence. The low quote in `„Hallo“` stays on too, though the closing one comes off. Should they come off, as commas do?
+5. **A space before punctuation can't be kept.** A learner's "I left ." has to be typed as "I left.", since a lone period is refused. README.md's limits don't list that.
