@@ -140,9 +140,23 @@ fn Element.is_inside(self, box: Outline) -> Bool {
 
 fn widened(span: Span, by: Int) -> Span { Span { low: span.low - by, high: span.high + by } }
 
+// Checks that a single picture either fits a page or is told to, and returns its other elements.
+// That a browser then prints all of it is for test/print.py to show.
+fn elements_of(picture: Page) -> List<Element> {
+  elements = elements_in(render(picture))
+  rules = elements.filter(element => element.name == "style").map(style => style.text)
+  if picture.width <= 700 and picture.height <= 950 {
+    expect rules.is_empty()
+  } else {
+    expect rules == ["@media print \{ svg \{ max-width: 100%; max-height: 100% } }"]
+  }
+
+  elements.filter(element => element.name is not "g" | "style")
+}
+
 // Checks the picture's size and lines, and returns the texts and blanks that are left, in order.
 fn lettering_of(sheet: Page) -> List<Element> {
-  elements = elements_in(render(sheet)).filter(element => element.name != "g")
+  elements = elements_of(sheet)
   [root, background, ..] = elements else panic("the picture is empty")
   expect [root.get("width"), root.get("height")] == ["{sheet.width}", "{sheet.height}"]
   expect root.get("viewBox") == "0 0 {sheet.width} {sheet.height}"
@@ -228,6 +242,11 @@ test "the SVG has each word or its blank inside its box, with the lines and the 
   for size in [4, 30] {
     check_both(spellings.respell(samples.marks_in(samples.sentence(seed, size).lines), seed))
   }
+}
+
+test "a picture that's a pixel too wide or too tall for a page is told to fit one" {
+  (width, height) = (each(100, 700, 701), each(100, 950, 951))
+  expect lettering_of(Page { width, height, strokes: [], entries: [], caption: [] }).is_empty()
 }
 
 // Returns the blanks in the practice copy's SVG, in the order of their words.
@@ -361,7 +380,7 @@ fn check_sheets(sentences: [Text], paper: Paper, version: Version) -> List<(F64,
     var at = 3, floor = 0.0
     while at < elements.size - 1 {
       picture = page.copies(diagram.of(sentences[corners.size])).get(version)
-      alone = elements_in(render(picture)).filter(it => it.name != "g")[2..]
+      alone = elements_of(picture)[2..]
       (number, drawn) = (elements[at], elements[at + 1..at + 1 + alone.size])
       expect number.text == "{corners.size + 1}."
       expect drawn.map(it => it.look()) == alone.map(it => it.look())

@@ -56,3 +56,8 @@ check("My adjective daughter / daughter subject helps / helps verb / me object h
       " / after preposition helps / dinner object after / because subordinator wants"
       " / she subject wants / wants adverb-clause helps / to marker become"
       " / become object-infinitive wants / a article teacher / teacher. complement become")
+
+# The first is 692 by 916, which fits both papers as it is. The others are too wide for A4 alone,
+# too tall for letter alone, too tall for both, too large both ways, and far too wide.
+for letters, lines in [(39, 16), (41, 1), (2, 18), (2, 30), (80, 30), (2000, 1)]:
+    check("n" * letters + " interjection" + " / Oh interjection" * (lines - 1))
