@@ -8,7 +8,7 @@
 2. A word is in parentheses if I marked it as implied, and the program puts them around no other.
 3. Nothing collides: no word touches another word or a line, lines only meet where they're joined, and nothing runs off the page.
 4. A word's role decides the shape of its line, and the word is attached to the one that I said it belongs to.
-5. The practice copy has the same lines in the same places, with a blank that's big enough to write in wherever the finished copy has a word.
+5. The practice copy has the same lines in the same places, with a blank that's big enough to write in, at full size, wherever the finished copy has a word.
 6. If my marks make no sense, I'm told which line to mend, and none of my files is changed.
 7. A helping verb is only ever drawn with a verb, and never as if it were a conjunction.
 8. Two things raised from one line, or from its forks, never reach over or under each other, unless they're on different branches of one fork.
@@ -17,6 +17,7 @@
 11. Nothing on a sheet touches another sentence, a number or the foot, or comes within 10 mm of the paper's edge.
 12. The key and the worksheet have the same sheets, with the same lines in the same places.
 13. `--blank` never changes a word's spelling, the shape of its line, or what it's attached to. Without it, each blank's length goes by its word alone.
+14. A picture that I print has every word, or every blank.
 
 ## Other rules
 - As in the schoolroom, only a clause that acts as a noun is raised on a stilt, and only nouns and verbs are forked.
@@ -27,7 +28,7 @@
 - In the third column, case doesn't matter, and nor does punctuation that's left off the diagram, or whether an apostrophe is curled.
 - The practice copy's sentence leaves out implied words, with any punctuation that's typed on them, so a word with the sign `~` joins the last one before it that isn't implied. Its lines never break between words that are joined.
 - Only a word's very first character can be the sign, so `~~5` and `"~5` are both drawn as "~5". The sign doesn't count in telling repeats apart. A name's first `~` is taken as the sign, and as part of the spelling only if that finds no word.
-- A blank is about 7 mm tall and at least 4 mm long for each letter, when it's printed at full size. A diagram is never wrapped or shrunk to fit a sheet of paper.
+- A blank is about 7 mm tall and at least 4 mm long for each letter, when it's printed at full size. A diagram is never wrapped, and on a lesson's sheet it's never shrunk. A single picture is printed at full size if the page has room, and otherwise shrinks just enough. It never grows, or turns the page.
 - With `--blank MM`, each word's place on both copies is MM × 96 / 25.4 pixels long, rounded up, including an implied word's parentheses. A slant rounds that up by as much as 3 pixels more. Words that share a line each have their own blank. Sheets go by the pictures' new sizes.
 - `--blank` never makes a blank shorter than it is without it. If any is left longer than was asked, a run that succeeds ends with one line on standard error. It names the word that needs the most room, and the fewest millimeters that would hold it, even if that's over 60.
 - An appositive follows an equals sign, and isn't in the usual parentheses, which would make it look implied.

@@ -7,7 +7,9 @@ Build it with `stet build`, and then:
     tmp/main examples/dog.txt --finished tmp/dog.svg --practice tmp/dog-practice.svg
     tmp/main examples/chores.txt > tmp/chores.svg
 
-With neither option, it prints the finished copy. With no file, it reads standard input. Open a picture in a browser to print it. It exits with 1 for a mistake in the marks, 2 for a wrong command or marks that can't be read, and 3 if a picture can't be saved.
+With neither option, it prints the finished copy. With no file, it reads standard input. It exits with 1 for a mistake in the marks, 2 for a wrong command or marks that can't be read, and 3 if a picture can't be saved.
+
+Open a picture in a browser to print it. It prints whole on one page of A4 or letter, with the browser's defaults. One that's over 700 pixels wide or 950 tall may shrink to fit, both copies alike. Its blanks shrink too, even with `--blank`, so check that there's still room to write. A wide one shrinks less if you choose landscape.
 
 ## Marking a sentence
 
@@ -162,9 +164,10 @@ Each word has a box, which is the space that's kept for it on its line. The chec
 - With `--blank`, a diagram is laid out just as one is whose words take up that length, at 25 and 60 mm. At lengths from 12 to 60, each blank in the SVG is as long as was asked, or up to 3 pixels more on a slant, unless its word needs more. Spellings, shapes, owners and the distances above are tested at those lengths too.
 - A mistake is reported with its line. Generated sentences try a missing or unknown role or owner on every line, a `~` and a helper on every word, and every circle that one slip can make. A slip that turns a lone `#`'s line into a comment isn't reported. Other mistakes have examples.
 - Well-formed sentences pass the checks, including one of 2,500 words.
+- A single picture has the rule that fits it to a page just if it's over 700 pixels wide or 950 tall. Pictures of several sizes are printed from Chromium on both papers, if it's installed. Each is whole on one page, with both copies at one scale. No other browser was tried.
 - A lesson's sentences are drawn as they are alone, and a mistake's line is counted from the top of the file. Sheets are filled and turned as a plain model of the rules says, including at an exact fit.
 - Read back from its SVG, a sheet has the paper's size and the rule for printing it. It has each picture unscaled, with its number, and the foot below them all. No ink comes within 10 mm of an edge. The largest lesson that's tested has 600 sentences.
 
-Each copy or sheet being saved whole, and never over the marks or another, is tested on examples. Printing on one page at full size was tried by hand, in Chromium alone.
+Each copy or sheet being saved whole, and never over the marks or another, is tested on examples. Printing a sheet on one page at full size was tried by hand, in Chromium alone.
 
 In another font, whether a word's letters fit its box is up to the viewer. The boxes are sized for a wide one, such as Verdana, but a symbol that DejaVu Sans lacks can overrun. Two stacked accents, as on Ễ, can stand a pixel or so above a box.

@@ -290,7 +290,8 @@ fn check_copy(option: Str, names: [Text], sheets: [List<Text>]) {
     for text in sentences {
       number += 1
       expect run_command("{option} alone.svg", input: text) == CommandResult {}
-      alone = (read_file("alone.svg") else panic("no picture")).lines()
+      picture = read_file("alone.svg") else panic("no picture")
+      alone = picture.lines().filter(line => not line.starts_with("<style>"))
       rest = rest.cut_text(">{number}.<").1 else panic("no number {number}")
       rest = rest.cut_text(alone[2..alone.size - 1].join("\n")).1 else panic("no picture {number}")
     }

@@ -17,11 +17,21 @@ const number_baseline = 22  // from the top of its strip
 const foot_font_size = 14
 const foot_baseline = 18  // below the room, which keeps the foot 10 mm from the paper's edge
 
+// A single picture that's no larger than this fits between a browser's margins, on A4 and letter.
+const printable_width = 700
+const printable_height = 950
+
+// Without this, a browser cuts off a picture that's too wide, and splits one that's too tall.
+// Chromium would round 100% up, to just past the margin.
+const shrink_rule: Html =
+  "<style>@media print \{ svg \{ max-width: 100vw; max-height: 100vh } }</style>\n"
+
 pub fn render(picture: Page) -> Text {
   Page { width, height, .. } = picture
+  rule: Html = if width > printable_width or height > printable_height { shrink_rule } else { "" }
   image: Html = """
     <svg xmlns="http://www.w3.org/2000/svg" width="{width}" height="{height}" viewBox="0 0 {width} {height}">
-    <rect width="{width}" height="{height}" fill="white"/>
+    {rule}<rect width="{width}" height="{height}" fill="white"/>
     {render_drawing(picture)}</svg>
 
     """

@@ -148,7 +148,7 @@ fn elements_of(picture: Page) -> List<Element> {
   if picture.width <= 700 and picture.height <= 950 {
     expect rules.is_empty()
   } else {
-    expect rules == ["@media print \{ svg \{ max-width: 100%; max-height: 100% } }"]
+    expect rules == ["@media print \{ svg \{ max-width: 100vw; max-height: 100vh } }"]
   }
 
   elements.filter(element => element.name is not "g" | "style")
