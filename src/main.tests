@@ -662,3 +662,47 @@ test "only a lesson's longest word is mentioned, and only if the run succeeds" w
       == refusal(3, `"no/out.svg": no such file or folder`)
   })
 }
+
+const dog = "Dogs subject bark\nbark. verb\n"
+
+fn not_a_picture(name: Str) -> CommandResult {
+  refusal(2, "{name} isn't an SVG picture; save to another file")
+}
+
+test "another lesson isn't saved over, and nor is the other copy saved" with scenarios {
+  with_tool(() => {
+    write_file("dog.txt", dog)
+    write_file("monday.txt", "# Monday\nMy adjective son\nson subject reads\nreads. verb\n")
+    (before, monday) = (files_on_disk(), run_command("monday.txt"))
+    options = each("--finished monday.txt", "--finished key.svg --practice monday.txt")
+    expect run_command("dog.txt {options}") == not_a_picture("monday.txt")
+    expect files_on_disk() == before
+    expect run_command("monday.txt") == monday and monday.exit_code == 0
+  })
+}
+
+test "no sheet is saved if the last would go over a note" with scenarios {
+  with_tool(() => {
+    write_file("key-1.svg", run_command("in").stdout)
+    write_file("work-1.svg", "Ask about the bus pass.\n")
+    before = files_on_disk()
+    input = lesson_of([dog, "I subject go\ngo. verb\n"])
+    expect run_command("--paper a4 --finished key.svg --practice work.svg", input)
+      == not_a_picture("work-1.svg")
+    expect files_on_disk() == before
+  })
+}
+
+test "an old picture and an empty file are replaced, here by pictures that print whole"
+    with scenarios {
+  with_tool(() => {
+    write_file("key.svg", run_command("in").stdout)
+    write_file("work.svg", "")
+    input = "My adjective daughter\ndaughter subject helps\nhelps verb\nme object helps\nwith preposition helps\nmy adjective homework\nhomework object with\nafter preposition helps\ndinner object after\nbecause subordinator wants\nshe subject wants\nwants adverb-clause helps\nto marker become\nbecome object-infinitive wants\na article teacher\nteacher. complement become\n"
+    expect run_command("--finished key.svg --practice work.svg", input) == CommandResult {}
+    expect read_file("key.svg") == run_command("", input).stdout
+    expect blanks_in("work.svg").size == 16
+    picture = read_file(each("key.svg", "work.svg")) else panic("no picture")
+    expect picture.contains(`width="1264" height="506"`) and picture.contains("@media print")
+  })
+}
