@@ -54,6 +54,7 @@ Options is cli.Cli {
 // No file changes until the marks have become a diagram, which has passed its checks.
 claim before io.save_or_print(_, _) { diagram.of returned _ }
 claim never uses files except [files.read, io.is_same_file, io.save_or_print]
+claim never uses io.save_or_print except [write]
 
 // Why a run stopped, with the exit code that says so.
 type Failure { exit_code: u8, message: Text }

@@ -706,3 +706,60 @@ test "an old picture and an empty file are replaced, here by pictures that print
     expect picture.contains(`width="1264" height="506"`) and picture.contains("@media print")
   })
 }
+
+// What's under a name before a run. The last three only come close to being pictures.
+type Earlier =
+  | nothing
+  | empty
+  | picture(List<u8>)
+  | anything(List<u8>)
+  | start_of_tag(u8)
+  | tag_after(u8)
+  | tag_in_capitals
+
+fn Earlier.contents(self) -> List<u8>? {
+  match self {
+    :nothing => none
+    :empty => List<u8>()
+    :picture(rest) => concat(["<svg", rest])
+    :anything(bytes) => bytes
+    :start_of_tag(size) => concat(["<svg"[..1 + size % 3]])
+    :tag_after(byte) => concat([[byte], "<svg>"])
+    :tag_in_capitals => concat(["<SVG>"])
+  }
+}
+
+test "whatever files are in the way, a run replaces only pictures, or changes nothing" (
+  earlier: [Earlier; 4],
+  is_lesson: Bool,
+) with scenarios {
+  with_tool(() => {
+    names: List<Text> = if is_lesson {
+      ["key-1", "key-2", "work-1", "work-2"]
+    } else {
+      ["key", "work"]
+    }
+
+    var precious = List<Text>()
+    for index, name in names {
+      contents = earlier[index].contents() else continue
+      write_file(name, contents)
+      if not contents.is_empty() and not contents.starts_with("<svg") { precious.push(name) }
+    }
+
+    before = files_on_disk()
+    command = if is_lesson { "-f key -p work --paper a4" } else { "-f key -p work" }
+    input = if is_lesson { lesson_of([bus, maria]) } else { "{bus}" }
+    expect run_command(command, "{input}go vreb").exit_code == 1 and files_on_disk() == before
+
+    result = run_command(command, input)
+    if precious.first() is some(name) {
+      expect result == not_a_picture(name) and files_on_disk() == before
+    } else {
+      expect result.exit_code == 0
+      expect names.all(
+        name => read_file(name) is some(image) and image.contains(">I<") == name.starts_with("key")
+      )
+    }
+  })
+}

@@ -28,6 +28,33 @@ spares_marks --finished marks.txt < marks.txt
 cat before.txt | spares_marks --practice marks.txt
 spares_marks marks.txt --finished link.svg
 
+# So is any other file that isn't a picture, by whatever name it's reached.
+echo 'Ask about the bus pass.' > note.txt
+cp note.txt note-before.txt
+ln -s note.txt near.svg
+ln -s near.svg far.svg
+ln note.txt hard.svg
+for name in note.txt near.svg far.svg hard.svg; do
+  spares_marks marks.txt --finished new.svg --practice "$name" > printed.txt
+  grep -qF "$name" error.txt
+  cmp "$name" note-before.txt
+  [ ! -e new.svg ]
+  [ ! -s printed.txt ]
+done
+
+# Devices and pipes hold nothing to lose. Nor does a standard stream, which is only added to.
+"$PROGRAM" marks.txt --finished /dev/null
+mkfifo pipe
+timeout 20 cat pipe > piped.svg &
+"$PROGRAM" marks.txt --finished pipe
+wait
+cmp piped.svg printed.svg
+for name in /dev/stdout /dev/stderr /dev/fd/1 /dev/fd/2; do
+  cp note.txt page.html
+  "$PROGRAM" marks.txt --finished "$name" >> page.html 2>&1
+  cat note.txt printed.svg | cmp - page.html
+done
+
 # A name that leads nowhere is a picture that can't be saved, and not a file that can't be read.
 ln -s loop.svg loop.svg
 code=0

@@ -37,6 +37,15 @@ ln -s ../lesson.txt out/work-2.svg
 save 2 --practice out/work.svg
 [ "$(ls out)" = work-2.svg ]
 
+# Nor to any other file that isn't a picture, even from the last sheet.
+start_again
+echo note > note.txt
+ln -s ../note.txt out/work-2.svg
+save 2 --practice out/work.svg
+[ "$(ls out)" = work-2.svg ]
+[ "$(cat note.txt)" = note ]
+[ ! -s printed.txt ]
+
 # Nor may the two copies be in one folder that has two names.
 start_again
 ln -s out same
