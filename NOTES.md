@@ -18,6 +18,7 @@
 12. The key and the worksheet have the same sheets, with the same lines in the same places.
 13. `--blank` never changes a word's spelling, the shape of its line, or what it's attached to. Without it, each blank's length goes by its word alone.
 14. A picture that I print has every word, or every blank.
+15. Saving a picture never destroys a file that isn't a picture.
 
 ## Other rules
 - As in the schoolroom, only a clause that acts as a noun is raised on a stilt, and only nouns and verbs are forked.
@@ -42,10 +43,11 @@
 - Two lines stay at least 9 pixels apart, unless they're joined, directly or by a third, or are the bars of an equals sign.
 - Where two things are raised from one line, everything on the later one, with all that hangs from it, begins at least 14 pixels to the right of everything on the earlier one. What's raised from a fork's branch counts as raised from its stem too. The small line of an opening "But", or of a raised clause's "that", counts as raised from the line that it points at. If it has to move, its verb and all that hangs from that move with it.
 - Neither copy may be saved over the other, or over any file that holds exactly the marks that were read, even from standard input. Each is saved whole or not at all, the finished one first, which stays if the practice copy can't be saved.
+- A file is a picture if its very first bytes are `<svg`, so another program's that begins with `<?xml` is refused. So is a file that can't be read, unless it's empty. /dev/stdout, /dev/stderr, /dev/fd/1 and /dev/fd/2 count as devices, even if the stream was sent to a file, but other names for them don't.
 - With `--paper`, a line of three or more hyphens separates sentences, whatever space is around them. Each is read as if it were a file of its own, but lines are counted from the lesson's top. A stretch with no marks is skipped, and takes no number.
 - A sentence goes under the one before if it fits what's left of that sheet, as the sheet is already turned. Otherwise it starts a sheet, which is upright if it fits so, and else sideways. No sheet is turned later, or gone back to.
 - A sentence that fits neither way is a mistake on the line of its first mark. The size that's given includes its number's strip and is rounded up, and the room is rounded down, so that it never seems to fit.
 - A picture is centered to the nearest pixel. The numbers stand in a column at the sheet's left.
 - A sheet's number goes before a final `.svg`, in small letters, or else at the name's end. Nothing is saved under the name that was given, so that may be the lesson's own. A sheet's name that's a link is followed, as a single picture's is.
-- No sheet may be saved over another, or over a file that holds exactly the marks. Both are looked for before any is saved. But some names only prove to be one file once it exists, as on a disk that ignores case, and then the earlier sheets stay.
+- No sheet may be saved over another, over a file that holds exactly the marks, or over one that isn't a picture. All are looked for before any is saved. But some names only prove to be one file once it exists, as on a disk that ignores case, and then the earlier sheets stay.
 - The key's sheets are saved first, and each whole or not at all. The first that can't be saved, or whose line can't be printed, stops the run with 3, and the earlier ones stay.

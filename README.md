@@ -9,6 +9,8 @@ Build it with `stet build`, and then:
 
 With neither option, it prints the finished copy. With no file, it reads standard input. It exits with 1 for a mistake in the marks, 2 for a wrong command or marks that can't be read, and 3 if a picture can't be saved.
 
+A copy or a sheet only replaces a file that's empty or begins with `<svg`, even through a link. Any other file is named and refused, with 2, and nothing is saved. Devices and pipes are written as they are.
+
 Open a picture in a browser to print it. It prints whole on one page of A4 or letter, with the browser's defaults. One that's over 700 pixels wide or 950 tall may shrink to fit, both copies alike. Its blanks shrink too, even with `--blank`, so check that there's still room to write. A wide one shrinks less if you choose landscape.
 
 ## Marking a sentence
@@ -109,7 +111,7 @@ Each sentence is read as if it were alone, and gets the picture that it has alon
 | `a4` | 760 wide, 1020 tall | 1090 wide, 690 tall |
 | `letter` | 780 wide, 950 tall | 1020 wide, 710 tall |
 
-A mistake in any sentence changes no file. A sheet that would go over the marks or another sheet is refused, with 2. If a sheet can't be saved, the run stops with 3 and the earlier ones stay. Other files are left alone, so an earlier run's extra sheets are still there. The foot, such as "Sheet 2 of 3", says how many belong.
+A mistake in any sentence changes no file. Nor does a sheet that would go over the marks, another sheet or a file that isn't a picture, which is refused with 2. If a sheet can't be saved, the run stops with 3 and the earlier ones stay. Other files are left alone, so an earlier run's extra sheets are still there. The foot, such as "Sheet 2 of 3", says how many belong.
 
 ## Blanks of one length
 
@@ -150,7 +152,7 @@ Each word has a box, which is the space that's kept for it on its line. The chec
 - No line or box comes within 24 pixels of the picture's edge. The practice copy's sentence is below them and fits, going by the program's estimate of its width. What that sentence says is only tested.
 - With `--blank`, a word's length is worked out as MM × 96 / 25.4 pixels, rounded up, or as its usual length if that's more. The millimeters that a word needs are worked out as the fewest that hold it, if that's 60 or less. That the blanks get those lengths, and that you're told about the longest word, are only tested.
 - If a mistake is found in the marks, no file is changed, even if it's in a lesson's last sentence. Finding the mistakes is only tested.
-- A picture or a sheet is only saved after a check that its file doesn't hold the marks. The check itself is only tested.
+- A picture or a sheet is only saved after a check that its file may be replaced, and no file is changed in any other way. The check itself is only tested.
 - Each of a lesson's pictures has a place on exactly one sheet, in order, and no sheet is empty. The key and the worksheet share those places. That every sentence in the file gets its picture is only tested.
 - On a sheet, each picture is centered, and its number's strip is below the picture before. Pictures and strips stay at least 10 mm from the top and the bottom, with room left for the foot. A picture's lines and boxes stay 10 mm from the sides. That the right sizes are used for the paper and the pictures, and where the numbers and the foot are printed, are only tested.
 - When one part of a diagram is slid past another, the distance that's worked out is enough to clear it. The checks above would catch a collision from any other cause.
@@ -165,6 +167,7 @@ Each word has a box, which is the space that's kept for it on its line. The chec
 - A mistake is reported with its line. Generated sentences try a missing or unknown role or owner on every line, a `~` and a helper on every word, and every circle that one slip can make. A slip that turns a lone `#`'s line into a comment isn't reported. Other mistakes have examples.
 - Well-formed sentences pass the checks, including one of 2,500 words.
 - A single picture has the rule that fits it to a page just if it's over 700 pixels wide or 950 tall. Pictures of several sizes are printed from Chromium on both papers, if it's installed. Each is whole on one page, with both copies at one scale. No other browser was tried.
+- With generated files under the copies' or the sheets' names, a run replaces them all if each is empty or a picture, and otherwise changes nothing. Links, devices and pipes have examples.
 - A lesson's sentences are drawn as they are alone, and a mistake's line is counted from the top of the file. Sheets are filled and turned as a plain model of the rules says, including at an exact fit.
 - Read back from its SVG, a sheet has the paper's size and the rule for printing it. It has each picture unscaled, with its number, and the foot below them all. No ink comes within 10 mm of an edge. The largest lesson that's tested has 600 sentences.
 

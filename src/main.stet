@@ -31,6 +31,8 @@ import ./svg
 // With --paper, FILE is a lesson, with a line of --- between its sentences. Each copy is saved as
 // numbered sheets, so that --finished key.svg saves key-1.svg, key-2.svg and so on.
 //
+// A copy or a sheet only replaces a file that's empty, or is an SVG picture.
+//
 // With --blank, a blank's length doesn't give its word away. But a word that needs more room than
 // that to be written, at a little over 4 mm a letter, keeps its longer blank, and you're told.
 data Options {
@@ -82,20 +84,35 @@ type Target { path: Path, name: Text }
 
 fn Target.of(file: cli.File) -> Target { Target { path: file.path(), name: file.text() } }
 
-// Goes by what the file holds, since marks that come on standard input have no name to compare.
-fn require_not_marks(target: Target?, marks: Str) {
+// A picture may only go over another, or over an empty file. Devices and pipes hold nothing to
+// lose.
+fn require_replaceable(target: Target?, marks: Str) {
   file = target else return
   stat = io.stat(file.path) else return
-  if stat.kind is :file and stat.size == marks.size and io.read(file.path) == marks.bytes {
-    fail Failure { exit_code: 2, message: "{file.name} holds the marks; save to another file" }
+  if stat.kind is not :file or stat.size == 0 { return }
+
+  problem = reason_to_keep(file, stat.size, marks) catch _ { "can't be read" }
+  if problem is some(reason) {
+    fail Failure { exit_code: 2, message: "{file.name} {reason}; save to another file" }
   }
+}
+
+fn reason_to_keep(file: Target, size: Int, marks: Str) -> Text? {
+  // Even marks may begin with <svg, and those on standard input have no name to compare.
+  if size == marks.size and io.read(file.path) == marks.bytes { return "holds the marks" }
+
+  // These lead to whatever file the stream was sent to, but only add to it.
+  if file.name is "/dev/stdout" | "/dev/stderr" | "/dev/fd/1" | "/dev/fd/2" { return none }
+
+  start = io.open(file.path).read_exact(0, 4)
+  if start is some(bytes) and bytes == "<svg".bytes { none } else { "isn't an SVG picture" }
 }
 
 fn write(target: Target?, image: Str) { io.save_or_print(target?.path, add => add(image)) }
 
 fn run(options: Options) {
   claim if fails Mistake(_) { io.save_or_print never called }
-  claim before write(saved, _) { require_not_marks(target: saved) returned _ }
+  claim before write(saved, _) { require_replaceable(target: saved) returned _ }
 
   match options.paper {
     some(paper) => draw_lesson(options, paper)
@@ -110,8 +127,8 @@ fn draw_sentence(options: Options) {
   marks = read_marks(file)
   copies = page.copies(diagram.of(marks, blank))
   (key, worksheet) = (finished.map(Target.of), practice.map(Target.of))
-  require_not_marks(key, marks)
-  require_not_marks(worksheet, marks)
+  require_replaceable(key, marks)
+  require_replaceable(worksheet, marks)
   if finished is not none or practice is none { write(key, svg.render(copies.finished)) }
   if practice is not none {
     // Two names for a new file can only be compared once it exists.
@@ -163,12 +180,12 @@ fn Target.id(self) -> FileId? { io.stat(@path).map(stat => (stat.device, stat.in
 
 // `taken` has the names of the other sheets' files.
 fn require_free(target: Target, marks: Str, taken: Map<FileId, Text>) {
-  require_not_marks(target, marks)
+  require_replaceable(target, marks)
   if target.id() is some(id) and taken.get(id) is some(other) { fail same_file(other, target.name) }
 }
 
-// Looks for a sheet that would go over the marks or another sheet, before any file changes. A name
-// that can't be looked up is passed over, since it stops the run when its turn comes to be saved.
+// Looks for a sheet that would go over another, or over a file to keep, before any file changes. A
+// name that can't be looked up is passed over, since it stops the run when its turn comes.
 fn require_all_free(key: [Output], worksheet: [Output], marks: Str) {
   if key.first()?.target is some(a) and worksheet.first()?.target is some(b) {
     // Unlike an id, this also compares files that don't exist yet.

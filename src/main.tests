@@ -1,12 +1,14 @@
 // These tests run the real main on a simulated machine.
+import file_details
 import server/scenarios {
   main_host, CommandResult, check_all_or_nothing, read_file, run_command, write_file,
 }
 
 const marks = "Dogs subject chace\nchace verb\n<cats>&. object chace\n"
+const old_picture = "<svg>old</svg>"
 
 fn with_tool(scene: fn()) {
-  scenarios.run(main, autostart: false, files: [("in", marks), ("old.svg", "old")], scene)
+  scenarios.run(main, autostart: false, files: [("in", marks), ("old.svg", old_picture)], scene)
 }
 
 fn refusal(exit_code: u8, message: Str) -> CommandResult {
@@ -65,7 +67,7 @@ test "a run that's refused changes no file" with scenarios {
     expect run_command("x -f old.svg") == refusal(2, `"x": no such file or folder`)
     expect run_command("in -f ./in") == refusal(2, "./in holds the marks; save to another file")
     expect run_command("in -f no/out.svg") == refusal(3, `"no/out.svg": no such file or folder`)
-    expect read_file("old.svg") == "old" and read_file("in") == marks
+    expect read_file("old.svg") == old_picture and read_file("in") == marks
   })
 }
 
@@ -74,7 +76,7 @@ test "a mistake that's found at any stage saves neither copy" with scenarios {
     input = each("go verb\nI subjekt go", "go verb\nI subject went", "Oh interjection\ngo verb")
     refused = run_command(each("-f old.svg -p new.svg", "-f new.svg -p old.svg"), input)
     expect refused.exit_code == 1 and refused.stderr.starts_with("diagram: line 2: ")
-    expect read_file("old.svg") == "old" and read_file("new.svg") is none
+    expect read_file("old.svg") == old_picture and read_file("new.svg") is none
   })
 }
 
@@ -115,7 +117,7 @@ test "neither copy overwrites the marks or the other copy" with scenarios {
     expect run_command("in -p in") == refusal(2, "in holds the marks; save to another file")
     expect run_command("in -f old.svg -p ./old.svg")
       == refusal(2, "old.svg and ./old.svg are the same file")
-    expect read_file("old.svg") == "old" and read_file("in") == marks
+    expect read_file("old.svg") == old_picture and read_file("in") == marks
 
     expect run_command("in -f new.svg -p ./new.svg")
       == refusal(2, "new.svg and ./new.svg are the same file")
@@ -126,20 +128,20 @@ test "neither copy overwrites the marks or the other copy" with scenarios {
 
 test "however the marks are given, neither copy is saved over them" with scenarios {
   with_tool(() => {
-    text = each("", "\u{feff}", "# Monday\r\n") + marks
+    text = each("", "\u{feff}", "# Monday\r\n", "<svg interjection\n") + marks
     write_file("in", text)
     source = each("in", "./in", "")
     target = each("in", "./in")
     options = each("-f {target}", "-p {target}", "-f old.svg -p {target}", "-f {target} -p old.svg")
     expect run_command("{source} {options}", input: if source == "" { text } else { "" }).exit_code
       == 2
-    expect read_file("in") == text and read_file("old.svg") == "old"
+    expect read_file("in") == text and read_file("old.svg") == old_picture
   })
 }
 
-test "a file that's only as long as the marks is saved over" with scenarios {
+test "a picture that's only as long as the marks is saved over" with scenarios {
   with_tool(() => {
-    write_file("old.svg", "x".repeat(marks.size))
+    write_file("old.svg", old_picture.pad_end(marks.size))
     expect run_command("-f old.svg", input: marks) == CommandResult {}
     expect read_file("old.svg") == run_command("in").stdout
   })
@@ -147,7 +149,7 @@ test "a file that's only as long as the marks is saved over" with scenarios {
 
 test "the exit code says whether it's the marks or a picture that's out of reach" with scenarios {
   with_tool(() => {
-    write_file("new.svg", "new")
+    write_file("new.svg", "<svg>new</svg>")
     name = each("in", "old.svg", "new.svg")
     main_host().edit_disk(disk => disk.denied.push(name))
     expect run_command("in -f old.svg -p new.svg").exit_code == if name == "in" { 2 } else { 3 }
@@ -410,18 +412,18 @@ test sheet_name {
 test "one sheet is numbered too, and other files are left alone" with scenarios {
   with_tool(() => {
     write_file("/week/key.svg", marks)
-    write_file("/week/key-1.svg", "old")
-    write_file("/week/key-2.svg", "old")
+    write_file("/week/key-1.svg", old_picture)
+    write_file("/week/key-2.svg", old_picture)
     expect run_command("/week/key.svg --paper a4 -f /week/key.svg")
       == CommandResult { stdout: "/week/key-1.svg: sentence 1\n" }
-    expect read_file("/week/key.svg") == marks and read_file("/week/key-2.svg") == "old"
+    expect read_file("/week/key.svg") == marks and read_file("/week/key-2.svg") == old_picture
     check_copy("--finished", ["/week/key-1.svg"], [[marks]])
   })
 }
 
 test "whatever fails, a saved sheet is the old one or the new one" with scenarios {
   with_tool(() => {
-    write_file("key-1.svg", "old")
+    write_file("key-1.svg", old_picture)
     check_all_or_nothing("in --paper a4 -f key.svg")
   })
 }
@@ -429,9 +431,9 @@ test "whatever fails, a saved sheet is the old one or the new one" with scenario
 test "a sheet that can't be saved stops the run, and the earlier ones stay" with scenarios {
   with_tool(() => {
     if each(false, true) {
-      write_file("key-2.svg/inside", "old")
+      write_file("key-2.svg/inside", old_picture)
     } else {
-      write_file("key-2.svg", "old")
+      write_file("key-2.svg", old_picture)
       main_host().edit_disk(disk => disk.denied.push("key-2.svg"))
     }
 
@@ -444,7 +446,7 @@ test "a sheet that can't be saved stops the run, and the earlier ones stay" with
 
 test "two copies with one name are refused before either is saved" with scenarios {
   with_tool(() => {
-    if each(false, true) { write_file("key-1.svg", "old") }
+    if each(false, true) { write_file("key-1.svg", old_picture) }
     before = files_on_disk()
     other = each("key", "./key")
     expect run_command("in --paper a4 -f key.svg -p {other}.svg")
@@ -704,6 +706,20 @@ test "an old picture and an empty file are replaced, here by pictures that print
     expect blanks_in("work.svg").size == 16
     picture = read_file(each("key.svg", "work.svg")) else panic("no picture")
     expect picture.contains(`width="1264" height="506"`) and picture.contains("@media print")
+  })
+}
+
+test "a file that can't be read isn't taken for a picture" with scenarios {
+  with_tool(() => {
+    write_file("work-1", "Ask about the bus pass.\n")
+    main_host().edit_disk(disk => {
+      with Fs, Disk, FileInfo, FileControl = edit disk { file_details.chmod("work-1", 0o200) }
+    })
+
+    before = files_on_disk()
+    expect run_command(each("in -f key -p work-1", "in -f key -p work --paper a4"))
+      == refusal(2, "work-1 can't be read; save to another file")
+    expect files_on_disk() == before
   })
 }
 

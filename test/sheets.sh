@@ -55,10 +55,10 @@ save 2 --practice same/key.svg
 # Nor may any sheet lead to any other, whether or not that exists yet.
 for link in key-2.svg work-1.svg work-2.svg; do
   start_again
-  echo old > out/key-1.svg
+  echo '<svg/>' > out/key-1.svg
   ln -s key-1.svg "out/$link"
   save 2 --practice out/work.svg
-  [ "$(cat out/key-1.svg)" = old ]
+  [ "$(cat out/key-1.svg)" = '<svg/>' ]
   [ ! -s printed.txt ]
 
   rm out/key-1.svg
