@@ -241,6 +241,49 @@ test "an adjective clause hangs by an opening word that its verbs share" {
     == "Books[straight(I + *[in_which] <read; and: love>)] + help"
 }
 
+// Returns the sketch of a clause about "book", whose marks begin with "I read".
+fn clause_with(rest: Str) -> Text {
+  sketch("book interjection / I subject read / read adjective-clause book / {rest}")
+    .trim_prefix("book[straight(")
+    .trim_suffix(")]")
+}
+
+test "an adjective clause hangs by its implied that, which, who or whom, wherever that's marked" {
+  word = each("(that)", "(which)", "(who)", "(whom)", "(That)", "(WHOM)")
+  expect clause_with("{word}{each("", ",", ".")} object read") == "I + read | {word}*"
+  expect clause_with("{word} {each("complement", "object-complement")} read")
+    == "I + read \\ {word}*"
+  expect sketch("book interjection / fell adjective-clause book / {word} subject fell")
+    == "book[straight({word}* + fell)]"
+}
+
+test "of two implied words, an adjective clause hangs by the first" {
+  expect clause_with("(that) object read / (which) complement read")
+    == `I + read | (that)* \ (which)`
+  expect clause_with("(which) complement read / (that) object read")
+    == `I + read | (that) \ (which)*`
+}
+
+test "an implied word that verbs share is linked, and one on a branch leaves the link to the verb" {
+  verbs = "and conjunction love / love adjective-clause book"
+  expect clause_with("{verbs} / (that) object and") == "I +  <read; and: love> | (that)*"
+  expect clause_with("{verbs} / (that) object love") == "I + * <read; and: love | (that)>"
+  expect clause_with("it object read / (that) object read") == "I + read* |  <it; (that)>"
+}
+
+test "no other word takes the link from the one that opens the clause" {
+  rest = each(
+    "that object read",
+    "(it) object read",
+    "(whose) object read",
+    "(that) adverb read",
+    "(whom) indirect-object read",
+    "to preposition read / (whom) object to",
+    "learn object-infinitive read / (that) object learn",
+  )
+  expect clause_with(rest).starts_with("I* + read")
+}
+
 test "main clauses are joined by a step, and an opening conjunction goes overhead" {
   expect sketch(
     "But conjunction ran / I subject ran / ran verb / and conjunction sat / he subject sat / sat verb"
