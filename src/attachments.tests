@@ -104,19 +104,30 @@ fn Reader.lineage(self, id: WordId) -> Words {
   line
 }
 
+fn Reader.can_be_linked(self, id: WordId) -> Bool {
+  @marks[id].role is "subject" | "object" | "complement" | "object-complement"
+}
+
+// Whether the lineage starts at a word that was left out of the clause, and stands for its noun.
+fn Reader.is_left_out(self, lineage: Words, verbs: Words) -> Bool {
+  owners = lineage[1..].filter(id => @marks[id].role != "conjunction")
+  @marks[lineage[0]].word.lower_ascii() is "(that)" | "(which)" | "(who)" | "(whom)"
+    and @can_be_linked(lineage[0])
+    and verbs.has(owners[0])
+}
+
 // Finds the subject, object or complement on the clause's own line whose phrase has the clause's
-// first word. A conjunction that joins the whole clause to another isn't part of it.
+// first word. That's one that was left out, if any was. A conjunction that joins the whole clause
+// to another isn't part of it.
 fn Reader.opening_place(self, line: Line, verbs: Words) -> Int? {
-  opening = try ids_of(@marks).map(id => @lineage(id)).first_where(lineage => {
+  lineages = ids_of(@marks).map(id => @lineage(id)).filter(lineage => {
     lineage.any(id => verbs.has(id))
       and not lineage.any(id => @marks[id].role == "conjunction" and @marks[id].owner == verbs[0])
   })
 
+  opening = lineages.first_where(lineage => @is_left_out(lineage, verbs)) else lineages[0]
   line.find_where(
-    item => item is :place(place) and place.words.any(id => {
-      opening.has(id)
-        and @marks[id].role is "subject" | "object" | "complement" | "object-complement"
-    })
+    item => item is :place(place) and place.words.any(id => opening.has(id) and @can_be_linked(id))
   )
 }
 

@@ -1,4 +1,5 @@
 // These tests find each word in the figure, and look at the strokes around it.
+import random
 import unicode
 import ./attachments
 import ./figure { Stroke }
@@ -365,6 +366,31 @@ test "every word has its role's shape, and is attached to its owner" (seed: u64)
   for size in [6, 20, 60] { check_attachments(samples.sentence(seed, size).lines) }
 }
 
+// Writes the marks out, naming each owner by its number, since words may be repeated.
+fn with_numbered_owners(marks: [samples.Mark]) -> Text {
+  names = marks.map(mark => mark.word.trim_chars(ascii_set("()")).lower_ascii())
+  var text = ""
+  for mark in marks {
+    owner = mark.owner.map(at => "{names[at]}#{names[..=at].count(it => it == names[at])}")
+    text.add("{mark.word} {mark.role} {owner else ""}\n")
+  }
+
+  text
+}
+
+test "each link points at the right word, whichever words are an implied that or who" (seed: u64) {
+  words = ["(that)", "(That)", "(which)", "(who)", "(WHOM)", "that", "whom", "(whose)", "(it)"]
+  var rng = random.new(seed)
+  for size in [20, 40, 60] {
+    var marks = samples.marks_in(samples.sentence(seed +% u64(size), size).lines)
+    for edit mark in marks {
+      if rng.below(3) > 0 { mark.word = words[rng.below(words.size)] }
+    }
+
+    attachments.check(of(with_numbered_owners(marks)).figure, marks)
+  }
+}
+
 test "spoiled marks that are drawn at all are drawn as they say" (seed: u64) {
   for count in 1..=3 {
     check_attachments(samples.spoiled(seed, 12, count)) catch sentence.Mistake(_) {}
@@ -490,21 +516,13 @@ test "blanks of one length are laid out as words of that length are" (seed: u64)
   for (blank, pixels, stand_in) in [(25, 95, "mmmnn"), (60, 227, "mmmmmmmnnnnn")] {
     expect lettering.room_to_write(stand_in) == pixels
     lines = samples.sentence(seed, 30).lines
-    marks = samples.marks_in(lines)
+    var marks = samples.marks_in(lines)
 
     // A word that needs more room stays as it is.
-    words = marks.map(mark => if lettering.room_to_write(mark.word) > pixels {
-      mark.word
-    } else {
-      "{stand_in}"
-    })
-
-    var replaced = ""
-    for id, mark in marks {
-      owner = mark.owner.map(at => "{words[at]}#{words[..=at].count(it => it == words[at])}")
-      replaced.add("{words[id]} {mark.role} {owner else ""}\n")
+    for edit mark in marks {
+      if lettering.room_to_write(mark.word) <= pixels { mark.word = stand_in }
     }
 
-    expect of(lines.join("\n"), blank).figure == of(replaced).figure
+    expect of(lines.join("\n"), blank).figure == of(with_numbered_owners(marks)).figure
   }
 }
