@@ -39,6 +39,7 @@
 - Helpers that verbs share stand in the sentence's order, whichever of the fork's conjunctions they belong to. Describing words that the verbs share hang beneath them, and a post or a link for the clause meets that stretch of line. If the stretch has no words, a dashed line from above meets it at least 14 pixels from the post and from all that hangs there.
 - A helper may belong to a main verb, a clause's verb, a participle, a gerund, an infinitive, or a conjunction that joins the verbs of one clause. Any other owner is a mistake on the helper's line.
 - An adjective clause's link points at the subject, object or complement that opens the clause, even if its verbs share that word. If it opens with anything else, as "to whom I spoke" does, or with a word that's on a fork's branch or a stilt, the link points at the verb, or at the stem of its verbs' fork.
+- An implied "(that)", "(which)", "(who)" or "(whom)", in any case, opens its adjective clause wherever it's marked, if it's the subject, object, complement or object complement of one of the clause's verbs, or they share it. An indirect object doesn't count. Of two, the one that's marked first does.
 - A line stretches past all that hangs from it, except a clause on a dashed link, which goes below the rest and may spread out there.
 - Two lines stay at least 9 pixels apart, unless they're joined, directly or by a third, or are the bars of an equals sign.
 - Where two things are raised from one line, everything on the later one, with all that hangs from it, begins at least 14 pixels to the right of everything on the earlier one. What's raised from a fork's branch counts as raised from its stem too. The small line of an opening "But", or of a raised clause's "that", counts as raised from the line that it points at. If it has to move, its verb and all that hangs from that move with it.

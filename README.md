@@ -52,6 +52,7 @@ To split a word such as "Im", "dont" or "cannot", begin each later piece with `~
 | `subordinator` ("because", "that") | its clause's verb | on the link, or above a raised verb |
 
 - Give a clause's role to its verb, and mark its other words as usual.
+- If an adjective clause leaves out its "that", "which", "who" or "whom", mark that word as implied, so that the link can point at it. As the clause's own subject, object or complement it can go anywhere, so "The book I read" may have `(that) object read` after "read". In any other clause, type it first, as in "the man (whom) I spoke to".
 - Nouns with the same role and owner go on a fork. So does a verb that has no subject of its own, with the verb before it.
 - To share a word among all the branches of a fork, give it to any of the fork's conjunctions, as "dishes" is above. What can be shared depends on what's joined, and anything else is reported as a mistake.
 

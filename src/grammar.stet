@@ -2,6 +2,7 @@
 import ./plan { Branch, Divider, Hanger, Item, Line, Link, Place, Shape, Words }
 import ./roles { Form, Role, Slot }
 import ./sentence { Sentence, WordId }
+import ./word { name_of }
 
 // Returns the diagram's separate lines, from top to bottom.
 pub fn arrange(marked: Sentence) -> List<Line> {
@@ -177,13 +178,21 @@ fn hanging_clause(marked: Sentence, verbs: [WordId], link: Link, target: WordId?
 
 // Of the words that belong to these verbs or are shared by them, returns the one whose phrase opens
 // the clause, if any does. In an adjective clause that phrase holds the "who" or "which", however
-// the learner spelled it.
+// the learner spelled it. One that the learner left out opens the clause, wherever it's marked.
 fn opening_word(marked: Sentence, verbs: [WordId]) -> WordId? {
   owners = verbs + conjunctions_between(marked, verbs)
   candidates = dependents_of(marked, owners).filter(id => marked.role(id) is not :conjunction)
+  if candidates.first_where(id => is_implied_relative(marked, id)) is some(id) { return id }
+
   opening = try candidates.min_by(id => first_word(marked, id))
   first = first_word(marked, opening)
   if owners.all(owner => first < owner) { opening } else { none }
+}
+
+fn is_implied_relative(marked: Sentence, id: WordId) -> Bool {
+  marked.word(id).is_implied
+    and name_of(marked.word(id).spelling) is "that" | "which" | "who" | "whom"
+    and marked.role(id) is :noun(:subject | :object | :complement | :object_complement, :word)
 }
 
 fn first_word(marked: Sentence, id: WordId) -> WordId {

@@ -17,6 +17,8 @@ pub type Sentence { marks: List<Mark>, owned: List<List<WordId>>, pub readonly r
 
 pub fn Sentence.words(self) -> List<Word> { @marks.map(mark => mark.word) }
 
+pub fn Sentence.word(self, id: WordId) -> read Word { @marks[id].word }
+
 pub fn Sentence.role(self, id: WordId) -> Role { @marks[id].role }
 
 // Returns the words that belong to `id`, in the sentence's order.
