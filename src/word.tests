@@ -85,3 +85,23 @@ test "each word with the sign joins the last one that the learner wrote" {
   )
   expect as_written(words) == ["Idve", "don't", "go,Al~5"]
 }
+
+fn after_one_word(typed: Str) -> Text {
+  as_written(["it", typed].filter_map(w => Word.parse(w, false))).join(" ")
+}
+
+test "an ending rejoins, whatever follows it but a letter or a digit" {
+  typed = each("n't.", "n't.\"", "n’t.’", "n't'", "n't—", "'s.", "'LL-", "'d…*", "'m❤\u{fe0f}")
+  expect after_one_word(typed) == "it{typed}"
+}
+
+test "a word that only begins like an ending stays apart" {
+  typed = each("'sup", "'dé", "'re\u{301}", "'s2", "'s٢", "'d—so", "n't've", "'m.m.")
+  expect after_one_word(typed) == "it {typed}"
+}
+
+test "an ending that seems to be in single quotes stays apart, unless it has the sign" {
+  typed = each("'s'.", "'s.'", "‘m’", "‘d‘,", "'re,’\"")
+  expect after_one_word(typed) == "it {typed}"
+  expect after_one_word("~{typed}") == "it{typed}"
+}
