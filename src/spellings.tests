@@ -13,6 +13,10 @@ const spellings: List<Text> = """
   .map(word => "{word}")
 
 const contraction_endings: List<Text> = ["'m", "'s", "'re", "'ve", "'LL", "'d", "n't"]
+
+// These stay on an ending in the diagram. A letter or a digit makes it another word.
+const tails: List<Text> = [".", ".", "—", "-", "*", "'", ".'", "—'", "x", "é", "2", "-5"]
+
 const apostrophes: List<Text> = ["'", "’", "‘"]
 const openings: List<Text> = ["\"", "“", "«", "¿", "¡", "…"]
 const closings: List<Text> = [",", ";", ":", "!", "?", "\"", "”", "»", "…", ",”", "?!", "!\""]
@@ -57,8 +61,12 @@ pub fn respell(marks: [Mark], seed: u64) -> Written {
   for id in 0..marks.size {
     can_join = not sentence.is_empty() and not is_implied[id]
     is_ending = can_join and pen.chance(8)
+    (ending, tail) = (pen.pick(contraction_endings), pen.maybe(60, tails))
+    rejoins = is_ending
+      and tail is not "x" | "é" | "2" | "-5"
+      and not (ending.starts_with("'") and tail.contains("'"))
     spelling = if is_ending {
-      pen.recurl(pen.pick(contraction_endings))
+      pen.recurl(ending + tail)
     } else if marks[id].owner is not none and pen.chance(5) {
       "#"  // With no owner, its line would be a comment.
     } else {
@@ -74,7 +82,7 @@ pub fn respell(marks: [Mark], seed: u64) -> Written {
     // A learner's own ~ would be taken as the sign, if nothing came before it.
     written = if word.starts_with("~") and not is_joined { "“{word}" } else { word }
     typed.push(if is_joined { "~{written}" } else { written })
-    if can_join and not is_ending and not is_joined { sentence += " " }
+    if can_join and not rejoins and not is_joined { sentence += " " }
     if not is_implied[id] { sentence += written }
   }
 
@@ -90,7 +98,7 @@ pub fn respell(marks: [Mark], seed: u64) -> Written {
 }
 
 fn without_final_period(spelling: Str) -> Text {
-  if spelling is "Mr." | "etc." { spelling.trim_suffix(".") } else { spelling }
+  if spelling is "U.S." | "e.g." | "Ph.D." { spelling } else { spelling.trim_suffix(".") }
 }
 
 // A word that isn't implied may begin or end an aside in parentheses, but not both.
@@ -130,7 +138,9 @@ fn Pen.name(edit self, spelled: [Text], id: Int) -> Text {
   if is_repeated or @chance(10) { "{name}#{number}{@maybe(10, closings)}" } else { name }
 }
 
-fn key_of(spelling: Str) -> Text { straightened(unicode.nfc(spelling).lower_ascii()) }
+fn key_of(spelling: Str) -> Text {
+  straightened(unicode.nfc(spelling.trim_suffix(".")).lower_ascii())
+}
 
 fn straightened(text: Str) -> Text {
   unicode.split_where(text, c => apostrophes.has("{c}")).join("'")

@@ -24,7 +24,7 @@ const advances: List<(Int, Text)> = [
   (16, "&DGHOQ"),
   (17, "#+<=>^w~"),
   (18, "M"),
-  (20, "%@Wm…"),
+  (20, "%@Wm…—"),
   (29, "ǄǱ⋘⋙⌦⌨⌫⟵⟶⟷⟸⟹⟺⟻⟼⟽⟾⟿𐌌"),
   (31, "ﬗ"),
   (33, "ᙱᙲᙵᙶ😴"),
