@@ -1,7 +1,7 @@
 # Notes
 
 ## Open questions
-1. What should `--blank` do with a word that needs more room than it gives, as "grandmother" does with 25 mm? The ticket asks for every blank to be that long. But the blank would be too short to write in (rule 5), and on the finished copy the word could run into its neighbors (rule 3). So for now that word alone keeps the length that it has without `--blank`, and the tutor is told. That does hint at where it goes. The other ways are to lengthen every blank to match, or to refuse the sentence.
+1. Should an ending stay apart if punctuation comes before it on its word? In `I forgot the "'s".` it rejoins, so the sentence loses a space (rule 9), and nothing can be typed to keep it. The rule for endings has only the exception for single quotes, so this stays for now, and README.md gives it as a limit.
 
 ## Rules that must always hold
 1. Every word of my sentence is on the diagram exactly once, spelled as the learner spelled it.
@@ -28,6 +28,7 @@
 - A parenthesis that matches one inside a word is part of its spelling. So `friend(s)` is as the learner wrote it, and `(friend(s))` is implied.
 - In the third column, case doesn't matter, and nor does punctuation that's left off the diagram, or whether an apostrophe is curled.
 - The practice copy's sentence leaves out implied words, with any punctuation that's typed on them, so a word with the sign `~` joins the last one before it that isn't implied. Its lines never break between words that are joined.
+- An ending that begins with an apostrophe stays apart if a single quote, straight or curled, comes anywhere after it on its word, as in `'s'` and `'s.'`.
 - Only a word's very first character can be the sign, so `~~5` and `"~5` are both drawn as "~5". The sign doesn't count in telling repeats apart. A name's first `~` is taken as the sign, and as part of the spelling only if that finds no word.
 - A blank is about 7 mm tall and at least 4 mm long for each letter, when it's printed at full size. A diagram is never wrapped, and on a lesson's sheet it's never shrunk. A single picture is printed at full size if the page has room, and otherwise shrinks just enough. It never grows, or turns the page.
 - With `--blank MM`, each word's place on both copies is MM × 96 / 25.4 pixels long, rounded up, including an implied word's parentheses. A slant rounds that up by as much as 3 pixels more. Words that share a line each have their own blank. Sheets go by the pictures' new sizes.

@@ -30,7 +30,7 @@ Put an implied word in parentheses. If "dog" is there twice, call them `dog#1` a
 
 A `#` by itself begins a comment, unless just a role and one more word follow it. So `# adjective key` marks the "#" in "the # key". Check that line with care, since a misspelled role or a missing owner makes it a comment.
 
-To split a word such as "Im", "dont" or "cannot", begin each later piece with `~`, which says that the learner left no space before it. So `do` and `~nt` are two words on the diagram, and "dont" in the practice copy's sentence. The sign is drawn nowhere, and in the third column `~nt` is `nt` or `~nt`. It's a mistake on an implied word, before the first word that the learner wrote, or with nothing but punctuation after it. The endings `'m`, `'s`, `'re`, `'ve`, `'ll`, `'d` and `n't` rejoin without it.
+To split a word such as "Im", "dont" or "cannot", begin each later piece with `~`, which says that the learner left no space before it. So `do` and `~nt` are two words on the diagram, and "dont" in the practice copy's sentence. The sign is drawn nowhere, and in the third column `~nt` is `nt` or `~nt`. It's a mistake on an implied word, before the first word that the learner wrote, or with nothing but punctuation after it. The endings `'m`, `'s`, `'re`, `'ve`, `'ll`, `'d` and `n't` rejoin without it, whatever follows them on their word, so long as that has no letter or digit. "Limits" has the one exception.
 
 | Role | Belongs to | Is drawn |
 |-|-|-|
@@ -135,7 +135,8 @@ So `--blank 26` is the shortest that makes those blanks alike. A word that needs
 | One word in parentheses, as "(sadly)" | It's taken as implied, and left out of the practice copy's sentence. | `sadly`, without the parentheses |
 | Single quotes, as in ‘Stop.’ | They look like apostrophes, so they stay on the word, and are part of its name. | Double quotes, as `“Stop.”`, which are left off the diagram and kept in the sentence |
 | A word that opens with `~`, as "~5" | That's taken as the sign, so "5" is drawn, and joins the word before. | `∼5`, with the look-alike U+223C. If the learner left no space before it, `~~5` |
-| A space before an ending, as in "do n't" | The ending rejoins in the practice copy's sentence. | Nothing keeps that space. |
+| A space before an ending, as in "do n't", or before one in double quotes, as in the “'s” | The ending rejoins in the practice copy's sentence. | Nothing keeps that space. |
+| A single quote after an ending that begins with an apostrophe, as in ‘It's Al's.’ | The ending stays apart, as in "Al 's.’", since "I forgot the 's'." has to keep its space. | `~'s.’`, with the sign |
 
 ## What's proved, checked and tested
 

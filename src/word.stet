@@ -93,9 +93,16 @@ pub fn Word.shown(self) -> Text {
 }
 
 // A tutor marks the halves of "I'm" or "don't" as two words.
+const contraction_endings: List<Text> = ["'m", "'s", "'re", "'ve", "'ll", "'d", "n't"]
+
+// Whether it's an ending, with no letter or digit after that. One that a later apostrophe puts in
+// quotes, as in "I forgot the 's'", is a word of its own.
 fn is_contraction_ending(spelling: Str) -> Bool {
-  with_straight_apostrophes(spelling.lower_ascii()) is "'m" | "'s" | "'re" | "'ve" | "'ll" | "'d"
-    | "n't"
+  plain = with_straight_apostrophes(unicode.nfc(spelling).lower_ascii())
+  ending = contraction_endings.first_where(it => plain.starts_with(it)) else return false
+  rest = plain[ending.size..]
+  is_quoted = ending.starts_with("'") and rest.contains("'")
+  not is_quoted and not rest.chars.any(c => unicode.is_letter(c) or unicode.is_digit(c))
 }
 
 // Returns the words as the learner wrote them, with their punctuation and without the implied ones.
