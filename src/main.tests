@@ -847,3 +847,47 @@ test "the practice copy rejoins an ending that keeps its period" with scenarios 
     expect texts_in(read_file("work.svg") else panic("no practice copy")) == ["I can&#39;t. Sorry."]
   })
 }
+
+test "invisible marks beside a word don't stop it being implied, or named" with scenarios {
+  with_tool(() => {
+    input =
+      "# Monday\n\u{feff}(you)\u{200e} subject Sign\nSign verb\nhere. adverb \u{200b}Sign\u{200f}\n"
+    expect run_command("", input).stdout == """
+      <svg xmlns="http://www.w3.org/2000/svg" width="264" height="226" viewBox="0 0 264 226">
+      <rect width="264" height="226" fill="white"/>
+      <g stroke="#33415c" stroke-width="2" stroke-linecap="round">
+      <line x1="128" y1="44" x2="128" y2="74"/>
+      <line x1="128" y1="74" x2="128" y2="89"/>
+      <line x1="148" y1="74" x2="224" y2="150"/>
+      <line x1="24" y1="74" x2="240" y2="74"/>
+      </g>
+      <g font-family="Verdana, 'DejaVu Sans', sans-serif" font-size="20" text-anchor="middle">
+      <g transform="translate(34 74) rotate(0)"><text x="40" y="-9">(you)</text></g>
+      <g transform="translate(173 99) rotate(45)"><text x="32" y="-9">here</text></g>
+      <g transform="translate(142 74) rotate(0)"><text x="34" y="-9">Sign</text></g>
+      </g>
+      </svg>
+
+      """
+  })
+}
+
+test "a heading above a byte-order mark doesn't give the implied word away" with scenarios {
+  with_tool(() => {
+    input = "# Monday\n\u{feff}(you) subject Sign\nSign verb\nhere. adverb Sign\n"
+    (options, name) = each(("", "work"), ("--paper a4", "work-1"))
+    expect run_command("{options} --practice work", input).exit_code == 0
+    texts = texts_in(read_file(name) else panic("no practice copy"))
+    expect texts.has("(") and texts.has(")") and texts.has("Sign here.")
+  })
+}
+
+test "a line of hyphens and a comment may each begin with a byte-order mark" with scenarios {
+  with_tool(() => {
+    input = "I subject ca\nca verb\nn't. adverb ca\nSorry. interjection\n\u{feff}---\n\u{feff}# Tuesday\nI subject forgot\nforgot verb\nthe article 's'\n's'. object forgot\n"
+    expect run_command("--paper a4 --practice work.svg", input)
+      == CommandResult { stdout: "work-1.svg: sentences 1-2\n" }
+    expect texts_in(read_file("work-1.svg") else panic("no sheet"))
+      == ["1.", "I can&#39;t. Sorry.", "2.", "I forgot the &#39;s&#39;.", "Sheet 1 of 1"]
+  })
+}

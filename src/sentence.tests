@@ -99,3 +99,8 @@ test "a line of hyphens in one sentence suggests --paper" {
     == "{expected}; to draw several sentences, use --paper"
   expect mistake_in("Oh interjection / {each("--", "---x", "———", "- - - -")}") == expected
 }
+
+test "an invisible mark stays inside a word, and any other stays beside one" {
+  word = each("a\u{feff}b", "a\u{200b}\u{200e}b", "a\u{200f}b", "\u{200d}a", "a\u{2060}")
+  expect parse("Oh interjection\n{word} part Oh").word(1).shown() == word
+}
