@@ -1,3 +1,4 @@
+import random
 import ./samples
 import ./spellings
 
@@ -77,4 +78,33 @@ test "a sentence that fits neither way is a mistake on its first mark's line" {
   expect mistake_in("Oh interjection / --- / # a long one /  / {wide} / --- / go vreb")
     == "5: this sentence takes 315 × 48 mm with its number, but a4 paper has room for 201 × 269 mm upright, or 288 × 182 mm sideways"
   expect mistake_in("go vreb / --- / {wide}").starts_with(`1: "vreb" isn't a role`)
+}
+
+// Adds runs of invisible marks beside spaces, tabs and the ends of lines.
+fn with_invisible_marks(text: Str, seed: u64) -> Text {
+  invisible = ['\u{feff}', '\u{200b}', '\u{200e}', '\u{200f}']
+  var rng = random.new(seed), marked = "", previous = '\n'
+  for c in "{text}\n".chars {
+    while (previous.is_space() or c.is_space()) and rng.below(3) == 0 {
+      marked.push_char(invisible[rng.below(invisible.size)])
+    }
+
+    marked.push_char(c)
+    previous = c
+  }
+
+  marked
+}
+
+test "invisible marks between words change no picture, and no mistake" (seed: u64) {
+  texts = [seed, seed +% 1].map(
+    it => spellings.respell(samples.marks_in(samples.sentence(it, 4).lines), it).text
+  )
+  expect alone(with_invisible_marks(texts[0], seed)) == alone(texts[0])
+
+  for text in [texts.join("\n---\n"), samples.spoiled(seed, 4, 1).join("\n")] {
+    marked = with_invisible_marks(text, seed)
+    expect mistake_in(marked) == mistake_in(text)
+    if mistake_in(text) == "none" { expect pictures_in(marked) == pictures_in(text) }
+  }
 }
