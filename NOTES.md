@@ -25,6 +25,7 @@
 - The finished copy leaves empty the strip where the practice copy has the sentence, so that no word is on it twice.
 - Without `--paper`, a file holds one sentence. Only the first mistake is reported, and in a lesson that's the earliest sentence's, even if it's only too large for the paper.
 - Commas, double quotes, rows of dots and the like at a word's ends are left off the diagram, and kept in the practice copy's sentence. Apostrophes and hyphens always stay. A period stays, as in "Mr.", except on the last word that the learner wrote or an implied one after it, and there too if the word ends in a period and one letter, as "U.S." does and "$3.50" doesn't. A period that's outside other punctuation is always left off.
+- Any space that separates columns, even a no-break one, counts as a space for the invisible marks beside it. One that's between a word and its punctuation is inside the word.
 - A parenthesis that matches one inside a word is part of its spelling. So `friend(s)` is as the learner wrote it, and `(friend(s))` is implied.
 - In the third column, case doesn't matter, and nor does punctuation that's left off the diagram, or whether an apostrophe is curled.
 - The practice copy's sentence leaves out implied words, with any punctuation that's typed on them, so a word with the sign `~` joins the last one before it that isn't implied. Its lines never break between words that are joined.

@@ -30,6 +30,8 @@ Put an implied word in parentheses. If "dog" is there twice, call them `dog#1` a
 
 A `#` by itself begins a comment, unless just a role and one more word follow it. So `# adjective key` marks the "#" in "the # key". Check that line with care, since a misspelled role or a missing owner makes it a comment.
 
+The invisible marks that editors and pasted text bring (U+FEFF, U+200B, U+200E and U+200F) are ignored beside a space or a tab, and at a line's start or end. Inside a word they stay.
+
 To split a word such as "Im", "dont" or "cannot", begin each later piece with `~`, which says that the learner left no space before it. So `do` and `~nt` are two words on the diagram, and "dont" in the practice copy's sentence. The sign is drawn nowhere, and in the third column `~nt` is `nt` or `~nt`. It's a mistake on an implied word, before the first word that the learner wrote, or with nothing but punctuation after it. The endings `'m`, `'s`, `'re`, `'ve`, `'ll`, `'d` and `n't` rejoin without it, whatever follows them on their word, so long as that has no letter or digit. "Limits" has the one exception.
 
 | Role | Belongs to | Is drawn |
@@ -163,7 +165,7 @@ Each word has a box, which is the space that's kept for it on its line. The chec
 - Each word has its role's shape and is attached to its owner, each dashed link points at the right word, a conjunction between slants joins two describing words, and a helper is only ever drawn with a verb. A test reads this back from the lines and boxes alone, accounts for every stroke, and compares what it finds with the marks. It also reads marks that were spoiled at random and still accepted.
 - Lines that aren't joined stay 9 pixels apart, and a dashed line never runs on into something that hangs below the line it meets.
 - Things that are raised from one line stay 14 pixels apart, with all that hangs from them. That includes what's raised from the line's forks, unless the two are on different branches of one, and the small line of an opening "But" or a raised "that".
-- Words keep their spelling and their owners among punctuation, capitals, repeats, contractions, the sign `~` and a lone `#`. The sign changes no line or box. The practice copy's sentence is as it was written, and never breaks between joined words.
+- Words keep their spelling and their owners among punctuation, capitals, repeats, contractions, the sign `~` and a lone `#`. The sign changes no line or box, and invisible marks between words change nothing. The practice copy's sentence is as it was written, and never breaks between joined words.
 - The SVG has the page's lines, and their ink misses every box. Each word's letters, or its blank, lie inside its box, a blank has 4 mm for each letter, and the sentence is on the page. Letters are measured as DejaVu Sans draws them, for ASCII, that font's widest characters and a few others.
 - With `--blank`, a diagram is laid out just as one is whose words take up that length, at 25 and 60 mm. At lengths from 12 to 60, each blank in the SVG is as long as was asked, or up to 3 pixels more on a slant, unless its word needs more. Spellings, shapes, owners and the distances above are tested at those lengths too.
 - A mistake is reported with its line. Generated sentences try a missing or unknown role or owner on every line, a `~` and a helper on every word, and every circle that one slip can make. A slip that turns a lone `#`'s line into a comment isn't reported. Other mistakes have examples.

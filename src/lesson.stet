@@ -24,7 +24,7 @@ data Stretch { lines_above: Int, text: Text }
 
 fn stretches(marks: Str) -> List<Stretch> {
   var found: List<Stretch> = [Stretch { lines_above: 0, text: "" }]
-  for index, line in sentence.lines_of(marks) {
+  for index, line in marks.lines() {
     if sentence.is_separator(line) {
       found.push(Stretch { lines_above: index + 1, text: "" })
     } else {
@@ -42,7 +42,7 @@ pub fn of(marks: Str, paper: Paper, blank: BlankLength? = none) -> Lesson {
 
   var pictures = List<Copies>()
   for stretch in stretches(marks) {
-    first_mark = sentence.lines_of(stretch.text).find_where(sentence.is_mark) else continue
+    first_mark = stretch.text.lines().find_where(sentence.is_mark) else continue
     drawn = diagram.of(stretch.text, blank) catch mistake {
       fail Mistake { ..mistake, line_number: stretch.lines_above + mistake.line_number }
     }

@@ -33,11 +33,19 @@ fn Mark.mistake(self, problem: Str) -> Mistake {
 
 pub const no_words = Mistake { line_number: 1, message: "there are no words to draw" }
 
-// An editor may begin a file with a byte-order mark.
-pub fn lines_of(text: Str) -> List<Str> { text.trim_prefix("\u{feff}").lines() }
+// Editors and pasted text bring these: a byte-order mark, a space with no width, and the marks for
+// left-to-right and right-to-left.
+fn is_invisible(c: Char) -> Bool { Int(c) is 0xfeff | 0x200b | 0x200e | 0x200f }
+
+// Splits a line at its spaces. An invisible mark only counts inside a field.
+fn fields_of(line: Str) -> List<Str> {
+  unicode.words(line)
+    .map(field => unicode.trim_where(field, is_invisible))
+    .filter(field => not field.is_empty())
+}
 
 pub fn parse(text: Str) -> Sentence {
-  marks = parse_marks(lines_of(text))
+  marks = parse_marks(text.lines())
   if marks.is_empty() { fail no_words }
 
   var names = Map<Text, List<WordId>>()
@@ -64,9 +72,8 @@ pub fn parse(text: Str) -> Sentence {
 
 fn parse_marks(lines: [Str]) -> List<Mark> {
   // The sentence's period is on the last word that the learner wrote, or an implied one after it.
-  last = lines.find_last_where(
-    line => is_mark(line) and not is_marked_implied(unicode.words(line)[0])
-  ) else 0
+  last = lines.find_last_where(line => is_mark(line) and not is_marked_implied(fields_of(line)[0]))
+    else 0
   var marks = List<Mark>()
   for index, line in lines {
     if not is_mark(line) { continue }
@@ -88,7 +95,7 @@ fn require_joinable(mark: Mark, earlier: [Mark]) {
 // The other lines are blank, or comments. A # is a word if it has a role and an owner, and a word
 // such as #1 never begins a comment.
 pub fn is_mark(line: Str) -> Bool {
-  match unicode.words(line) {
+  match fields_of(line) {
     ["#", role, _] => Role.named(role.lower_ascii()) is not none
     [] | ["#", ..] => false
     else => true
@@ -97,14 +104,14 @@ pub fn is_mark(line: Str) -> Bool {
 
 // Such a line comes between the sentences of a lesson.
 pub fn is_separator(line: Str) -> Bool {
-  unicode.words(line) is [rule] and rule.size >= 3 and rule.bytes.all(byte => byte == '-')
+  fields_of(line) is [rule] and rule.size >= 3 and rule.bytes.all(byte => byte == '-')
 }
 
 // An SVG file can't hold these, so the word would lose its spelling.
 fn is_unprintable(c: Char) -> Bool { unicode.category(c) is :control or Int(c) is 0xfffe | 0xffff }
 
 fn parse_mark(line: Str, line_number: Int, ends_sentence: Bool) -> Mark {
-  fields = unicode.words(line)
+  fields = fields_of(line)
   if fields.any(field => field.chars.any(is_unprintable)) {
     fail Mistake { line_number, message: "there's a character that can't be printed" }
   }
