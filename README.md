@@ -54,7 +54,7 @@ To split a word such as "Im", "dont" or "cannot", begin each later piece with `~
 | `subordinator` ("because", "that") | its clause's verb | on the link, or above a raised verb |
 
 - Give a clause's role to its verb, and mark its other words as usual.
-- If an adjective clause leaves out its "that", "which", "who" or "whom", mark that word as implied, so that the link can point at it. As the clause's own subject, object or complement it can go anywhere, so "The book I read" may have `(that) object read` after "read". In any other clause, type it first, as in "the man (whom) I spoke to".
+- If an adjective clause leaves out its "that", "which", "who" or "whom", mark that word as implied, so that the link can point at it. As the clause's own subject, object or complement it can go anywhere, so "The book I read" may have `(that) object read` after "read". In any other clause, type it first, as in "the man (whom) I spoke to", whose link then points at "spoke".
 - Nouns with the same role and owner go on a fork. So does a verb that has no subject of its own, with the verb before it.
 - To share a word among all the branches of a fork, give it to any of the fork's conjunctions, as "dishes" is above. What can be shared depends on what's joined, and anything else is reported as a mistake.
 
@@ -134,11 +134,27 @@ So `--blank 26` is the shortest that makes those blanks alike. A word that needs
 
 | The learner wrote | What happens | What to type instead |
 |-|-|-|
-| One word in parentheses, as "(sadly)" | It's taken as implied, and left out of the practice copy's sentence. | `sadly`, without the parentheses |
+| One word in parentheses, as "(sadly)" | It's taken as implied, and left out of the practice copy's sentence, with any punctuation that's on it, even the final period. | `sadly`, without the parentheses |
 | Single quotes, as in ‘Stop.’ | They look like apostrophes, so they stay on the word, and are part of its name. | Double quotes, as `“Stop.”`, which are left off the diagram and kept in the sentence |
 | A word that opens with `~`, as "~5" | That's taken as the sign, so "5" is drawn, and joins the word before. | `∼5`, with the look-alike U+223C. If the learner left no space before it, `~~5` |
 | A space before an ending, as in "do n't", or before one in double quotes, as in the “'s” | The ending rejoins in the practice copy's sentence. | Nothing keeps that space. |
 | A single quote after an ending that begins with an apostrophe, as in ‘It's Al's.’ | The ending stays apart, as in "Al 's.’", since "I forgot the 's'." has to keep its space. | `~'s.’`, with the sign |
+| A space before punctuation, as in "I left ." | Punctuation can't have a line of its own. | `left.`, which loses that space |
+| A long dash or a low quote, as in "left—" or „Hallo“ | It stays on the word in the diagram, and is part of its name. | `left—` in the third column too. Leave it off the word if it mustn't be drawn, and the sentence loses it as well. |
+| A word that only some of the verbs share, as in "I wash and dry dishes and go home" | A word that's given to any of the conjunctions is shared by all the verbs, even "go". | Give it to one verb, and an implied copy to the other, as `(dishes) object wash` |
+
+These slips in the marks get no warning, so look over both copies before you print.
+
+| The slip | What happens | What to type instead |
+|-|-|-|
+| No subject for a clause's verb, as in "If he calls, I will go as planned" | It may go on a fork with the verb of an earlier clause that has the same role and owner, as if "he" had planned. | An implied subject, as `(we) subject planned` |
+| No `---` between two sentences | They're drawn as one compound sentence, and the later ones' numbers are one too low. | `---` between every two |
+| A conjunction that joins nouns is given to the verb, as `and conjunction run` in "Tom and Ann run" | It's drawn above the verb, as if it opened the sentence. | The word after it that it joins on, as `and conjunction Ann` |
+| A heading that reads as a mark, as `# Part one` above "I want one." | "#" is drawn as a word. | A heading of another length, as `# Monday, part one` |
+| A line that's commented out with no space, as `#often adverb read` | "#often" is drawn as a word. | `# often adverb read` |
+| A misspelled role or no owner for the word "#" | The line is a comment, so the word is lost. | Both, as `# adjective key` |
+
+If a lesson takes fewer sheets than it did, the earlier run's last sheets stay beside the new ones. Remove them, or go by the feet. And with `--blank`, several words may keep longer blanks, though you're only told about the longest.
 
 ## What's proved, checked and tested
 

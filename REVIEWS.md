@@ -1,4 +1,5 @@
 # Reviews
+Both bugs below have since been fixed. So have the first review's questions 5 and 7, and the second's question 1. The owner has settled the other questions as built, and README.md has them among its limits.
 
 ## 2027-01-07, at c6ff455
 One small bug was found. In the marks below, a slash stands for a new line.
