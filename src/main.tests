@@ -770,7 +770,13 @@ test "whatever files are in the way, a run replaces only pictures, or changes no
 
     result = run_command(command, input)
     if precious.first() is some(name) {
-      expect result == not_a_picture(name) and files_on_disk() == before
+      expect files_on_disk() == before
+      expect result
+        == if read_file(name) == input {
+          refusal(2, "{name} holds the marks; save to another file")
+        } else {
+          not_a_picture(name)
+        }
     } else {
       expect result.exit_code == 0
       expect names.all(
