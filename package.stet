@@ -5,4 +5,6 @@ limits src/main.stet
   may read $1
   // A lesson's sheets go beside the names that are given, in any folder. No narrower line allows that.
   may edit anything
-  only src/main may use files, system.any_path
+  only src/saving may use files except files.read
+  only src/main, src/saving may use files.read
+  only src/target may use system.any_path

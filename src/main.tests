@@ -126,6 +126,19 @@ test "neither copy overwrites the marks or the other copy" with scenarios {
   })
 }
 
+test "two names for an old picture are refused before the marks are read, but not for a lesson"
+    with scenarios {
+  with_tool(() => {
+    write_file("old-1.svg", old_picture)
+    (before, input) = (files_on_disk(), "Dogs subject bark\nbark. vreb\n")
+    expect run_command("--finished old.svg --practice ./old.svg", input)
+      == refusal(2, "old.svg and ./old.svg are the same file")
+    expect run_command("--paper a4 --finished old.svg --practice ./old.svg", input)
+      == refusal(1, `line 2: "vreb" isn't a role; --help lists them`)
+    expect files_on_disk() == before
+  })
+}
+
 test "however the marks are given, neither copy is saved over them" with scenarios {
   with_tool(() => {
     text = each("", "\u{feff}", "# Monday\r\n", "<svg interjection\n") + marks
@@ -401,14 +414,6 @@ test "a lesson that's refused changes no file" with scenarios {
   })
 }
 
-test sheet_name {
-  "key.svg", 1            => "key-1.svg"
-  "a.svg/key.svg.svg", 12 => "a.svg/key.svg-12.svg"
-  "a.svg/key", 2          => "a.svg/key-2"
-  "KEY.SVG", 2            => "KEY.SVG-2"
-  "week/.svg", 3          => "week/-3.svg"
-}
-
 test "one sheet is numbered too, and other files are left alone" with scenarios {
   with_tool(() => {
     write_file("/week/key.svg", marks)
@@ -441,6 +446,18 @@ test "a sheet that can't be saved stops the run, and the earlier ones stay" with
     expect result.exit_code == 3 and result.stdout == "key-1.svg: sentence 1\n"
     expect result.stderr.contains("key-2.svg")
     expect read_file("key-1.svg") is not none and read_file("work-1.svg") is none
+  })
+}
+
+test "the key's sheets stay if the worksheet's folder is missing" with scenarios {
+  with_tool(() => {
+    expect run_command("--paper letter --finished key.svg --practice missing/work.svg", input: dog)
+      == CommandResult {
+        ..refusal(3, `"missing/work-1.svg": no such file or folder`),
+        stdout: "key-1.svg: sentence 1\n",
+      }
+
+    check_copy("--finished", ["key-1.svg"], [[dog]])
   })
 }
 

@@ -53,6 +53,13 @@ pub data Sheet { turn: Turn, first: Int, corners: List<Point> }
 // The position of the picture after its last.
 pub fn Sheet.end(self) -> Int { @first + @corners.size }
 
+// Says what's on it, in the tutor's terms.
+pub fn Sheet.describe(self) -> Text {
+  (first, last) = (@first + 1, @end())
+  held = if first == last { "sentence {first}" } else { "sentences {first}-{last}" }
+  if @turn is :sideways { "{held}, sideways" } else { held }
+}
+
 // Each sheet takes up where the one before left off, from the first picture to the last.
 pub spec fn have_each_once_in_order(sheets: [Sheet], count: Int) -> Bool {
   if sheets.is_empty() { return count == 0 }
