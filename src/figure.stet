@@ -1,5 +1,5 @@
 // A drawing that's made of straight strokes and the boxes that words go in.
-import ./geometry { Outline, Point, covers_halves, point }
+import ./geometry { Outline, Point, covers, point }
 import ./sentence { WordId }
 
 pub type Pen = solid | dashed
@@ -79,7 +79,7 @@ fn Label.above(self, place: Point, steps: Int) -> Point {
 
 pub fn Label.outline(self) -> Outline {
   claim every x: Int, y: Int {
-    if is_in(self, x, y) { covers_halves(result, x, y) }
+    if is_in(self, x, y) { covers(result, x, y) }
   }
 
   [a, b, c, d] = @corners()
@@ -87,7 +87,7 @@ pub fn Label.outline(self) -> Outline {
 }
 
 pub fn Stroke.outline(self) -> Outline {
-  claim every x: Int, y: Int { is_on(self, x, y) == covers_halves(result, x, y) }
+  claim every x: Int, y: Int { is_on(self, x, y) == covers(result, x, y) }
 
   Outline.at(@from).union(Outline.at(@to))
 }
@@ -157,7 +157,7 @@ pub spec data Spot { x: Int, y: Int }
 
 pub spec fn is_around(outline: Outline, drawing: Figure) -> Bool {
   every spot: Spot {
-    if has_spot(drawing, spot) { covers_halves(outline, spot.x, spot.y) }
+    if has_spot(drawing, spot) { covers(outline, spot.x, spot.y) }
   }
 }
 
@@ -169,7 +169,7 @@ pub spec fn has_spot(drawing: Figure, spot: Spot) -> Bool {
 // Returns an outline around the whole figure and its origin.
 pub fn Figure.bounds(self) -> Outline {
   claim is_around(result, self)
-  claim covers_halves(result, 0, 0)
+  claim covers(result, 0, 0)
 
   var bounds = Outline.at(origin)
   for stroke in @strokes { bounds = bounds.union(stroke.outline()) }

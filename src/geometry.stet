@@ -29,15 +29,9 @@ fn Span.only_touches(self, other: Span) -> Bool { min(@high, other.high) <= max(
 // The points whose x, y, x + y and x - y are all within these spans.
 pub data Outline { x: Span, y: Span, sum: Span, difference: Span }
 
+// Whether a point, in half pixels, is in the outline. Two slanting lines can cross between whole
+// ones.
 pub spec fn covers(outline: Outline, x: Int, y: Int) -> Bool {
-  outline.x.low <= x <= outline.x.high
-    and outline.y.low <= y <= outline.y.high
-    and outline.sum.low <= x + y <= outline.sum.high
-    and outline.difference.low <= x - y <= outline.difference.high
-}
-
-// The same, in half pixels. Two slanting lines can cross between whole ones.
-pub spec fn covers_halves(outline: Outline, x: Int, y: Int) -> Bool {
   2 * outline.x.low <= x <= 2 * outline.x.high
     and 2 * outline.y.low <= y <= 2 * outline.y.high
     and 2 * outline.sum.low <= x + y <= 2 * outline.sum.high
@@ -45,7 +39,7 @@ pub spec fn covers_halves(outline: Outline, x: Int, y: Int) -> Bool {
 }
 
 pub fn Outline.at(place: Point) -> Outline {
-  claim covers(result, place.x, place.y)
+  claim covers(result, 2 * place.x, 2 * place.y)
 
   Outline {
     x: Span.at(place.x),
@@ -74,12 +68,6 @@ pub fn Outline.is_apart_from(self, other: Outline) -> Bool {
     every x: Int, y: Int { not (covers(self, x, y) and covers(other, x, y)) }
   }
 
-  claim if result {
-    every x: Int, y: Int {
-      not (covers_halves(self, x, y) and covers_halves(other, x, y))
-    }
-  }
-
   @x.is_apart_from(other.x)
     or @y.is_apart_from(other.y)
     or @sum.is_apart_from(other.sum)
@@ -90,8 +78,7 @@ pub fn Outline.is_apart_from(self, other: Outline) -> Bool {
 pub fn Outline.meets_only_at(self, other: Outline, place: Point) -> Bool {
   claim if result {
     every x: Int, y: Int {
-      (covers_halves(self, x, y) and covers_halves(other, x, y))
-        == (x == 2 * place.x and y == 2 * place.y)
+      (covers(self, x, y) and covers(other, x, y)) == (x == 2 * place.x and y == 2 * place.y)
     }
   }
 
@@ -160,7 +147,7 @@ pub proof fn sliding_prevents_overlap(
   claim if shift >= clearance(fixed, moving, vertical_gap, least) {
     every a in fixed {
       every b in moving {
-        every x: Int, y: Int { not (covers(a, x, y) and covers(b, x - shift, y)) }
+        every x: Int, y: Int { not (covers(a, x, y) and covers(b, x - 2 * shift, y)) }
       }
     }
   }

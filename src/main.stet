@@ -84,7 +84,6 @@ fn draw_sentence(options: Options, targets: [Target]) {
 }
 
 fn draw_lesson(options: Options, paper: Paper, targets: [Target]) {
-  claim before io.save_or_print(_, _) { diagram.of returned _ }
   claim before io.save_or_print(_, _) {
     lesson.of returned _ and saving.require_sheets_free returned _
   }

@@ -1,7 +1,7 @@
 // Puts a diagram on a page, as the finished copy or as the practice copy.
 import ./diagram { Diagram }
 import ./figure { Figure, Label, Stroke, is_around, is_in, is_on }
-import ./geometry { Outline, Point, covers_halves, point }
+import ./geometry { Outline, Point, covers, point }
 import ./lettering
 import ./word { Word }
 
@@ -165,7 +165,7 @@ spec fn is_all_above(sheet: Page, level: Int) -> Bool {
 proof fn stays_within(drawing: Figure, bounds: Outline, sheet: Page, dx: Int, dy: Int) {
   require is_moved_by(drawing, sheet, dx, dy), is_around(bounds, drawing)
   claim every x: Int, y: Int {
-    if is_drawn_at(sheet, x, y) { covers_halves(bounds, x - 2 * dx, y - 2 * dy) }
+    if is_drawn_at(sheet, x, y) { covers(bounds, x - 2 * dx, y - 2 * dy) }
   }
 }
 
