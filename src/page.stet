@@ -118,17 +118,17 @@ pub spec fn have_same_geometry(a: Page, b: Page) -> Bool {
     and every i in 0..a.entries.size { a.entries[i].label == b.entries[i].label }
 }
 
-spec fn is_moved_by(drawing: Figure, sheet: Page, dx: Int, dy: Int) -> Bool {
-  sheet.strokes.size == drawing.strokes.size
-    and sheet.entries.size == drawing.labels.size
+spec fn is_moved_by(drawing: Figure, page: Page, dx: Int, dy: Int) -> Bool {
+  page.strokes.size == drawing.strokes.size
+    and page.entries.size == drawing.labels.size
     and every i, stroke in drawing.strokes {
-      placed = sheet.strokes[i]
+      placed = page.strokes[i]
       is_offset(stroke.from, placed.from, dx, dy)
         and is_offset(stroke.to, placed.to, dx, dy)
         and placed.pen == stroke.pen
     }
     and every i, label in drawing.labels {
-      placed = sheet.entries[i].label
+      placed = page.entries[i].label
       is_offset(label.start, placed.start, dx, dy)
         and placed.direction == label.direction
         and placed.steps == label.steps
@@ -140,32 +140,32 @@ spec fn is_offset(from: Point, to: Point, dx: Int, dy: Int) -> Bool {
 }
 
 // Whether a point, in half pixels, is at least 24 pixels from each edge.
-spec fn is_on_page(sheet: Page, x: Int, y: Int) -> Bool {
-  48 <= x <= 2 * sheet.width - 48 and 48 <= y <= 2 * sheet.height - 48
+spec fn is_on_page(page: Page, x: Int, y: Int) -> Bool {
+  48 <= x <= 2 * page.width - 48 and 48 <= y <= 2 * page.height - 48
 }
 
-spec fn has_diagram_on_page(sheet: Page) -> Bool {
+spec fn has_diagram_on_page(page: Page) -> Bool {
   every x: Int, y: Int {
-    if is_drawn_at(sheet, x, y) { is_on_page(sheet, x, y) }
+    if is_drawn_at(page, x, y) { is_on_page(page, x, y) }
   }
 }
 
-spec fn is_drawn_at(sheet: Page, x: Int, y: Int) -> Bool {
-  (any stroke in sheet.strokes { is_on(stroke, x, y) })
-    or any entry in sheet.entries { is_in(entry.label, x, y) }
+spec fn is_drawn_at(page: Page, x: Int, y: Int) -> Bool {
+  (any stroke in page.strokes { is_on(stroke, x, y) })
+    or any entry in page.entries { is_in(entry.label, x, y) }
 }
 
-spec fn is_all_above(sheet: Page, level: Int) -> Bool {
+spec fn is_all_above(page: Page, level: Int) -> Bool {
   every x: Int, y: Int {
-    if is_drawn_at(sheet, x, y) { y < 2 * level }
+    if is_drawn_at(page, x, y) { y < 2 * level }
   }
 }
 
 // An outline around a figure moves with it.
-proof fn stays_within(drawing: Figure, bounds: Outline, sheet: Page, dx: Int, dy: Int) {
-  require is_moved_by(drawing, sheet, dx, dy), is_around(bounds, drawing)
+proof fn stays_within(drawing: Figure, bounds: Outline, page: Page, dx: Int, dy: Int) {
+  require is_moved_by(drawing, page, dx, dy), is_around(bounds, drawing)
   claim every x: Int, y: Int {
-    if is_drawn_at(sheet, x, y) { covers(bounds, x - 2 * dx, y - 2 * dy) }
+    if is_drawn_at(page, x, y) { covers(bounds, x - 2 * dx, y - 2 * dy) }
   }
 }
 

@@ -3,20 +3,20 @@ import ./samples
 import ./sentence { Mistake }
 import ./spellings
 
-fn is_within(sheet: Page, outline: Outline) -> Bool {
+fn is_within(page: Page, outline: Outline) -> Bool {
   0 < outline.x.low
-    and outline.x.high < sheet.width
+    and outline.x.high < page.width
     and 0 < outline.y.low
-    and outline.y.high < sheet.height
+    and outline.y.high < page.height
 }
 
 fn touches(stroke: Stroke, place: Point) -> Bool {
   not stroke.outline().is_apart_from(Outline.at(place))
 }
 
-fn stands_on_a_line(sheet: Page, label: Label) -> Bool {
+fn stands_on_a_line(page: Page, label: Label) -> Bool {
   end = label.direction.step(label.start, label.steps)
-  sheet.strokes.any(stroke => touches(stroke, label.start) and touches(stroke, end))
+  page.strokes.any(stroke => touches(stroke, label.start) and touches(stroke, end))
 }
 
 // An outline is only exact for a stroke that's level, upright or at 45 degrees.
@@ -65,8 +65,8 @@ test "marks that have been spoiled are drawn properly, or refused" (
 
 test "a long sentence is wrapped, and a long word widens the page" {
   expect wrap(["aa", "bb", "cccccccc", "d"], 60) == ["aa bb", "cccccccc", "d"]
-  sheet = copies(diagram.of("{"!".repeat(60)}Oh interjection")).practice
-  expect sheet.width > lettering.printed_width(sheet.caption[0].text)
+  page = copies(diagram.of("{"!".repeat(60)}Oh interjection")).practice
+  expect page.width > lettering.printed_width(page.caption[0].text)
 }
 
 test "punctuation, capitals and repeats change no word's spelling or owner" (seed: u64) {

@@ -140,30 +140,35 @@ fn Element.is_inside(self, box: Outline) -> Bool {
 
 fn widened(span: Span, by: Int) -> Span { Span { low: span.low - by, high: span.high + by } }
 
-// Checks that a single picture either fits a page or is told to, and returns its other elements.
-// That a browser then prints all of it is for test/print.py to show.
-fn elements_of(picture: Page) -> List<Element> {
-  elements = elements_in(render(picture))
+// Checks that a single picture either fits a page or is told to. That a browser then prints all of
+// it is for test/print.py to show.
+fn check_print_rule(picture: Page, elements: [Element]) {
   rules = elements.filter(element => element.name == "style").map(style => style.text)
   if picture.width <= 700 and picture.height <= 950 {
     expect rules.is_empty()
   } else {
     expect rules == ["@media print \{ svg \{ max-width: 100vw; max-height: 100vh } }"]
   }
+}
 
+// Leaves out the elements that draw nothing themselves.
+fn without_groups_or_styles(elements: [Element]) -> List<Element> {
   elements.filter(element => element.name is not "g" | "style")
 }
 
-// Checks the picture's size and lines, and returns the texts and blanks that are left, in order.
-fn lettering_of(sheet: Page) -> List<Element> {
-  elements = elements_of(sheet)
+// Checks the picture's size, its rule for printing and its lines. Returns the texts and blanks that
+// are left, in order.
+fn lettering_of(picture: Page) -> List<Element> {
+  all = elements_in(render(picture))
+  check_print_rule(picture, all)
+  elements = without_groups_or_styles(all)
   [root, background, ..] = elements else panic("the picture is empty")
-  expect [root.get("width"), root.get("height")] == ["{sheet.width}", "{sheet.height}"]
-  expect root.get("viewBox") == "0 0 {sheet.width} {sheet.height}"
+  expect [root.get("width"), root.get("height")] == ["{picture.width}", "{picture.height}"]
+  expect root.get("viewBox") == "0 0 {picture.width} {picture.height}"
   expect background.name == "rect" and background.get("fill") == "white"
 
-  boxes = sheet.entries.map(entry => entry.label.outline())
-  for index, stroke in sheet.strokes {
+  boxes = picture.entries.map(entry => entry.label.outline())
+  for index, stroke in picture.strokes {
     line = elements[2 + index]
     expect line.name == "line" and line.get("stroke") != "" and line.get("transform") == ""
     expect ["x1", "y1", "x2", "y2"].map(name => line.get(name))
@@ -183,21 +188,21 @@ fn lettering_of(sheet: Page) -> List<Element> {
     expect boxes.all(box => box.is_apart_from(inked))
   }
 
-  elements[2 + sheet.strokes.size..]
+  elements[2 + picture.strokes.size..]
 }
 
-fn check_finished(sheet: Page, written: spellings.Written) {
-  texts = lettering_of(sheet)
+fn check_finished(picture: Page, written: spellings.Written) {
+  texts = lettering_of(picture)
   expect texts.map(text => text.text).sorted() == written.shown.sorted()
-  for index, entry in sheet.entries {
+  for index, entry in picture.entries {
     expect texts[index].name == "text" and texts[index].text == written.shown[entry.label.word]
     expect texts[index].is_inside(entry.label.outline())
   }
 }
 
-fn check_practice(sheet: Page, written: spellings.Written) {
-  var rest = lettering_of(sheet).reversed()
-  for entry in sheet.entries {
+fn check_practice(picture: Page, written: spellings.Written) {
+  var rest = lettering_of(picture).reversed()
+  for entry in picture.entries {
     blank = rest.pop() else panic("a blank is missing")
     expect blank.name == "rect" and blank.is_inside(entry.label.outline())
 
@@ -215,17 +220,20 @@ fn check_practice(sheet: Page, written: spellings.Written) {
     expect blank.number("height") >= 26.0 and room >= 15.2 * F64(letters)
   }
 
-  check_sentence(sheet, rest.reversed(), written.sentence)
+  check_sentence(picture, rest.reversed(), written.sentence)
 }
 
 // Each of its lines is on the page, and below all that came before.
-fn check_sentence(sheet: Page, lines: [Element], sentence: Str) {
+fn check_sentence(picture: Page, lines: [Element], sentence: Str) {
   expect lines.map(line => line.text).join(" ") == sentence
-  drawn = sheet.strokes.map(it => it.outline()) + sheet.entries.map(it => it.label.outline())
+  drawn = picture.strokes.map(it => it.outline()) + picture.entries.map(it => it.label.outline())
   var floor = F64(drawn.map(outline => outline.y.high).max() else 0)
   for line in lines {
     [(left, top), _, (right, bottom), _] = line.corners() else panic("a line has four corners")
-    expect 0.0 < left and right < F64(sheet.width) and floor < top and bottom < F64(sheet.height)
+    expect 0.0 < left
+      and right < F64(picture.width)
+      and floor < top
+      and bottom < F64(picture.height)
     floor = bottom
   }
 }
@@ -380,7 +388,9 @@ fn check_sheets(sentences: [Text], paper: Paper, version: Version) -> List<(F64,
     var at = 3, floor = 0.0
     while at < elements.size - 1 {
       picture = page.copies(diagram.of(sentences[corners.size])).get(version)
-      alone = elements_of(picture)[2..]
+      single = elements_in(render(picture))
+      check_print_rule(picture, single)
+      alone = without_groups_or_styles(single)[2..]
       (number, drawn) = (elements[at], elements[at + 1..at + 1 + alone.size])
       expect number.text == "{corners.size + 1}."
       expect drawn.map(it => it.look()) == alone.map(it => it.look())

@@ -14,28 +14,31 @@ echo 'Stop verb' | "$PROGRAM" --finished finished.svg 2> error.txt || code=$?
 grep -q 'line 1: "Stop" has no subject' error.txt
 cmp printed.svg finished.svg
 
-# The marks are safe on standard input too, and behind a link.
-spares_marks() {
+cp marks.txt marks-before.txt
+echo 'Ask about the bus pass.' > note.txt
+cp note.txt note-before.txt
+
+# Expects a run to be refused, and to leave the marks and the note as they were.
+is_refused() {
   code=0
   "$PROGRAM" "$@" 2> error.txt || code=$?
-  cmp marks.txt before.txt
+  cmp marks.txt marks-before.txt
+  cmp note.txt note-before.txt
   [ "$code" = 2 ]
 }
 
-cp marks.txt before.txt
+# The marks are safe on standard input too, and behind a link.
 ln -s marks.txt link.svg
-spares_marks --finished marks.txt < marks.txt
-cat before.txt | spares_marks --practice marks.txt
-spares_marks marks.txt --finished link.svg
+is_refused --finished marks.txt < marks.txt
+cat marks-before.txt | is_refused --practice marks.txt
+is_refused marks.txt --finished link.svg
 
 # So is any other file that isn't a picture, by whatever name it's reached.
-echo 'Ask about the bus pass.' > note.txt
-cp note.txt note-before.txt
 ln -s note.txt near.svg
 ln -s near.svg far.svg
 ln note.txt hard.svg
 for name in note.txt near.svg far.svg hard.svg; do
-  spares_marks marks.txt --finished new.svg --practice "$name" > printed.txt
+  is_refused marks.txt --finished new.svg --practice "$name" > printed.txt
   grep -qF "$name" error.txt
   cmp "$name" note-before.txt
   [ ! -e new.svg ]
