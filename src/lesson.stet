@@ -3,11 +3,9 @@
 import ./diagram
 import ./lettering { BlankLength }
 import ./page { Copies }
-import ./paper {
-  Extent, Paper, Sheet, have_each_once_in_order, is_clear, pixels_per_inch, strip_height,
-  tenths_per_inch,
-}
+import ./paper { Extent, Paper, Sheet, have_each_once_in_order, is_clear, strip_height }
 import ./sentence { Mistake }
+import ./units
 
 // The key and the worksheet share one list of sheets.
 pub type Lesson {
@@ -68,15 +66,14 @@ fn size_of(picture: Copies) -> Extent {
 
 // What's needed is rounded up, and the room down, so that the picture never seems to fit.
 fn too_large(picture: Extent, paper: Paper) -> Text {
-  needed = in_millimeters(Extent { ..picture, height: strip_height + picture.height }, Int.ceil_div)
-  upright = in_millimeters(paper.room(:upright), Int.floor_div)
-  sideways = in_millimeters(paper.room(:sideways), Int.floor_div)
+  with_strip = Extent { ..picture, height: strip_height + picture.height }
+  needed = describe_size(with_strip, units.pixels_to_millimeters_up)
+  upright = describe_size(paper.room(:upright), units.pixels_to_millimeters_down)
+  sideways = describe_size(paper.room(:sideways), units.pixels_to_millimeters_down)
   "this sentence takes {needed} with its number, "
     + "but {paper.name} paper has room for {upright} upright, or {sideways} sideways"
 }
 
-fn in_millimeters(size: Extent, divide: fn(Int, Int) -> Int) -> Text {
-  width = divide(size.width * tenths_per_inch, 10 * pixels_per_inch)
-  height = divide(size.height * tenths_per_inch, 10 * pixels_per_inch)
-  "{width} × {height} mm"
+fn describe_size(size: Extent, to_millimeters: fn(Int) -> Int) -> Text {
+  "{to_millimeters(size.width)} × {to_millimeters(size.height)} mm"
 }

@@ -1,7 +1,7 @@
-// How much room text needs. An SVG's font is up to its viewer, so these widths are generous: they
-// hold a wide sans-serif font at `font_size`, and an adult's handwriting.
+// How much room text needs, in pixels. An SVG's font is up to its viewer, so these widths are
+// generous: they hold a wide sans-serif font at `font_size`, and an adult's handwriting.
 import unicode
-import ./paper { pixels_per_inch, tenths_per_inch }
+import ./units
 
 pub const font_size = 20
 
@@ -57,7 +57,7 @@ pub fn room_for(text: Str, blank: BlankLength?) -> Int {
   }
 
   millimeters = blank else return room_to_write(text)
-  max((10 * millimeters * pixels_per_inch).ceil_div(tenths_per_inch), room_to_write(text))
+  max(units.millimeters_to_pixels_up(millimeters), room_to_write(text))
 }
 
 // Whether `pixels` is `millimeters` × 96 / 25.4, rounded up.
@@ -71,7 +71,8 @@ pub fn millimeters_to_write(text: Str) -> Int {
     (asked >= result) == is_rounded_up(asked, room_for(text, asked))
   }
 
-  (room_to_write(text) - 1) * tenths_per_inch / (10 * pixels_per_inch) + 1
+  // Any length that's over one pixel less is rounded up to enough.
+  units.pixels_to_millimeters_down(room_to_write(text) - 1) + 1
 }
 
 expect room_to_write(each("cafe\u{301}", "café")) == room_to_write("cafe")

@@ -1,6 +1,8 @@
 // Decides which sheet each of a lesson's pictures goes on, and where. It only knows their sizes.
 import ./geometry { Point, point }
+import ./units
 
+// It's in pixels, except where a name says otherwise.
 pub data Extent { width: Size, height: Size }
 
 fn extent(width: Size, height: Size) -> Extent { Extent { width, height } }
@@ -10,14 +12,14 @@ pub type Paper = a4 | letter
 pub type Turn = upright | sideways
 
 // The paper's size, in tenths of a millimeter.
-pub table Paper.size(self, turn: Turn) -> Extent {
+pub table Paper.size_in_tenths(self, turn: Turn) -> Extent {
   :a4     | :upright  => extent(2100, 2970)
   :a4     | :sideways => extent(2970, 2100)
   :letter | :upright  => extent(2159, 2794)
   :letter | :sideways => extent(2794, 2159)
 }
 
-// The room for pictures and their strips, in pixels.
+// The room for pictures and their strips.
 pub table Paper.room(self, turn: Turn) -> Extent {
   :a4     | :upright  => extent(760, 1020)
   :a4     | :sideways => extent(1090, 690)
@@ -25,15 +27,11 @@ pub table Paper.room(self, turn: Turn) -> Extent {
   :letter | :sideways => extent(1020, 710)
 }
 
-pub const pixels_per_inch = 96
-pub const tenths_per_inch = 254  // of a millimeter
-
 pub const strip_height = 30  // above each picture, for its number
 pub const room_top = 40      // just over 10 mm
 
-// The paper's width, to the nearest pixel.
 pub fn Paper.width(self, turn: Turn) -> Int {
-  (@size(turn).width * pixels_per_inch + tenths_per_inch / 2) / tenths_per_inch
+  units.tenths_to_pixels_nearest(@size_in_tenths(turn).width)
 }
 
 // Whether a picture and its strip fit a sheet, below the `used` part of its room.
@@ -93,7 +91,7 @@ spec fn are_apart(corners: [Point], pictures: [Extent], first: Int) -> Bool {
 // 24 pixels more for the foot. At its sides, 23 pixels of its own margin count toward the 10 mm,
 // which leaves one for a line's ink.
 spec fn is_on_paper(paper: Paper, turn: Turn, corner: Point, picture: Extent) -> Bool {
-  size = paper.size(turn)
+  size = paper.size_in_tenths(turn)
   is_centered(corner.x, picture.width, size.width)
     and is_10_mm_inside(corner.x + 23, corner.x + picture.width - 23, size.width)
     and is_10_mm_inside(corner.y - 30, corner.y + picture.height + 24, size.height)

@@ -5,7 +5,8 @@ import ./geometry { Point, point }
 import ./lesson { Lesson }
 import ./lettering { font_size }
 import ./page { CaptionLine, Entry, Page, Version }
-import ./paper { Paper, Turn, pixels_per_inch, room_top, strip_height, tenths_per_inch }
+import ./paper { Paper, Turn, room_top, strip_height }
+import ./units
 
 // How far a word's letters stand above its line, which keeps their tails inside the word's box.
 const text_lift = 9
@@ -41,8 +42,13 @@ pub fn render(picture: Page) -> Text {
 // Writes the sheet at `index`, of the key or of the worksheet.
 pub fn render_sheet(lesson: Lesson, index: Int, version: Version) -> Text {
   sheet = lesson.sheets[index]
-  size = lesson.paper.size(sheet.turn)
-  (width, height) = (in_pixels(size.width), in_pixels(size.height))
+  tenths = lesson.paper.size_in_tenths(sheet.turn)
+  width_mm = units.tenths_to_millimeters_unrounded(tenths.width)
+  height_mm = units.tenths_to_millimeters_unrounded(tenths.height)
+
+  // A4 isn't a whole number of pixels, and rounding it to one would scale the pictures.
+  width = units.tenths_to_pixels_unrounded(tenths.width).to_fixed(4)
+  height = units.tenths_to_pixels_unrounded(tenths.height).to_fixed(4)
   foot = point(
     lesson.paper.width(sheet.turn) / 2,
     room_top + lesson.paper.room(sheet.turn).height + foot_baseline,
@@ -55,7 +61,7 @@ pub fn render_sheet(lesson: Lesson, index: Int, version: Version) -> Text {
   }
 
   image: Html = """
-    <svg xmlns="http://www.w3.org/2000/svg" width="{in_millimeters(size.width)}mm" height="{in_millimeters(size.height)}mm" viewBox="0 0 {width} {height}">
+    <svg xmlns="http://www.w3.org/2000/svg" width="{width_mm}mm" height="{height_mm}mm" viewBox="0 0 {width} {height}">
     {page_rule(lesson.paper, sheet.turn)}
     <rect width="{width}" height="{height}" fill="white"/>
     <g font-family="Verdana, 'DejaVu Sans', sans-serif">
@@ -65,13 +71,6 @@ pub fn render_sheet(lesson: Lesson, index: Int, version: Version) -> Text {
 
     """
   image.xml()
-}
-
-fn in_millimeters(tenths: Int) -> Text { "{F64(tenths) / 10.0}" }
-
-// A4 isn't a whole number of pixels, and rounding it to one would scale the pictures.
-fn in_pixels(tenths: Int) -> Text {
-  (F64(tenths * pixels_per_inch) / F64(tenths_per_inch)).to_fixed(4)
 }
 
 // With margins of its own, a browser would shrink the sheet to fit between them.
