@@ -1,10 +1,11 @@
 // Lays out what hangs beneath a line.
 part of layout
 
-const slant_lead = 25  // steps down a slant to its words, so that their boxes clear the line above
-const slant_tail = 12  // steps that a phrase's slant goes on past its level line
-const tie_depth = 38   // from a line down to the dashed tie between two of its hangers
-const hook_start = 14  // steps down a slant to where its own hangers branch off
+const slant_lead = 25   // steps down a slant to its words, so that their boxes clear the line above
+const slant_tail = 12   // steps that a phrase's slant goes on past its level line
+const tie_depth = 38    // from a line down to the dashed tie between two of its hangers
+const clause_drop = 38  // from a main clause down to the step that leads to the next
+const hook_start = 14   // steps down a slant to where its own hangers branch off
 
 // A hanger that's drawn but not yet placed. It hangs from the origin, and none of it is higher.
 type Hung {
@@ -29,19 +30,49 @@ fn Hung.reach(self) -> Int {
   if @link_depth is none { max(@figure.bounds().x.high, hanger_inset) } else { hanger_inset }
 }
 
-// How far its joint has to be from the one before.
+// Where a tie meets a hanger that leaves the line at `joint`.
+fn tie_end(joint: Int, direction: Direction) -> Point { direction.step(point(joint, 0), tie_depth) }
+
+// A slant leans over this much of a tie's right end, so the tie's words keep to the left of it.
+const tie_overhang = tie_depth
+
+// How far its joint has to be from the one before, for the tie between them to hold its words.
 fn Hung.tie_room(self) -> Int {
-  if @tie is some(words) {
-    words.steps + tie_depth + padding + tie_depth * (1 - @direction.dx)
-  } else {
-    0
-  }
+  words = @tie else return 0
+  length = words.steps + padding + tie_overhang
+
+  // A slant moves its end of the tie to the right of its joint, and an upright link doesn't. So at
+  // worst the tie begins on a slant, and it only gets that back if it ends on one too.
+  tie_end(0, :slant).x + length - tie_end(0, @direction).x
 }
 
-// A slant leans over the tie's right end, so the words keep to the left of its top.
 fn add_tie(edit drawing: Figure, words: Writing, left: Point, right: Point) {
   drawing.connect(left, right, :dashed)
-  drawing.add(words.figure, left.moved((right.x - tie_depth - left.x - words.steps) / 2, 0))
+  drawing.add(words.figure, left.moved((right.x - tie_overhang - left.x - words.steps) / 2, 0))
+}
+
+// A cell's hangers and their ties, in place. The line above has to stretch as far as `end`.
+type Beneath { figure: Figure, joints: List<Int>, end: Int }
+
+// Slides each hanger right from `start`, until it clears the others and what's `earlier` on its
+// line.
+fn place_hangers(earlier: Figure, hangers: [Hung], start: Int) -> Beneath {
+  var drawing = Figure {}, joints = List<Int>(), end = start
+  for index, hung in hangers {
+    last_joint = joints.last() else start
+    least = max(start + hanger_inset, last_joint + hung.tie_room())
+    joint = drawing.room_for(hung.figure, earlier.room_for(hung.figure, least))
+    drawing.attach(hung.figure, point(joint, 0))
+    if hung.tie is some(words) {
+      left = tie_end(last_joint, hangers[index - 1].direction)
+      add_tie(edit drawing, words, left, tie_end(joint, hung.direction))
+    }
+
+    end = max(end, joint + hung.reach())
+    joints.push(joint)
+  }
+
+  Beneath { figure: drawing, joints, end }
 }
 
 // Whether that hanger is tied to the one before it or the one after.
@@ -81,9 +112,9 @@ fn Layout.hang_clause(self, link: Link, words: Words, line: Line) -> Hung {
   var drawing = Figure {}, end = origin
   if link is :stepped {
     tread = @shelf(words)
-    drawing.draw(origin, point(0, tie_depth), :dashed)
-    drawing.attach(tread.figure, point(0, tie_depth))
-    end = point(tread.steps, tie_depth)
+    drawing.draw(origin, point(0, clause_drop), :dashed)
+    drawing.attach(tread.figure, point(0, clause_drop))
+    end = point(tread.steps, clause_drop)
   } else {
     writing = @write(words, direction)
     end = direction.step(origin, slant_lead + writing.steps)

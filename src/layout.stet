@@ -59,7 +59,17 @@ type Cell {
   replaces_line: Bool = false,
   raised: Span? = none,  // how far left and right its stilts or its small line reach
   anchor: Anchor? = none,
-  top: Point = origin,  // where a dashed line from above ends
+  top: Point = origin,   // where a dashed line from above ends
+  landing: Int? = none,  // where such a line meets the cell's own, if it has no words to stop at
+}
+
+// Draws a dashed line down to the cell's top.
+fn Cell.point_at_top(edit self, from: Point) {
+  @body.draw(from, @top, :dashed)
+  if @top.y == 0 {
+    @body.join(@top)
+    @landing = @top.x
+  }
 }
 
 // A finished line, which starts at the origin.
@@ -142,7 +152,7 @@ fn settle_heights(edit cells: List<Cell>) {
       }
       some(:link(link)) => {
         end = direction_of(link).step(cell.top, top - clause_clearance - cell.top.y)
-        point_at(edit cell.body, end, cell.top)
+        cell.point_at_top(end)
         cell.body.loose_end = end
       }
       none => {}
@@ -155,33 +165,27 @@ type Fitted { figure: Figure, end: Int, raised: Span? }
 
 // Fits a cell after what's `earlier` on its line, of which its body is clear from `start` on.
 fn fit_cell(earlier: Figure, cell: Cell, start: Int) -> Fitted {
-  var drawing = Figure {}, end = start + cell.width, last_joint = start, joints = List<Int>()
-  for index, hung in cell.hangers {
-    least = max(start + hanger_inset, last_joint + hung.tie_room())
-    joint = drawing.room_for(hung.figure, earlier.room_for(hung.figure, least))
-    drawing.attach(hung.figure, point(joint, 0))
-    if hung.tie is some(words) {
-      left = cell.hangers[index - 1].direction.step(point(last_joint, 0), tie_depth)
-      add_tie(edit drawing, words, left, hung.direction.step(point(joint, 0), tie_depth))
-    }
-
-    end = max(end, joint + hung.reach())
-    last_joint = joint
-    joints.push(joint)
-  }
-
-  // The words are centered over the places that things hang from. The body is all above the line if
-  // there are any, and what's clear at `start` is clear further right.
-  spare = if cell.hangers.is_empty() { 0 } else { last_joint + hanger_inset - start - cell.width }
-  var x = start + max(spare, 0) / 2
-
-  // A dashed line that met the line where something hangs would seem to run straight on through it.
-  if cell.body.joints.has(cell.top) and joints.any(joint => (x + cell.top.x - joint).abs() < gap) {
-    x = last_joint + hanger_inset - cell.top.x
-  }
-
+  Beneath { figure, joints, end } = place_hangers(earlier, cell.hangers, start)
+  x = body_position(cell, start, joints)
+  var drawing = figure
   drawing.add(cell.body, point(x, 0))
   Fitted { figure: drawing, end: max(end, x + cell.width), raised: cell.raised?.moved(x) }
+}
+
+// Returns where a cell's body goes, given the joints that its hangers hang from. The body is all
+// above the line if there are any, and what's clear at `start` is clear further right.
+fn body_position(cell: Cell, start: Int, joints: [Int]) -> Int {
+  last_joint = joints.last() else return start
+  past_joints = last_joint + hanger_inset
+  centered = start + max(past_joints - start - cell.width, 0) / 2
+
+  // A dashed line that met the line where something hangs would seem to run straight on through it.
+  if cell.landing is some(landing)
+      and joints.any(joint => (centered + landing - joint).abs() < gap) {
+    past_joints - landing
+  } else {
+    centered
+  }
 }
 
 fn Layout.cell(self, item: Item, ends: Ends) -> Cell {
@@ -198,24 +202,26 @@ fn Layout.cell(self, item: Item, ends: Ends) -> Cell {
 fn Layout.place_cell(self, place: Place) -> Cell {
   writing = @write(place.words, :level)
   width = max(writing.steps + 2 * padding, 2 * hanger_inset)
-  var body = writing.figure.moved(padding, 0), raised: Span? = none
   top = point(width / 2, if place.words.is_empty() { 0 } else { -word_top })
-  if not place.introduction.is_empty() {
-    shelf = @shelf(place.introduction)
-    left = top.x - shelf.steps / 2
-    raised = Span { low: left, high: left + shelf.steps }
-    body.add(shelf.figure, point(left, -introduction_height))
-    body.join(point(top.x, -introduction_height))
-    point_at(edit body, point(top.x, -introduction_height), top)
+  var cell = Cell {
+    body: writing.figure.moved(padding, 0),
+    width,
+    hangers: @hang_all(place.hangers),
+    anchor: place.anchor,
+    top,
   }
 
-  Cell { body, width, hangers: @hang_all(place.hangers), raised, anchor: place.anchor, top }
-}
+  if not place.introduction.is_empty() {
+    shelf = @shelf(place.introduction)
+    middle = point(top.x, -introduction_height)
+    left = middle.x - shelf.steps / 2
+    cell.raised = Span { low: left, high: left + shelf.steps }
+    cell.body.add(shelf.figure, point(left, middle.y))
+    cell.body.join(middle)
+    cell.point_at_top(middle)
+  }
 
-// Draws a dashed line down to the top of a place, which is on its line if it has no words.
-fn point_at(edit body: Figure, from: Point, top: Point) {
-  body.draw(from, top, :dashed)
-  if top.y == 0 { body.join(top) }
+  cell
 }
 
 // Draws words on a level line of their own.
