@@ -167,13 +167,24 @@ fn shape_of(marked: Sentence, unit: [WordId]) -> Shape {
 
 // The link points at `target` if that's on the clause's own line, and otherwise at its verb.
 fn hanging_clause(marked: Sentence, verbs: [WordId], link: Link, target: WordId?) -> Shape {
-  clause = clause_of(marked, verbs)
-  var line = clause.line()
-  at = line.find_where(item => item is :place(place) and target is some(id) and place.words.has(id))
-    else clause.subject.size + 1
-  :place(place) = edit line[at] else panic("a verb follows the subject's divider")
-  place.anchor = :link(link)
-  :clause(link, words_in_role(marked, verbs, :subordinator), line)
+  var clause = clause_of(marked, verbs)
+  is_linked = target is some(id)
+    and (link_word(edit clause.subject, id, link)
+      or link_word(edit clause.predicate.rest, id, link))
+  if not is_linked { clause.predicate.verb.anchor = :link(link) }
+  :clause(link, words_in_role(marked, verbs, :subordinator), clause.line())
+}
+
+// Points the link at that word's place. Returns false if the word isn't on the line itself.
+fn link_word(edit line: Line, id: WordId, link: Link) -> Bool {
+  for edit item in line {
+    if edit item is :place(place) and place.words.has(id) {
+      place.anchor = :link(link)
+      return true
+    }
+  }
+
+  false
 }
 
 // Of the words that belong to these verbs or are shared by them, returns the one whose phrase opens
