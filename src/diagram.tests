@@ -4,17 +4,14 @@ import unicode
 import ./attachments
 import ./figure { Stroke }
 import ./geometry { Outline, Point, Span }
+import ./helpers { find_mistake, passes_through, with_new_lines }
 import ./samples
 import ./spellings
 
-fn drawn(marks: Str) -> Diagram { of(marks.replace(" / ", "\n")) }
+fn drawn(marks: Str) -> Diagram { of(with_new_lines(marks)) }
 
 fn Diagram.label(self, shown: Str) -> Label {
   @figure.labels.first_where(label => @words[label.word].shown() == shown) else panic("no {shown}")
-}
-
-fn passes_through(stroke: Stroke, place: Point) -> Bool {
-  not stroke.outline().is_apart_from(Outline.at(place))
 }
 
 // Returns the stroke that runs under the whole of a word.
@@ -151,11 +148,7 @@ test "a helper that a raised clause's verbs share is on the raised line" {
   expect diagram.label("will").start.y < diagram.label("know").start.y
 }
 
-// Returns the line of the first mistake in the marks.
-fn refused_line(marks: Str) -> Int? {
-  _ = of(marks) catch mistake { return mistake.line_number }
-  none
-}
+fn refused_line(marks: Str) -> Int? { find_mistake(marks, drawn)?.line_number }
 
 test "a slip on any one line is reported on that line" (seed: u64) {
   marks = samples.marks_in(samples.sentence(seed, 12).lines)

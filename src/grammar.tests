@@ -1,14 +1,11 @@
+import ./helpers { mistake_in, with_new_lines }
 import ./sentence
 
-// Takes marks with a slash between the lines, and returns the plan in shorthand, or the mistake.
+// Returns the plan in shorthand.
 fn sketch(marks: Str) -> Text {
-  {
-    marked = sentence.parse(marks.replace(" / ", "\n"))
-    shown = marked.words().map(word => word.shown())
-    arrange(marked).map(line => sketch_line(shown, line)).join("; ")
-  } catch e {
-    "{e.line_number}: {e.message}"
-  }
+  marked = sentence.parse(with_new_lines(marks))
+  shown = marked.words().map(word => word.shown())
+  arrange(marked).map(line => sketch_line(shown, line)).join("; ")
 }
 
 fn sketch_words(shown: [Text], words: Words) -> Text { words.map(id => shown[id]).join(" ") }
@@ -70,7 +67,7 @@ test "a complement follows a leaning divider" {
 }
 
 test "a main verb needs a subject" {
-  expect sketch("Stop verb")
+  expect mistake_in("Stop verb", sketch)
     == `1: "Stop" has no subject; if it's implied, add it in parentheses, as (you)`
 }
 
@@ -84,7 +81,7 @@ test "a preposition carries its object, and an indirect object has a bare slant"
     == "I + go[out of_town]"
   expect sketch("I subject gave / gave verb / Al indirect-object gave / tea object gave")
     == "I + gave[_Al] | tea"
-  expect sketch("I subject gave / gave verb / up preposition gave")
+  expect mistake_in("I subject gave / gave verb / up preposition gave", sketch)
     == `3: "up" has no object; if it needs none, mark it as an adverb`
 }
 
@@ -119,26 +116,29 @@ test "a conjunction keeps its part, and one verb keeps its helper" {
 }
 
 test "a helper can't belong to a subordinator" {
-  expect sketch(
-    "I subject go / go verb / if subordinator pay / I subject pay / can helper if / pay adverb-clause go"
+  expect mistake_in(
+    "I subject go / go verb / if subordinator pay / I subject pay / can helper if / pay adverb-clause go",
+    sketch,
   )
     == `5: "can" is marked helper, so it belongs to a verb or a conjunction that joins verbs, but "if" is marked subordinator`
 }
 
 test "only the verbs of one clause can share a helper" {
   problem = `"can" can only be shared by the verbs of one clause; give it to its verb`
-  expect sketch(
-    "Al subject swim / and conjunction Jo / Jo subject swim / can helper and / swim. verb"
+  expect mistake_in(
+    "Al subject swim / and conjunction Jo / Jo subject swim / can helper and / swim. verb",
+    sketch,
   ) == "4: {problem}"
-  expect sketch(
-    "I subject read / can helper and / read verb / and conjunction writes / she subject writes / writes. verb"
+  expect mistake_in(
+    "I subject read / can helper and / read verb / and conjunction writes / she subject writes / writes. verb",
+    sketch,
   ) == "2: {problem}"
 }
 
 // Tries giving each kind of word to the "and" in these marks, and returns the roles that it takes.
 fn shared_roles(marks: Str) -> Text {
   ["helper", "adverb", "object", "indirect-object", "complement", "object-complement", "appositive"]
-    .filter(role => not sketch("{marks} / it {role} and").contains(`"it"`))
+    .filter(role => not mistake_in("{marks} / it {role} and", sketch).contains(`"it"`))
     .join(" ")
 }
 
@@ -160,17 +160,19 @@ test "each kind of fork shares what the README says" {
 }
 
 test "a conjunction has to join something" {
-  expect sketch("and conjunction Al / Al subject ran / Jo subject ran / ran verb")
+  expect mistake_in("and conjunction Al / Al subject ran / Jo subject ran / ran verb", sketch)
     == `1: "and" has nothing before it to join; it belongs to the second of two words with the same role`
-  expect sketch("Al subject ran / and conjunction Jo / Jo subject ran / ran verb / it object and")
-    == `5: "it" can't be shared by those words; give it to one of them`
+  expect mistake_in(
+    "Al subject ran / and conjunction Jo / Jo subject ran / ran verb / it object and",
+    sketch,
+  ) == `5: "it" can't be shared by those words; give it to one of them`
 }
 
 test "joined describing words are tied together" {
   marks =
     "I subject read / read verb / slowly adverb read / but conjunction with / with preposition read"
   expect sketch("{marks} / care object with") == "I + read[slowly, but: with_care]"
-  expect sketch("{marks} / care object with / very adverb but")
+  expect mistake_in("{marks} / care object with / very adverb but", sketch)
     == `7: "very" can't be shared by those words; give it to one of them`
 }
 
@@ -178,7 +180,7 @@ test "a conjunction doesn't tie a describing word to an indirect object" {
   rest = "read verb / me indirect-object read / it, object read / but conjunction well / well. adverb read"
   expect sketch("She subject read / slowly adverb read / {rest}")
     == "She + read[slowly, but: well, _me] | it"
-  expect sketch("She subject read / {rest}")
+  expect mistake_in("She subject read / {rest}", sketch)
     == `5: "but" has nothing before it to join; it belongs to the second of two words with the same role`
 }
 
@@ -189,7 +191,7 @@ test "a clause that fills a slot is raised on a stilt" {
   expect sketch(
     "Who subject eats / eats subject-clause pays / or conjunction drinks / drinks subject-clause pays / pays verb"
   ) == "^(Who + * <eats; or: drinks>) + pays"
-  expect sketch("I subject know / know verb / it object know / can object-clause know")
+  expect mistake_in("I subject know / know verb / it object know / can object-clause know", sketch)
     == `4: "can" has no subject; if it's implied, add it in parentheses, as (you)`
 }
 

@@ -1,5 +1,6 @@
 // These tests trace the finished figure, and measure what they find there.
 import ./grammar
+import ./helpers { with_new_lines }
 import ./samples
 import ./sentence
 import ./tracing { Level, Raised }
@@ -29,7 +30,7 @@ fn are_on_different_branches(a: Level, b: Level) -> Bool {
 // Measures between each two things that are raised from one line or its forks, unless they're on
 // different branches of one fork.
 fn gaps_between_raised(marks: Str, blank: BlankLength? = none) -> List<Gap> {
-  marked = sentence.parse(marks.replace(" / ", "\n"))
+  marked = sentence.parse(with_new_lines(marks))
   drawing = draw(marked.words(), grammar.arrange(marked), blank)
   raised = tracing.trace_figure(drawing, marked.roots).raised
   var gaps = List<Gap>()

@@ -1,23 +1,18 @@
 import random
+import ./helpers { mistake_in, with_new_lines }
 import ./samples
 import ./spellings
 
-// Takes the lines with a slash between them.
-fn pictures_in(marks: Str) -> List<Copies> { of(marks.replace(" / ", "\n"), :a4).pictures }
+fn pictures_in(marks: Str) -> List<Copies> { of(with_new_lines(marks), :a4).pictures }
 
-fn alone(marks: Str) -> Copies { page.copies(diagram.of(marks.replace(" / ", "\n"))) }
-
-fn mistake_in(marks: Str) -> Text {
-  _ = pictures_in(marks) catch e { return "{e.line_number}: {e.message}" }
-  "none"
-}
+fn alone(marks: Str) -> Copies { page.copies(diagram.of(with_new_lines(marks))) }
 
 test "three or more hyphens separate sentences, and nothing else does" {
   expect pictures_in("Oh interjection / {each("---", "  ----- ", "---\r")} / Ah interjection")
     == [alone("Oh interjection"), alone("Ah interjection")]
   marks = "Oh interjection / {each("# ---", "--- interjection")} / Ah interjection"
   expect pictures_in(marks) == [alone(marks)]
-  expect mistake_in("Oh interjection / {each("--", "---x", "———", "- - - -")}")
+  expect mistake_in("Oh interjection / {each("--", "---x", "———", "- - - -")}", pictures_in)
     == "2: expected a word, its role and the word it belongs to"
 }
 
@@ -25,7 +20,7 @@ test "a stretch with no marks is skipped, but a lesson needs a sentence" {
   nothing = each("", "\u{feff}", "# Monday", "---", "\u{feff}--- /  / # adjectve key / ---")
   expect pictures_in("{nothing} / --- / Oh interjection / --- / # the end / ---")
     == [alone("Oh interjection")]
-  expect mistake_in(nothing) == "1: there are no words to draw"
+  expect mistake_in(nothing, pictures_in) == "1: there are no words to draw"
 }
 
 test "files that were put end to end are read as they were alone" {
@@ -36,16 +31,16 @@ test "files that were put end to end are read as they were alone" {
 test "names, repeats, the sign and the final period don't reach across" {
   marks = "I subject ran / ran. verb"
   expect pictures_in("{marks} / --- / {marks}") == [alone(marks), alone(marks)]
-  expect mistake_in("{marks} / --- / Oh interjection / so adverb ran")
+  expect mistake_in("{marks} / --- / Oh interjection / so adverb ran", pictures_in)
     == `5: "so" belongs to "ran", which isn't in the sentence`
-  expect mistake_in("{marks} / --- / I subject ran#2 / ran. verb")
+  expect mistake_in("{marks} / --- / I subject ran#2 / ran. verb", pictures_in)
     == `4: "I" belongs to "ran#2", which isn't in the sentence`
-  expect mistake_in("{marks} / --- / ~I subject ran / ran. verb")
+  expect mistake_in("{marks} / --- / ~I subject ran / ran. verb", pictures_in)
     == `4: "I" has a ~, but the learner wrote no word before it`
 }
 
 test "the earliest sentence's mistake is reported, at whatever stage it's found" {
-  expect mistake_in("--- /  / --- / # Monday / go verb / --- / go vreb")
+  expect mistake_in("--- /  / --- / # Monday / go verb / --- / go vreb", pictures_in)
     .starts_with(`5: "go" has no subject`)
 }
 
@@ -55,8 +50,7 @@ test "each generated sentence is drawn as it is alone, or refused on the right l
 ) {
   var marks = "Oh interjection\n---\n", pictures: List<Copies> = [alone("Oh interjection")]
   for index in 0..4 {
-    own_seed = seed +% u64(index)
-    written = spellings.respell(samples.marks_in(samples.sentence(own_seed, 6).lines), own_seed)
+    written = spellings.respelled_sample(seed +% u64(index), 6)
     picture = page.copies(diagram.of(written.text))
     if paper.turn_for(size_of(picture)) is none {
       expect of(marks + written.text, paper) fails Mistake(mistake)
@@ -75,9 +69,9 @@ test "each generated sentence is drawn as it is alone, or refused on the right l
 test "a sentence that fits neither way is a mistake on its first mark's line" {
   wide = "{"n".repeat(70)} interjection"
   expect (alone(wide).finished.width, alone(wide).finished.height) == (1188, 149)
-  expect mistake_in("Oh interjection / --- / # a long one /  / {wide} / --- / go vreb")
+  expect mistake_in("Oh interjection / --- / # a long one /  / {wide} / --- / go vreb", pictures_in)
     == "5: this sentence takes 315 × 48 mm with its number, but a4 paper has room for 201 × 269 mm upright, or 288 × 182 mm sideways"
-  expect mistake_in("go vreb / --- / {wide}").starts_with(`1: "vreb" isn't a role`)
+  expect mistake_in("go vreb / --- / {wide}", pictures_in).starts_with(`1: "vreb" isn't a role`)
 }
 
 // Adds runs of invisible marks beside spaces, tabs and the ends of lines.
@@ -97,14 +91,12 @@ fn with_invisible_marks(text: Str, seed: u64) -> Text {
 }
 
 test "invisible marks between words change no picture, and no mistake" (seed: u64) {
-  texts = [seed, seed +% 1].map(
-    it => spellings.respell(samples.marks_in(samples.sentence(it, 4).lines), it).text
-  )
+  texts = [seed, seed +% 1].map(it => spellings.respelled_sample(it, 4).text)
   expect alone(with_invisible_marks(texts[0], seed)) == alone(texts[0])
 
   for text in [texts.join("\n---\n"), samples.spoiled(seed, 4, 1).join("\n")] {
     marked = with_invisible_marks(text, seed)
-    expect mistake_in(marked) == mistake_in(text)
-    if mistake_in(text) == "none" { expect pictures_in(marked) == pictures_in(text) }
+    expect mistake_in(marked, pictures_in) == mistake_in(text, pictures_in)
+    if mistake_in(text, pictures_in) == "none" { expect pictures_in(marked) == pictures_in(text) }
   }
 }

@@ -1,4 +1,5 @@
 import ./attachments
+import ./helpers { passes_through }
 import ./samples
 import ./sentence { Mistake }
 import ./spellings
@@ -10,13 +11,9 @@ fn is_within(page: Page, outline: Outline) -> Bool {
     and outline.y.high < page.height
 }
 
-fn touches(stroke: Stroke, place: Point) -> Bool {
-  not stroke.outline().is_apart_from(Outline.at(place))
-}
-
 fn stands_on_a_line(page: Page, label: Label) -> Bool {
   end = label.direction.step(label.start, label.steps)
-  page.strokes.any(stroke => touches(stroke, label.start) and touches(stroke, end))
+  page.strokes.any(stroke => passes_through(stroke, label.start) and passes_through(stroke, end))
 }
 
 // An outline is only exact for a stroke that's level, upright or at 45 degrees.

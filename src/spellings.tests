@@ -52,6 +52,11 @@ fn Pen.maybe(edit self, percent: Int, choices: [Text]) -> Text {
   if @chance(percent) { @pick(choices) } else { "" }
 }
 
+// Returns a generated sentence of about `size` words, respelled.
+pub fn respelled_sample(seed: u64, size: Int) -> Written {
+  respell(samples.marks_in(samples.sentence(seed, size).lines), seed)
+}
+
 // Keeps the roles and owners, and which words are implied.
 pub fn respell(marks: [Mark], seed: u64) -> Written {
   var pen = Pen { rng: random.new(seed) }

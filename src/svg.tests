@@ -5,7 +5,6 @@ import ./diagram
 import ./geometry { Outline, Span }
 import ./lettering { BlankLength }
 import ./paper { Extent }
-import ./samples
 import ./spellings
 
 // Measured from DejaVu Sans at 20 pixels, and rounded up. All that are wider than 28 are here.
@@ -247,9 +246,7 @@ fn check_both(written: spellings.Written, blank: BlankLength? = none) {
 test "the SVG has each word or its blank inside its box, with the lines and the sentence" (
   seed: u64,
 ) {
-  for size in [4, 30] {
-    check_both(spellings.respell(samples.marks_in(samples.sentence(seed, size).lines), seed))
-  }
+  for size in [4, 30] { check_both(spellings.respelled_sample(seed, size)) }
 }
 
 test "a picture that's a pixel too wide or too tall for a page is told to fit one" {
@@ -270,7 +267,7 @@ test "each blank has the length that's asked for, unless its word needs more" (
   seed: u64,
   blank: BlankLength,
 ) {
-  written = spellings.respell(samples.marks_in(samples.sentence(seed, 20).lines), seed)
+  written = spellings.respelled_sample(seed, 20)
   check_both(written, blank)
 
   asked = (F64(blank) * 96.0 / 25.4).ceil()
@@ -429,9 +426,7 @@ test "each sentence is on one sheet, as it is alone, and clear of all else" (
 ) {
   var sentences: List<Text> = ["Oh interjection"]
   for size in 1..10 {
-    own_seed = seed +% u64(size)
-    text =
-      spellings.respell(samples.marks_in(samples.sentence(own_seed, size).lines), own_seed).text
+    text = spellings.respelled_sample(seed +% u64(size), size).text
     Page { width, height, .. } = page.copies(diagram.of(text)).finished
     if paper.turn_for(Extent { width, height }) is not none { sentences.push(text) }
   }
