@@ -1,6 +1,7 @@
 #!/bin/sh
 # Runs the built program, $PROGRAM, on real files. It starts in an empty folder.
 set -eu
+. "$(dirname "$0")/helpers.sh"
 
 printf 'Dogs subject chase\nchase verb\ncats. object chase\n' > marks.txt
 "$PROGRAM" marks.txt > printed.svg
@@ -8,9 +9,7 @@ printf 'Dogs subject chase\nchase verb\ncats. object chase\n' > marks.txt
 cmp printed.svg finished.svg
 grep -q '>cats<' finished.svg
 
-code=0
-echo 'Stop verb' | "$PROGRAM" --finished finished.svg 2> error.txt || code=$?
-[ "$code" = 1 ]
+echo 'Stop verb' | exits_with 1 --finished finished.svg
 grep -q 'line 1: "Stop" has no subject' error.txt
 cmp printed.svg finished.svg
 
@@ -20,11 +19,9 @@ cp note.txt note-before.txt
 
 # Expects a run to be refused, and to leave the marks and the note as they were.
 is_refused() {
-  code=0
-  "$PROGRAM" "$@" 2> error.txt || code=$?
+  exits_with 2 "$@"
   cmp marks.txt marks-before.txt
   cmp note.txt note-before.txt
-  [ "$code" = 2 ]
 }
 
 # The marks are safe on standard input too, and behind a link.
@@ -60,6 +57,4 @@ done
 
 # A name that leads nowhere is a picture that can't be saved, and not a file that can't be read.
 ln -s loop.svg loop.svg
-code=0
-"$PROGRAM" marks.txt --finished loop.svg 2> error.txt || code=$?
-[ "$code" = 3 ]
+exits_with 3 marks.txt --finished loop.svg

@@ -1,6 +1,7 @@
 #!/bin/sh
 # Saves a lesson's sheets among real folders and links. It starts in an empty folder.
 set -eu
+. "$(dirname "$0")/helpers.sh"
 
 # The second sentence is too wide for the first one's sheet.
 printf 'Oh interjection\n---\nOh%050d interjection\n' 0 > lesson.txt
@@ -8,11 +9,7 @@ cp lesson.txt before.txt
 
 # Takes the exit code to expect, and any more options.
 save() {
-  expected=$1
-  shift
-  code=0
-  "$PROGRAM" lesson.txt --paper a4 --finished out/key.svg "$@" > printed.txt 2> error.txt || code=$?
-  [ "$code" = "$expected" ]
+  exits_with "$@" lesson.txt --paper a4 --finished out/key.svg > printed.txt
   cmp lesson.txt before.txt
 }
 
