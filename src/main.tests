@@ -3,6 +3,7 @@ import file_details
 import server/scenarios {
   main_host, CommandResult, check_all_or_nothing, read_file, run_command, write_file,
 }
+import ./viewer { blanks_in, elements_in, geometry_of, texts_in }
 
 const marks = "Dogs subject chace\nchace verb\n<cats>&. object chace\n"
 const old_picture = "<svg>old</svg>"
@@ -14,6 +15,8 @@ fn with_tool(scene: fn()) {
 fn refusal(exit_code: u8, message: Str) -> CommandResult {
   CommandResult { exit_code, stderr: "diagram: {message}\n" }
 }
+
+fn saved(name: Str) -> Text { read_file(name) else panic("{name} wasn't saved") }
 
 test "a diagram is printed or saved" with scenarios {
   with_tool(() => {
@@ -88,28 +91,13 @@ test "the practice copy has the same lines, with blanks and the sentence" with s
   with_tool(() => {
     expect run_command("-f a.svg -p b.svg", input: "(you) subject Sit\nSit verb\ndown! adverb Sit")
       == CommandResult {}
-    finished = read_file("a.svg") else panic("no finished copy")
-    practice = read_file("b.svg") else panic("no practice copy")
+    finished = saved("a.svg")
+    practice = saved("b.svg")
     expect texts_in(finished) == ["(you)", "down", "Sit"]
     expect texts_in(practice) == ["(", ")", "Sit down!"]
     expect geometry_of(practice) == geometry_of(finished)
-    expect practice.count("<rect y=") == 3
+    expect blanks_in(practice).size == 3
   })
-}
-
-fn texts_in(image: Str) -> List<Text> {
-  var texts = List<Text>()
-  for piece in image.split_text("</text>") {
-    if piece.cut_last('>').1 is some(text) and not text.is_blank() { texts.push(text) }
-  }
-
-  texts
-}
-
-// Returns the first tag of each line but the sentence's, which has a size, a stroke or a word's
-// place.
-fn geometry_of(image: Str) -> List<Str> {
-  image.lines().filter(line => not line.starts_with("<text")).map(line => line.cut('>').0)
 }
 
 test "neither copy overwrites the marks or the other copy" with scenarios {
@@ -198,8 +186,7 @@ test "the practice copy joins the words that the learner ran together" with scen
   with_tool(() => {
     input = "I subject swim\ncan helper swim\n~not adverb swim\nswim verb\nand conjunction care\nI subject care\ndo helper care\n~nt adverb care\ncare. verb\n"
     expect run_command("--finished finished.svg --practice practice.svg", input) == CommandResult {}
-    expect texts_in(read_file("practice.svg") else panic("no practice copy"))
-      == ["I cannot swim and I dont care."]
+    expect texts_in(saved("practice.svg")) == ["I cannot swim and I dont care."]
   })
 }
 
@@ -300,18 +287,22 @@ fn files_on_disk() -> Map<Text, List<u8>> {
 fn check_copy(option: Str, names: [Text], sheets: [List<Text>]) {
   var number = 0
   for index, sentences in sheets {
-    var rest = read_file(names[index]) else panic("no {names[index]}")
-    expect rest.count(`<g stroke=`) == sentences.size
+    var rest = elements_in(saved(names[index]))
+    expect rest.count(it => it.name == "g" and it.attributes.has("stroke")) == sentences.size
     for text in sentences {
       number += 1
       expect run_command("{option} alone.svg", input: text) == CommandResult {}
-      picture = read_file("alone.svg") else panic("no picture")
-      alone = picture.lines().filter(line => not line.starts_with("<style>"))
-      rest = rest.cut_text(">{number}.<").1 else panic("no number {number}")
-      rest = rest.cut_text(alone[2..alone.size - 1].join("\n")).1 else panic("no picture {number}")
+
+      // Alone, a drawing comes after the root and the background. On a sheet it comes after its
+      // number, and the group that moves it into place.
+      alone = elements_in(saved("alone.svg")).filter(it => it.name != "style")[2..]
+      start = 2 + (rest.find_where(it => it.text == "{number}.") else panic("no number {number}"))
+      expect rest[start..].first_items(alone.size).map(it => it.look())
+        == alone.map(it => it.look())
+      rest = rest.split_off(start + alone.size)
     }
 
-    expect rest.contains(">Sheet {index + 1} of {sheets.size}<")
+    expect rest.map(it => it.text) == ["Sheet {index + 1} of {sheets.size}"]
   }
 }
 
@@ -566,12 +557,6 @@ test "the shortest blank is 12 mm" with scenarios {
   })
 }
 
-// Returns the length of each blank in a saved picture or sheet.
-fn blanks_in(name: Str) -> List<Int> {
-  pieces = (read_file(name) else panic("no {name}")).split_text(`<rect y="-29" width="`)
-  pieces.map(piece => piece.cut('"').0)[1..].map(width => width.to_int() else panic("no width"))
-}
-
 test "the longest blank is 60 mm, and both copies make room for it" with scenarios {
   with_tool(() => {
     input = "The article man\nman subject fixed\nwho subject lives\nlives adjective-clause man\nnext part door\ndoor adverb lives\nfixed verb\nmy adjective car\nold adjective car\nand conjunction rusty\nrusty adjective car\ncar. object fixed\n"
@@ -579,9 +564,9 @@ test "the longest blank is 60 mm, and both copies make room for it" with scenari
       == CommandResult {}
 
     // Six of the words are on slants.
-    expect blanks_in("practice.svg").sorted() == List.filled(6, 227) + List.filled(6, 230)
-    finished = read_file("finished.svg") else panic("no finished copy")
-    practice = read_file("practice.svg") else panic("no practice copy")
+    expect blanks_in(saved("practice.svg")).sorted() == List.filled(6, 227) + List.filled(6, 230)
+    finished = saved("finished.svg")
+    practice = saved("practice.svg")
     expect geometry_of(practice) == geometry_of(finished)
     expect texts_in(practice) == ["The man who lives next door fixed my old and rusty car."]
     expect run_command("--blank 60", input) == CommandResult { stdout: finished }
@@ -611,7 +596,7 @@ test "a lesson's sheets are filled and turned by the sizes that --blank gives" w
     check_copy("--blank 30 --practice", names, sheets)
 
     // Five of the words are on slants.
-    expect names.flat_map(name => blanks_in(name)).sorted()
+    expect names.flat_map(name => blanks_in(saved(name))).sorted()
       == List.filled(26, 114) + List.filled(5, 115)
   })
 }
@@ -651,10 +636,10 @@ test "a word that needs more room keeps it, and the tutor is told what would hol
       stderr: "diagram: \"grandmother\" needs 48 mm to be written, so not every blank is 25 mm long\n",
     }
 
-    expect blanks_in("work.svg").sorted() == [96, 96, 181]
+    expect blanks_in(saved("work.svg")).sorted() == [96, 96, 181]
     expect run_command("--blank 47", input: visit).stderr.contains("needs 48 mm")
     expect run_command("--blank 48 -p work.svg", input: visit) == CommandResult {}
-    expect blanks_in("work.svg").sorted() == [182, 182, 183]
+    expect blanks_in(saved("work.svg")).sorted() == [182, 182, 183]
   })
 }
 
@@ -663,10 +648,10 @@ test "a word that just fills its blank isn't mentioned, and one that's over 60 m
   with_tool(() => {
     expect run_command("--blank 60 -p work.svg", input: "mmmmmmmnnnnn interjection")
       == CommandResult {}
-    expect blanks_in("work.svg") == [227]
+    expect blanks_in(saved("work.svg")) == [227]
     result = run_command("--blank 60 -p work.svg", input: "(responsibility) interjection")
     expect result.exit_code == 0 and result.stderr.contains(`"(responsibility)" needs 68 mm`)
-    expect blanks_in("work.svg") == [256]
+    expect blanks_in(saved("work.svg")) == [256]
   })
 }
 
@@ -720,8 +705,8 @@ test "an old picture and an empty file are replaced, here by pictures that print
     input = "My adjective daughter\ndaughter subject helps\nhelps verb\nme object helps\nwith preposition helps\nmy adjective homework\nhomework object with\nafter preposition helps\ndinner object after\nbecause subordinator wants\nshe subject wants\nwants adverb-clause helps\nto marker become\nbecome object-infinitive wants\na article teacher\nteacher. complement become\n"
     expect run_command("--finished key.svg --practice work.svg", input) == CommandResult {}
     expect read_file("key.svg") == run_command("", input).stdout
-    expect blanks_in("work.svg").size == 16
-    picture = read_file(each("key.svg", "work.svg")) else panic("no picture")
+    expect blanks_in(saved("work.svg")).size == 16
+    picture = saved(each("key.svg", "work.svg"))
     expect picture.contains(`width="1264" height="506"`) and picture.contains("@media print")
   })
 }
@@ -867,7 +852,8 @@ test "the practice copy rejoins an ending that keeps its period" with scenarios 
   with_tool(() => {
     input = "I subject ca\nca verb\nn't. adverb ca\nSorry. interjection\n"
     expect run_command("--practice work.svg", input) == CommandResult {}
-    expect texts_in(read_file("work.svg") else panic("no practice copy")) == ["I can&#39;t. Sorry."]
+    expect texts_in(saved("work.svg")) == ["I can't. Sorry."]
+    expect saved("work.svg").contains("I can&#39;t. Sorry.")
   })
 }
 
@@ -900,7 +886,7 @@ test "a heading above a byte-order mark doesn't give the implied word away" with
     input = "# Monday\n\u{feff}(you) subject Sign\nSign verb\nhere. adverb Sign\n"
     (options, name) = each(("", "work"), ("--paper a4", "work-1"))
     expect run_command("{options} --practice work", input).exit_code == 0
-    texts = texts_in(read_file(name) else panic("no practice copy"))
+    texts = texts_in(saved(name))
     expect texts.has("(") and texts.has(")") and texts.has("Sign here.")
   })
 }
@@ -910,7 +896,8 @@ test "a line of hyphens and a comment may each begin with a byte-order mark" wit
     input = "I subject ca\nca verb\nn't. adverb ca\nSorry. interjection\n\u{feff}---\n\u{feff}# Tuesday\nI subject forgot\nforgot verb\nthe article 's'\n's'. object forgot\n"
     expect run_command("--paper a4 --practice work.svg", input)
       == CommandResult { stdout: "work-1.svg: sentences 1-2\n" }
-    expect texts_in(read_file("work-1.svg") else panic("no sheet"))
-      == ["1.", "I can&#39;t. Sorry.", "2.", "I forgot the &#39;s&#39;.", "Sheet 1 of 1"]
+    expect texts_in(saved("work-1.svg"))
+      == ["1.", "I can't. Sorry.", "2.", "I forgot the 's'.", "Sheet 1 of 1"]
+    expect saved("work-1.svg").count("&#39;") == 3
   })
 }

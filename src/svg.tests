@@ -6,6 +6,7 @@ import ./geometry { Outline, Span }
 import ./lettering { BlankLength }
 import ./paper { Extent }
 import ./spellings
+import ./viewer { Element, elements_in }
 
 // Measured from DejaVu Sans at 20 pixels, and rounded up. All that are wider than 28 are here.
 const advances: List<(Int, Text)> = [
@@ -35,59 +36,6 @@ const keycaps: List<Text> = "0123456789#*".char_list().map(c => "{c}\u{fe0f}\u{2
 
 const ascent = 18.6
 const descent = 4.8
-
-// A tag with its attributes, including those that it inherits, and the text just after it.
-data Element { name: Text, attributes: Map<Text, Text>, text: Text }
-
-fn Element.get(self, name: Str) -> Text { @attributes.get(name) else "" }
-
-// A position that's left out is 0.
-fn Element.number(self, name: Str) -> F64 {
-  (@attributes.get(name) else "0").to_float() else panic("{name} isn't a number")
-}
-
-fn unescaped(source: Str) -> Text {
-  var text = "{source}"
-  for (entity, c) in [("&lt;", "<"), ("&gt;", ">"), ("&quot;", "\""), ("&#39;", "'")] {
-    text = text.replace(entity, c)
-  }
-
-  if text.count("&") != text.count("&amp;") { panic("a bare ampersand in {source}") }
-  text.replace("&amp;", "&")
-}
-
-fn elements_in(image: Str) -> List<Element> {
-  var elements = List<Element>(), open = List<Element>()
-  for piece in image.split('<').list()[1..] {
-    (tag, some(after)) = piece.cut('>') else panic("a tag isn't closed")
-    if tag.strip_prefix("/") is some(name) {
-      if open.pop()?.name != name or not after.is_blank() { panic("a stray </{name}>") }
-      continue
-    }
-
-    (name, listed) = tag.cut(' ')
-    var attributes = copy open.last()?.attributes else Map()
-    for pair in (listed else "").split('"').list().chunks(2) {
-      [key, value] = pair else continue
-      if key == "transform=" and attributes.has("transform") { panic("transforms are nested") }
-
-      // A whole picture is moved to its corner on a sheet, and is never turned or scaled.
-      if key == "transform=" and not value.contains("rotate") {
-        if attributes.has("corner") { panic("pictures are nested") }
-        attributes["corner"] = value
-      } else {
-        attributes[key.trim().trim_suffix("=")] = value
-      }
-    }
-
-    element = Element { name, attributes, text: unescaped(after.trim()) }
-    elements.push(element)
-    if not tag.ends_with("/") { open.push(element) }
-  }
-
-  if not open.is_empty() { panic("an element isn't closed") }
-  elements
-}
 
 // Returns where a rectangle's corners land on the page, after the element's transform.
 fn Element.place(self, left: F64, top: F64, right: F64, bottom: F64) -> List<(F64, F64)> {
@@ -333,19 +281,6 @@ fn Element.ink(self) -> Area {
   xs.sort_by(x => x)
   ys.sort_by(y => y)
   Area { left: xs[0], top: ys[0], right: xs[xs.size - 1], bottom: ys[ys.size - 1] }
-}
-
-// Leaves out where the element's picture is, and what it inherits but has no use for.
-fn Element.look(self) -> Element {
-  var attributes = copy @attributes
-  attributes.retain((key, _) => match key {
-    "corner" | "viewBox" => false
-    "width" | "height" => @name == "rect"
-    "font-family" => @name == "text"
-    else => true
-  })
-
-  Element { ..self, attributes }
 }
 
 // Checks the sheet's size and how it's to be printed, and returns the paper's size in pixels.
