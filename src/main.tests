@@ -1,22 +1,51 @@
 // These tests run the real main on a simulated machine.
-import file_details
-import server/scenarios {
-  main_host, CommandResult, check_all_or_nothing, read_file, run_command, write_file,
+import server/scenarios { CommandResult, main_host, read_file, run_command, write_file }
+import ./command/sentences {
+  bus, daughter, groceries, kitchen, lesson_of, letters, maria, marks, porch, press, sign, sorry,
+  tired, tutor, visit, woman, wow,
 }
 import ./viewer { blanks_in, elements_in, geometry_of, texts_in }
 
-const marks = "Dogs subject chace\nchace verb\n<cats>&. object chace\n"
-const old_picture = "<svg>old</svg>"
+pub const old_picture = "<svg>old</svg>"
 
-fn with_tool(scene: fn()) {
+pub fn with_tool(scene: fn()) {
   scenarios.run(main, autostart: false, files: [("in", marks), ("old.svg", old_picture)], scene)
 }
 
-fn refusal(exit_code: u8, message: Str) -> CommandResult {
+pub fn refusal(exit_code: u8, message: Str) -> CommandResult {
   CommandResult { exit_code, stderr: "diagram: {message}\n" }
 }
 
-fn saved(name: Str) -> Text { read_file(name) else panic("{name} wasn't saved") }
+pub fn saved(name: Str) -> Text { read_file(name) else panic("{name} wasn't saved") }
+
+pub fn files_on_disk() -> Map<Text, List<u8>> {
+  var files = Map<Text, List<u8>>()
+  main_host().edit_disk(disk => files = copy disk.files)
+  files
+}
+
+// Expects each of a copy's sheets to have those sentences, as they're drawn alone, and no others.
+pub fn check_copy(option: Str, names: [Text], sheets: [List<Text>]) {
+  var number = 0
+  for index, sentences in sheets {
+    var rest = elements_in(saved(names[index]))
+    expect rest.count(it => it.name == "g" and it.attributes.has("stroke")) == sentences.size
+    for text in sentences {
+      number += 1
+      expect run_command("{option} alone.svg", input: text) == CommandResult {}
+
+      // Alone, a drawing comes after the root and the background. On a sheet it comes after its
+      // number, and the group that moves it into place.
+      alone = elements_in(saved("alone.svg")).filter(it => it.name != "style")[2..]
+      start = 2 + (rest.find_where(it => it.text == "{number}.") else panic("no number {number}"))
+      expect rest[start..].first_items(alone.size).map(it => it.look())
+        == alone.map(it => it.look())
+      rest = rest.split_off(start + alone.size)
+    }
+
+    expect rest.map(it => it.text) == ["Sheet {index + 1} of {sheets.size}"]
+  }
+}
 
 test "a diagram is printed or saved" with scenarios {
   with_tool(() => {
@@ -62,31 +91,6 @@ test "a conjunction's part stays on the dashed line, and one verb's helper stays
   })
 }
 
-test "a run that's refused changes no file" with scenarios {
-  with_tool(() => {
-    expect run_command("-f old.svg", input: "go verb\nI subjekt go")
-      == refusal(1, `line 2: "subjekt" isn't a role; --help lists them`)
-    expect run_command("-f old.svg", input: [0xff]) == refusal(2, "the input isn't UTF-8 text")
-    expect run_command("x -f old.svg") == refusal(2, `"x": no such file or folder`)
-    expect run_command("in -f ./in") == refusal(2, "./in holds the marks; save to another file")
-    expect run_command("in -f no/out.svg") == refusal(3, `"no/out.svg": no such file or folder`)
-    expect read_file("old.svg") == old_picture and read_file("in") == marks
-  })
-}
-
-test "a mistake that's found at any stage saves neither copy" with scenarios {
-  with_tool(() => {
-    input = each("go verb\nI subjekt go", "go verb\nI subject went", "Oh interjection\ngo verb")
-    refused = run_command(each("-f old.svg -p new.svg", "-f new.svg -p old.svg"), input)
-    expect refused.exit_code == 1 and refused.stderr.starts_with("diagram: line 2: ")
-    expect read_file("old.svg") == old_picture and read_file("new.svg") is none
-  })
-}
-
-test "whatever fails, a saved diagram is the old one or the new one" with scenarios {
-  with_tool(() => check_all_or_nothing("in -f old.svg"))
-}
-
 test "the practice copy has the same lines, with blanks and the sentence" with scenarios {
   with_tool(() => {
     expect run_command("-f a.svg -p b.svg", input: "(you) subject Sit\nSit verb\ndown! adverb Sit")
@@ -97,63 +101,6 @@ test "the practice copy has the same lines, with blanks and the sentence" with s
     expect texts_in(practice) == ["(", ")", "Sit down!"]
     expect geometry_of(practice) == geometry_of(finished)
     expect blanks_in(practice).size == 3
-  })
-}
-
-test "neither copy overwrites the marks or the other copy" with scenarios {
-  with_tool(() => {
-    expect run_command("in -p in") == refusal(2, "in holds the marks; save to another file")
-    expect run_command("in -f old.svg -p ./old.svg")
-      == refusal(2, "old.svg and ./old.svg are the same file")
-    expect read_file("old.svg") == old_picture and read_file("in") == marks
-
-    expect run_command("in -f new.svg -p ./new.svg")
-      == refusal(2, "new.svg and ./new.svg are the same file")
-    expect read_file("new.svg") == run_command("in").stdout
-    expect run_command("in -p only.svg") == CommandResult {}
-  })
-}
-
-test "two names for an old picture are refused before the marks are read, but not for a lesson"
-    with scenarios {
-  with_tool(() => {
-    write_file("old-1.svg", old_picture)
-    (before, input) = (files_on_disk(), "Dogs subject bark\nbark. vreb\n")
-    expect run_command("--finished old.svg --practice ./old.svg", input)
-      == refusal(2, "old.svg and ./old.svg are the same file")
-    expect run_command("--paper a4 --finished old.svg --practice ./old.svg", input)
-      == refusal(1, `line 2: "vreb" isn't a role; --help lists them`)
-    expect files_on_disk() == before
-  })
-}
-
-test "however the marks are given, neither copy is saved over them" with scenarios {
-  with_tool(() => {
-    text = each("", "\u{feff}", "# Monday\r\n", "<svg interjection\n") + marks
-    write_file("in", text)
-    source = each("in", "./in", "")
-    target = each("in", "./in")
-    options = each("-f {target}", "-p {target}", "-f old.svg -p {target}", "-f {target} -p old.svg")
-    expect run_command("{source} {options}", input: if source == "" { text } else { "" }).exit_code
-      == 2
-    expect read_file("in") == text and read_file("old.svg") == old_picture
-  })
-}
-
-test "a picture that's only as long as the marks is saved over" with scenarios {
-  with_tool(() => {
-    write_file("old.svg", old_picture.pad_end(marks.size))
-    expect run_command("-f old.svg", input: marks) == CommandResult {}
-    expect read_file("old.svg") == run_command("in").stdout
-  })
-}
-
-test "the exit code says whether it's the marks or a picture that's out of reach" with scenarios {
-  with_tool(() => {
-    write_file("new.svg", "<svg>new</svg>")
-    name = each("in", "old.svg", "new.svg")
-    main_host().edit_disk(disk => disk.denied.push(name))
-    expect run_command("in -f old.svg -p new.svg").exit_code == if name == "in" { 2 } else { 3 }
   })
 }
 
@@ -259,53 +206,6 @@ test "a # that has a role and an owner is drawn" with scenarios {
   })
 }
 
-// The sentences of the owner's lessons.
-const daughter = "My adjective daughter\ndaughter subject reads\nreads verb\nme indirect-object reads\nstorys object reads\nat preposition reads\nnite. object at\n"
-const bus = "I subject missed\nmissed verb\nthe article bus\nbus object missed\nbecuz subordinator was\nmy adjective son\nson subject was\nwas adverb-clause missed\nsick. complement was\n"
-const wow = "Wow, interjection\nSam, address\ndid helper pass\nyou subject pass\npass verb\nthe article test\ntest? object pass\n"
-const maria = "Maria subject work\nand conjunction I\nI subject work\nwork verb\nat preposition work\nthe article hospital\nhospital object at\nand conjunction take\ntake verb\nclasses object take\non preposition take\nMondays object on\nand conjunction Fridays\nFridays. object on\n"
-const tired = "I subject m\n~m verb\ntired complement m\nbut conjunction quit\nI subject quit\ndo helper quit\n~nt adverb quit\nquit. verb\n"
-const kitchen = "Reading subject-gerund helps\nnewspapers object Reading\nin preposition Reading\nmy adjective kitchen\nsunny adjective kitchen\nkitchen object in\nhelps verb\nto marker rest\nrest object-infinitive helps\nand conjunction nap\nnap. object-infinitive helps\n"
-const tutor = "My adjective tutor\ntutor, subject made\nMrs. part Lee\nLee, appositive tutor\nmade verb\nme object made\nproud. object-complement made\n"
-
-const press =
-  "Press verb\n(you) subject Press\nthe article key\n# adjective key\nkey. object Press\n"
-
-const woman = "I subject met\nmet verb\na article woman\nwoman object met\nwhose adjective son\nson subject teaches\nteaches adjective-clause woman\nmath. object teaches\n"
-const porch = "There interjection\nis verb\na article dog\ndog subject is\nsleeping participle dog\non preposition sleeping\nthe article porch\nporch. object on\n"
-const letters = "When subordinator came\nI subject came\nfirst adverb came\ncame adverb-clause could\nto preposition came\nthis adjective country\ncountry, object to\nI subject could\ncould verb\nnot adverb could\nread part could\nthe article letters\nletters object could\nthat object sent\nmy adjective teacher\ndaughters adjective teacher\nteacher subject sent\nsent adjective-clause letters\nhome adverb sent\nfrom preposition sent\nthe article school\nelementary adjective school\nschool. object from\n"
-
-fn lesson_of(sentences: [Text]) -> Text { sentences.join("---\n") }
-
-fn files_on_disk() -> Map<Text, List<u8>> {
-  var files = Map<Text, List<u8>>()
-  main_host().edit_disk(disk => files = copy disk.files)
-  files
-}
-
-// Expects each of a copy's sheets to have those sentences, as they're drawn alone, and no others.
-fn check_copy(option: Str, names: [Text], sheets: [List<Text>]) {
-  var number = 0
-  for index, sentences in sheets {
-    var rest = elements_in(saved(names[index]))
-    expect rest.count(it => it.name == "g" and it.attributes.has("stroke")) == sentences.size
-    for text in sentences {
-      number += 1
-      expect run_command("{option} alone.svg", input: text) == CommandResult {}
-
-      // Alone, a drawing comes after the root and the background. On a sheet it comes after its
-      // number, and the group that moves it into place.
-      alone = elements_in(saved("alone.svg")).filter(it => it.name != "style")[2..]
-      start = 2 + (rest.find_where(it => it.text == "{number}.") else panic("no number {number}"))
-      expect rest[start..].first_items(alone.size).map(it => it.look())
-        == alone.map(it => it.look())
-      rest = rest.split_off(start + alone.size)
-    }
-
-    expect rest.map(it => it.text) == ["Sheet {index + 1} of {sheets.size}"]
-  }
-}
-
 test "a lesson is saved as the key's sheets, and then the worksheet's" with scenarios {
   with_tool(() => {
     write_file("lesson.txt", "# Monday\n" + lesson_of([daughter, bus, wow, maria, tired]))
@@ -376,105 +276,6 @@ test "a sentence may fit one paper and not the other" with scenarios {
     check_copy("--practice", ["work-1.svg", "work-2.svg"], [[press], [letters]])
   })
 }
-
-test "a lesson that's refused changes no file" with scenarios {
-  with_tool(() => {
-    write_file("work-2.svg", lesson_of([bus, maria]))
-    before = files_on_disk()
-    input = "Dogs subject bark\nbark. verb\n---\nCats subject purr\npurr verb\nloudly. adverb bark\n---\n~I subject ran\nran. verb\n"
-    expect run_command("--paper letter --finished key.svg", input)
-      == refusal(1, `line 6: "loudly" belongs to "bark", which isn't in the sentence`)
-    expect run_command("work-2.svg --paper a4 --finished key.svg --practice work.svg")
-      == refusal(2, "work-2.svg holds the marks; save to another file")
-    expect run_command("--paper a4 -f key.svg -p work.svg", input: lesson_of([bus, maria]))
-      == refusal(2, "work-2.svg holds the marks; save to another file")
-    expect run_command(
-      "--finished key.svg",
-      input: "Dogs subject bark\nbark. verb\n---\nCats subject purr\npurr. verb\n",
-    )
-      == refusal(
-        1,
-        "line 3: expected a word, its role and the word it belongs to; to draw several sentences, use --paper",
-      )
-    for command in ["in --paper a4", "in --paper a5 -f key.svg", "in -f key.svg --paper"] {
-      refused = run_command(command)
-      expect refused.exit_code == 2 and refused.stdout == "" and refused.stderr.contains("--paper")
-    }
-
-    expect files_on_disk() == before
-  })
-}
-
-test "one sheet is numbered too, and other files are left alone" with scenarios {
-  with_tool(() => {
-    write_file("/week/key.svg", marks)
-    write_file("/week/key-1.svg", old_picture)
-    write_file("/week/key-2.svg", old_picture)
-    expect run_command("/week/key.svg --paper a4 -f /week/key.svg")
-      == CommandResult { stdout: "/week/key-1.svg: sentence 1\n" }
-    expect read_file("/week/key.svg") == marks and read_file("/week/key-2.svg") == old_picture
-    check_copy("--finished", ["/week/key-1.svg"], [[marks]])
-  })
-}
-
-test "whatever fails, a saved sheet is the old one or the new one" with scenarios {
-  with_tool(() => {
-    write_file("key-1.svg", old_picture)
-    check_all_or_nothing("in --paper a4 -f key.svg")
-  })
-}
-
-test "a sheet that can't be saved stops the run, and the earlier ones stay" with scenarios {
-  with_tool(() => {
-    if each(false, true) {
-      write_file("key-2.svg/inside", old_picture)
-    } else {
-      write_file("key-2.svg", old_picture)
-      main_host().edit_disk(disk => disk.denied.push("key-2.svg"))
-    }
-
-    result = run_command("--paper a4 -f key.svg -p work.svg", input: lesson_of([bus, maria]))
-    expect result.exit_code == 3 and result.stdout == "key-1.svg: sentence 1\n"
-    expect result.stderr.contains("key-2.svg")
-    expect read_file("key-1.svg") is not none and read_file("work-1.svg") is none
-  })
-}
-
-test "the key's sheets stay if the worksheet's folder is missing" with scenarios {
-  with_tool(() => {
-    expect run_command("--paper letter --finished key.svg --practice missing/work.svg", input: dog)
-      == CommandResult {
-        ..refusal(3, `"missing/work-1.svg": no such file or folder`),
-        stdout: "key-1.svg: sentence 1\n",
-      }
-
-    check_copy("--finished", ["key-1.svg"], [[dog]])
-  })
-}
-
-test "two copies with one name are refused before either is saved" with scenarios {
-  with_tool(() => {
-    if each(false, true) { write_file("key-1.svg", old_picture) }
-    before = files_on_disk()
-    other = each("key", "./key")
-    expect run_command("in --paper a4 -f key.svg -p {other}.svg")
-      == refusal(2, "key-1.svg and {other}-1.svg are the same file")
-    expect files_on_disk() == before
-  })
-}
-
-test "on a disk that ignores case, the worksheet doesn't go over the key" with scenarios {
-  with_tool(() => {
-    main_host().edit_disk(disk => disk.ignores_case = true)
-    result = run_command("in --paper a4 -f key.svg -p KEY.svg")
-    expect result.exit_code == 2
-    expect result.stderr == "diagram: key-1.svg and KEY-1.svg are the same file\n"
-    check_copy("--finished", ["key-1.svg"], [[marks]])
-  })
-}
-
-const sign = "(you) subject Sign\nSign verb\nthe article form\nform. object Sign\n"
-const groceries = "We subject bought\nbought verb\neggs, object bought\nmilk, object bought\nand conjunction bread\nbread. object bought\n"
 
 test "with --blank, each word of the finished copy is in the middle of a place that long"
     with scenarios {
@@ -627,8 +428,6 @@ test "--blank takes only a whole number from 12 to 60" with scenarios {
   })
 }
 
-const visit = "My adjective grandmother\ngrandmother subject visits\nvisits. verb\n"
-
 test "a word that needs more room keeps it, and the tutor is told what would hold it"
     with scenarios {
   with_tool(() => {
@@ -664,127 +463,6 @@ test "only a lesson's longest word is mentioned, and only if the run succeeds" w
       == "diagram: \"grandmother\" needs 48 mm to be written, so not every blank is 20 mm long\n"
     expect run_command("--blank 20 -f no/out.svg", input: visit)
       == refusal(3, `"no/out.svg": no such file or folder`)
-  })
-}
-
-const dog = "Dogs subject bark\nbark. verb\n"
-
-fn not_a_picture(name: Str) -> CommandResult {
-  refusal(2, "{name} isn't an SVG picture; save to another file")
-}
-
-test "another lesson isn't saved over, and nor is the other copy saved" with scenarios {
-  with_tool(() => {
-    write_file("dog.txt", dog)
-    write_file("monday.txt", "# Monday\nMy adjective son\nson subject reads\nreads. verb\n")
-    (before, monday) = (files_on_disk(), run_command("monday.txt"))
-    options = each("--finished monday.txt", "--finished key.svg --practice monday.txt")
-    expect run_command("dog.txt {options}") == not_a_picture("monday.txt")
-    expect files_on_disk() == before
-    expect run_command("monday.txt") == monday and monday.exit_code == 0
-  })
-}
-
-test "no sheet is saved if the last would go over a note" with scenarios {
-  with_tool(() => {
-    write_file("key-1.svg", run_command("in").stdout)
-    write_file("work-1.svg", "Ask about the bus pass.\n")
-    before = files_on_disk()
-    input = lesson_of([dog, "I subject go\ngo. verb\n"])
-    expect run_command("--paper a4 --finished key.svg --practice work.svg", input)
-      == not_a_picture("work-1.svg")
-    expect files_on_disk() == before
-  })
-}
-
-test "an old picture and an empty file are replaced, here by pictures that print whole"
-    with scenarios {
-  with_tool(() => {
-    write_file("key.svg", run_command("in").stdout)
-    write_file("work.svg", "")
-    input = "My adjective daughter\ndaughter subject helps\nhelps verb\nme object helps\nwith preposition helps\nmy adjective homework\nhomework object with\nafter preposition helps\ndinner object after\nbecause subordinator wants\nshe subject wants\nwants adverb-clause helps\nto marker become\nbecome object-infinitive wants\na article teacher\nteacher. complement become\n"
-    expect run_command("--finished key.svg --practice work.svg", input) == CommandResult {}
-    expect read_file("key.svg") == run_command("", input).stdout
-    expect blanks_in(saved("work.svg")).size == 16
-    picture = saved(each("key.svg", "work.svg"))
-    expect picture.contains(`width="1264" height="506"`) and picture.contains("@media print")
-  })
-}
-
-test "a file that can't be read isn't taken for a picture" with scenarios {
-  with_tool(() => {
-    write_file("work-1", "Ask about the bus pass.\n")
-    main_host().edit_disk(disk => {
-      with Fs, Disk, FileInfo, FileControl = edit disk { file_details.chmod("work-1", 0o200) }
-    })
-
-    before = files_on_disk()
-    expect run_command(each("in -f key -p work-1", "in -f key -p work --paper a4"))
-      == refusal(2, "work-1 can't be read; save to another file")
-    expect files_on_disk() == before
-  })
-}
-
-// What's under a name before a run. The last three only come close to being pictures.
-type Earlier =
-  | nothing
-  | empty
-  | picture(List<u8>)
-  | anything(List<u8>)
-  | start_of_tag(u8)
-  | tag_after(u8)
-  | tag_in_capitals
-
-fn Earlier.contents(self) -> List<u8>? {
-  match self {
-    :nothing => none
-    :empty => List<u8>()
-    :picture(rest) => concat(["<svg", rest])
-    :anything(bytes) => bytes
-    :start_of_tag(size) => concat(["<svg"[..1 + size % 3]])
-    :tag_after(byte) => concat([[byte], "<svg>"])
-    :tag_in_capitals => concat(["<SVG>"])
-  }
-}
-
-test "whatever files are in the way, a run replaces only pictures, or changes nothing" (
-  earlier: [Earlier; 4],
-  is_lesson: Bool,
-) with scenarios {
-  with_tool(() => {
-    names: List<Text> = if is_lesson {
-      ["key-1", "key-2", "work-1", "work-2"]
-    } else {
-      ["key", "work"]
-    }
-
-    var precious = List<Text>()
-    for index, name in names {
-      contents = earlier[index].contents() else continue
-      write_file(name, contents)
-      if not contents.is_empty() and not contents.starts_with("<svg") { precious.push(name) }
-    }
-
-    before = files_on_disk()
-    command = if is_lesson { "-f key -p work --paper a4" } else { "-f key -p work" }
-    input = if is_lesson { lesson_of([bus, maria]) } else { "{bus}" }
-    expect run_command(command, "{input}go vreb").exit_code == 1 and files_on_disk() == before
-
-    result = run_command(command, input)
-    if precious.first() is some(name) {
-      expect files_on_disk() == before
-      expect result
-        == if read_file(name) == input {
-          refusal(2, "{name} holds the marks; save to another file")
-        } else {
-          not_a_picture(name)
-        }
-    } else {
-      expect result.exit_code == 0
-      expect names.all(
-        name => read_file(name) is some(image) and image.contains(">I<") == name.starts_with("key")
-      )
-    }
   })
 }
 
@@ -825,8 +503,7 @@ test "a link points at an implied (that), though it's marked after its verb" wit
 
 test "an ending keeps its period on the diagram" with scenarios {
   with_tool(() => {
-    input = "I subject ca\nca verb\nn't. adverb ca\nSorry. interjection\n"
-    expect run_command("", input).stdout == """
+    expect run_command("", input: sorry).stdout == """
       <svg xmlns="http://www.w3.org/2000/svg" width="249" height="275" viewBox="0 0 249 275">
       <rect width="249" height="275" fill="white"/>
       <g stroke="#33415c" stroke-width="2" stroke-linecap="round">
@@ -850,8 +527,7 @@ test "an ending keeps its period on the diagram" with scenarios {
 
 test "the practice copy rejoins an ending that keeps its period" with scenarios {
   with_tool(() => {
-    input = "I subject ca\nca verb\nn't. adverb ca\nSorry. interjection\n"
-    expect run_command("--practice work.svg", input) == CommandResult {}
+    expect run_command("--practice work.svg", input: sorry) == CommandResult {}
     expect texts_in(saved("work.svg")) == ["I can't. Sorry."]
     expect saved("work.svg").contains("I can&#39;t. Sorry.")
   })
