@@ -4,7 +4,7 @@ import ./command/sentences {
   bus, daughter, groceries, kitchen, lesson_of, letters, maria, marks, porch, press, sign, sorry,
   tired, tutor, visit, woman, wow,
 }
-import ./viewer { blanks_in, elements_in, geometry_of, texts_in }
+import ./viewer { blanks_in, elements_in, geometry_of, place_of, texts_in }
 
 pub const old_picture = "<svg>old</svg>"
 
@@ -17,6 +17,14 @@ pub fn refusal(exit_code: u8, message: Str) -> CommandResult {
 }
 
 pub fn saved(name: Str) -> Text { read_file(name) else panic("{name} wasn't saved") }
+
+const expected_pictures = embed "command/expected/"
+
+// Returns a whole picture, to catch any change that a test's own details would miss.
+pub fn expected(name: Str) -> Text {
+  (_, bytes) = expected_pictures.first_where(file => file.0 == name) else panic("no {name}")
+  bytes.utf8() else panic("{name} isn't text")
+}
 
 pub fn files_on_disk() -> Map<Text, List<u8>> {
   var files = Map<Text, List<u8>>()
@@ -62,32 +70,13 @@ test "a conjunction's part stays on the dashed line, and one verb's helper stays
     with scenarios {
   with_tool(() => {
     input = "I subject walk\ncan helper walk\neither part or\nwalk verb\nor conjunction ride\nride. verb\n"
-    expect run_command("", input).stdout == """
-      <svg xmlns="http://www.w3.org/2000/svg" width="408" height="315" viewBox="0 0 408 315">
-      <rect width="408" height="315" fill="white"/>
-      <g stroke="#33415c" stroke-width="2" stroke-linecap="round">
-      <line x1="92" y1="126" x2="92" y2="156"/>
-      <line x1="92" y1="156" x2="92" y2="171"/>
-      <line x1="241" y1="73" x2="384" y2="73"/>
-      <line x1="207" y1="73" x2="241" y2="73"/>
-      <line x1="241" y1="239" x2="325" y2="239"/>
-      <line x1="207" y1="239" x2="241" y2="239"/>
-      <line x1="207" y1="73" x2="207" y2="239" stroke-dasharray="3 6"/>
-      <line x1="124" y1="156" x2="207" y2="73"/>
-      <line x1="124" y1="156" x2="207" y2="239"/>
-      <line x1="24" y1="156" x2="124" y2="156"/>
-      </g>
-      <g font-family="Verdana, 'DejaVu Sans', sans-serif" font-size="20" text-anchor="middle">
-      <g transform="translate(34 156) rotate(0)"><text x="22" y="-9">I</text></g>
-      <g transform="translate(251 73) rotate(0)"><text x="24" y="-9">can</text></g>
-      <g transform="translate(305 73) rotate(0)"><text x="34" y="-9">walk</text></g>
-      <g transform="translate(251 239) rotate(0)"><text x="32" y="-9">ride</text></g>
-      <g transform="translate(207 83) rotate(90)"><text x="48" y="-9">either</text></g>
-      <g transform="translate(207 185) rotate(90)"><text x="22" y="-9">or</text></g>
-      </g>
-      </svg>
+    image = run_command("", input).stdout
 
-      """
+    // "either or" runs down the dashed line, and "can" is only on the branch for "walk".
+    either = place_of(image, "either")
+    expect either.degrees == 90 and either.x == place_of(image, "or").x
+    expect place_of(image, "can").y == place_of(image, "walk").y < place_of(image, "ride").y
+    expect image == expected("either_or.svg")
   })
 }
 
@@ -107,25 +96,10 @@ test "the practice copy has the same lines, with blanks and the sentence" with s
 test "the sign for a missing space isn't drawn, and takes no room" with scenarios {
   with_tool(() => {
     input = "I subject m\n~m verb\nnot adverb ~m\ntired. complement m\n"
-    expect run_command("", input).stdout == """
-      <svg xmlns="http://www.w3.org/2000/svg" width="318" height="215" viewBox="0 0 318 215">
-      <rect width="318" height="215" fill="white"/>
-      <g stroke="#33415c" stroke-width="2" stroke-linecap="round">
-      <line x1="92" y1="44" x2="92" y2="74"/>
-      <line x1="92" y1="74" x2="92" y2="89"/>
-      <line x1="112" y1="74" x2="177" y2="139"/>
-      <line x1="163" y1="44" x2="193" y2="74"/>
-      <line x1="24" y1="74" x2="294" y2="74"/>
-      </g>
-      <g font-family="Verdana, 'DejaVu Sans', sans-serif" font-size="20" text-anchor="middle">
-      <g transform="translate(34 74) rotate(0)"><text x="22" y="-9">I</text></g>
-      <g transform="translate(137 99) rotate(45)"><text x="24" y="-9">not</text></g>
-      <g transform="translate(106 74) rotate(0)"><text x="22" y="-9">m</text></g>
-      <g transform="translate(204 74) rotate(0)"><text x="40" y="-9">tired</text></g>
-      </g>
-      </svg>
-
-      """
+    image = run_command("", input).stdout
+    expect texts_in(image) == ["I", "not", "m", "tired"]
+    expect image == run_command("", input: input.replace("~", "")).stdout
+    expect image == expected("sign.svg")
   })
 }
 
@@ -156,53 +130,23 @@ test "a helper that's given to the subject is refused" with scenarios {
 test "a participle can have a helper" with scenarios {
   with_tool(() => {
     input = "Having helper eaten\neaten, participle we\nwe subject left\nleft. verb\n"
-    expect run_command("", input).stdout == """
-      <svg xmlns="http://www.w3.org/2000/svg" width="418" height="191" viewBox="0 0 418 191">
-      <rect width="418" height="191" fill="white"/>
-      <g stroke="#33415c" stroke-width="2" stroke-linecap="round">
-      <line x1="40" y1="74" x2="81" y2="115"/>
-      <line x1="95" y1="115" x2="302" y2="115"/>
-      <line x1="81" y1="115" x2="95" y2="115"/>
-      <line x1="306" y1="44" x2="306" y2="74"/>
-      <line x1="306" y1="74" x2="306" y2="89"/>
-      <line x1="24" y1="74" x2="394" y2="74"/>
-      </g>
-      <g font-family="Verdana, 'DejaVu Sans', sans-serif" font-size="20" text-anchor="middle">
-      <g transform="translate(105 115) rotate(0)"><text x="50" y="-9">Having</text></g>
-      <g transform="translate(212 115) rotate(0)"><text x="40" y="-9">eaten</text></g>
-      <g transform="translate(34 74) rotate(0)"><text x="22" y="-9">we</text></g>
-      <g transform="translate(320 74) rotate(0)"><text x="32" y="-9">left</text></g>
-      </g>
-      </svg>
+    image = run_command("", input).stdout
 
-      """
+    // "Having" is on the participle's own line, which hangs below the subject.
+    expect place_of(image, "Having").y == place_of(image, "eaten").y > place_of(image, "we").y
+    expect image == expected("participle.svg")
   })
 }
 
 test "a # that has a role and an owner is drawn" with scenarios {
   with_tool(() => {
     input = "# verb\n# the phone menu\n(you) subject Press\nPress verb\nthe article key\n# adjective key\nkey. object Press\n"
-    expect run_command("", input).stdout == """
-      <svg xmlns="http://www.w3.org/2000/svg" width="419" height="215" viewBox="0 0 419 215">
-      <rect width="419" height="215" fill="white"/>
-      <g stroke="#33415c" stroke-width="2" stroke-linecap="round">
-      <line x1="128" y1="44" x2="128" y2="74"/>
-      <line x1="128" y1="74" x2="128" y2="89"/>
-      <line x1="241" y1="44" x2="241" y2="74"/>
-      <line x1="261" y1="74" x2="326" y2="139"/>
-      <line x1="317" y1="74" x2="379" y2="136"/>
-      <line x1="24" y1="74" x2="395" y2="74"/>
-      </g>
-      <g font-family="Verdana, 'DejaVu Sans', sans-serif" font-size="20" text-anchor="middle">
-      <g transform="translate(34 74) rotate(0)"><text x="40" y="-9">(you)</text></g>
-      <g transform="translate(142 74) rotate(0)"><text x="42" y="-9">Press</text></g>
-      <g transform="translate(286 99) rotate(45)"><text x="24" y="-9">the</text></g>
-      <g transform="translate(342 99) rotate(45)"><text x="22" y="-9">#</text></g>
-      <g transform="translate(265 74) rotate(0)"><text x="24" y="-9">key</text></g>
-      </g>
-      </svg>
+    image = run_command("", input).stdout
 
-      """
+    // The other two lines that begin with # are comments.
+    expect texts_in(image) == ["(you)", "Press", "the", "#", "key"]
+    expect place_of(image, "#").degrees == 45
+    expect image == expected("number_sign.svg")
   })
 }
 
@@ -280,81 +224,32 @@ test "a sentence may fit one paper and not the other" with scenarios {
 test "with --blank, each word of the finished copy is in the middle of a place that long"
     with scenarios {
   with_tool(() => {
-    expect run_command("--blank 30", input: groceries).stdout == """
-      <svg xmlns="http://www.w3.org/2000/svg" width="629" height="351" viewBox="0 0 629 351">
-      <rect width="629" height="351" fill="white"/>
-      <g stroke="#33415c" stroke-width="2" stroke-linecap="round">
-      <line x1="162" y1="144" x2="162" y2="174"/>
-      <line x1="162" y1="174" x2="162" y2="189"/>
-      <line x1="304" y1="144" x2="304" y2="174"/>
-      <line x1="471" y1="73" x2="605" y2="73"/>
-      <line x1="437" y1="73" x2="471" y2="73"/>
-      <line x1="471" y1="141" x2="605" y2="141"/>
-      <line x1="369" y1="141" x2="471" y2="141"/>
-      <line x1="437" y1="73" x2="437" y2="141" stroke-dasharray="3 6"/>
-      <line x1="471" y1="275" x2="605" y2="275"/>
-      <line x1="437" y1="275" x2="471" y2="275"/>
-      <line x1="437" y1="141" x2="437" y2="275" stroke-dasharray="3 6"/>
-      <line x1="336" y1="174" x2="437" y2="73"/>
-      <line x1="336" y1="174" x2="437" y2="275"/>
-      <line x1="24" y1="174" x2="336" y2="174"/>
-      </g>
-      <g font-family="Verdana, 'DejaVu Sans', sans-serif" font-size="20" text-anchor="middle">
-      <g transform="translate(34 174) rotate(0)"><text x="57" y="-9">We</text></g>
-      <g transform="translate(176 174) rotate(0)"><text x="57" y="-9">bought</text></g>
-      <g transform="translate(481 73) rotate(0)"><text x="57" y="-9">eggs</text></g>
-      <g transform="translate(481 141) rotate(0)"><text x="57" y="-9">milk</text></g>
-      <g transform="translate(481 275) rotate(0)"><text x="57" y="-9">bread</text></g>
-      <g transform="translate(437 151) rotate(90)"><text x="57" y="-9">and</text></g>
-      </g>
-      </svg>
+    image = run_command("--blank 30", input: groceries).stdout
 
-      """
+    // 30 mm is 114 pixels.
+    expect texts_in(image).all(word => place_of(image, word).middle == 57)
+    expect image == expected("blank_30.svg")
   })
 }
 
 test "an implied word and a slanted one get the same length" with scenarios {
   with_tool(() => {
-    expect run_command("--blank 25", input: sign).stdout == """
-      <svg xmlns="http://www.w3.org/2000/svg" width="424" height="248" viewBox="0 0 424 248">
-      <rect width="424" height="248" fill="white"/>
-      <g stroke="#33415c" stroke-width="2" stroke-linecap="round">
-      <line x1="143" y1="44" x2="143" y2="74"/>
-      <line x1="143" y1="74" x2="143" y2="89"/>
-      <line x1="266" y1="44" x2="266" y2="74"/>
-      <line x1="286" y1="74" x2="384" y2="172"/>
-      <line x1="24" y1="74" x2="400" y2="74"/>
-      </g>
-      <g font-family="Verdana, 'DejaVu Sans', sans-serif" font-size="20" text-anchor="middle">
-      <g transform="translate(34 74) rotate(0)"><text x="47" y="-9">(you)</text></g>
-      <g transform="translate(157 74) rotate(0)"><text x="47" y="-9">Sign</text></g>
-      <g transform="translate(311 99) rotate(45)"><text x="48" y="-9">the</text></g>
-      <g transform="translate(280 74) rotate(0)"><text x="47" y="-9">form</text></g>
-      </g>
-      </svg>
+    image = run_command("--blank 25", input: sign).stdout
 
-      """
+    // 25 mm is 95 pixels, which a slant rounds up to 96.
+    expect place_of(image, "(you)").middle == 47 and place_of(image, "the").middle == 48
+    expect image == expected("blank_25.svg")
   })
 }
 
 test "the shortest blank is 12 mm" with scenarios {
   with_tool(() => {
     input = "I subject go\ngo. verb\n"
-    expect run_command("--blank 12", input).stdout == """
-      <svg xmlns="http://www.w3.org/2000/svg" width="188" height="165" viewBox="0 0 188 165">
-      <rect width="188" height="165" fill="white"/>
-      <g stroke="#33415c" stroke-width="2" stroke-linecap="round">
-      <line x1="94" y1="44" x2="94" y2="74"/>
-      <line x1="94" y1="74" x2="94" y2="89"/>
-      <line x1="24" y1="74" x2="164" y2="74"/>
-      </g>
-      <g font-family="Verdana, 'DejaVu Sans', sans-serif" font-size="20" text-anchor="middle">
-      <g transform="translate(34 74) rotate(0)"><text x="23" y="-9">I</text></g>
-      <g transform="translate(108 74) rotate(0)"><text x="23" y="-9">go</text></g>
-      </g>
-      </svg>
+    image = run_command("--blank 12", input).stdout
 
-      """
+    // 12 mm is 46 pixels, which is 2 more than these words have without --blank.
+    expect texts_in(image).all(word => place_of(image, word).middle == 23)
+    expect image == expected("blank_12.svg")
   })
 }
 
@@ -469,59 +364,21 @@ test "only a lesson's longest word is mentioned, and only if the run succeeds" w
 test "a link points at an implied (that), though it's marked after its verb" with scenarios {
   with_tool(() => {
     input = "The article book\nbook subject is\nI subject read\nread adjective-clause book\n(that) object read\nis verb\ngood. complement is\n"
-    expect run_command("", input).stdout == """
-      <svg xmlns="http://www.w3.org/2000/svg" width="472" height="287" viewBox="0 0 472 287">
-      <rect width="472" height="287" fill="white"/>
-      <g stroke="#33415c" stroke-width="2" stroke-linecap="round">
-      <line x1="148" y1="74" x2="216" y2="142"/>
-      <line x1="246" y1="117" x2="246" y2="142" stroke-dasharray="3 6"/>
-      <line x1="92" y1="166" x2="92" y2="196"/>
-      <line x1="92" y1="196" x2="92" y2="211"/>
-      <line x1="184" y1="166" x2="184" y2="196"/>
-      <line x1="246" y1="142" x2="246" y2="163" stroke-dasharray="3 6"/>
-      <line x1="24" y1="196" x2="304" y2="196"/>
-      <line x1="246" y1="74" x2="246" y2="117" stroke-dasharray="3 6"/>
-      <line x1="262" y1="44" x2="262" y2="74"/>
-      <line x1="262" y1="74" x2="262" y2="89"/>
-      <line x1="333" y1="44" x2="363" y2="74"/>
-      <line x1="132" y1="74" x2="448" y2="74"/>
-      </g>
-      <g font-family="Verdana, 'DejaVu Sans', sans-serif" font-size="20" text-anchor="middle">
-      <g transform="translate(173 99) rotate(45)"><text x="26" y="-9">The</text></g>
-      <g transform="translate(34 196) rotate(0)"><text x="22" y="-9">I</text></g>
-      <g transform="translate(106 196) rotate(0)"><text x="32" y="-9">read</text></g>
-      <g transform="translate(198 196) rotate(0)"><text x="48" y="-9">(that)</text></g>
-      <g transform="translate(165 74) rotate(0)"><text x="32" y="-9">book</text></g>
-      <g transform="translate(276 74) rotate(0)"><text x="22" y="-9">is</text></g>
-      <g transform="translate(374 74) rotate(0)"><text x="32" y="-9">good</text></g>
-      </g>
-      </svg>
+    image = run_command("", input).stdout
 
-      """
+    // Each piece of the link is straight above the middle of "(that)".
+    that = place_of(image, "(that)")
+    link = elements_in(image).filter(element => element.attributes.has("stroke-dasharray"))
+    expect link.map(piece => piece.get("x2")) == List.filled(3, "{that.x + that.middle}")
+    expect image == expected("implied_that.svg")
   })
 }
 
 test "an ending keeps its period on the diagram" with scenarios {
   with_tool(() => {
-    expect run_command("", input: sorry).stdout == """
-      <svg xmlns="http://www.w3.org/2000/svg" width="249" height="275" viewBox="0 0 249 275">
-      <rect width="249" height="275" fill="white"/>
-      <g stroke="#33415c" stroke-width="2" stroke-linecap="round">
-      <line x1="34" y1="73" x2="139" y2="73"/>
-      <line x1="102" y1="93" x2="102" y2="123"/>
-      <line x1="102" y1="123" x2="102" y2="138"/>
-      <line x1="122" y1="123" x2="198" y2="199"/>
-      <line x1="34" y1="123" x2="214" y2="123"/>
-      </g>
-      <g font-family="Verdana, 'DejaVu Sans', sans-serif" font-size="20" text-anchor="middle">
-      <g transform="translate(44 73) rotate(0)"><text x="42" y="-9">Sorry</text></g>
-      <g transform="translate(44 123) rotate(0)"><text x="22" y="-9">I</text></g>
-      <g transform="translate(147 148) rotate(45)"><text x="32" y="-9">n&#39;t.</text></g>
-      <g transform="translate(116 123) rotate(0)"><text x="22" y="-9">ca</text></g>
-      </g>
-      </svg>
-
-      """
+    image = run_command("", input: sorry).stdout
+    expect texts_in(image) == ["Sorry", "I", "n't.", "ca"]
+    expect image == expected("ending.svg")
   })
 }
 
@@ -537,23 +394,11 @@ test "invisible marks beside a word don't stop it being implied, or named" with 
   with_tool(() => {
     input =
       "# Monday\n\u{feff}(you)\u{200e} subject Sign\nSign verb\nhere. adverb \u{200b}Sign\u{200f}\n"
-    expect run_command("", input).stdout == """
-      <svg xmlns="http://www.w3.org/2000/svg" width="264" height="226" viewBox="0 0 264 226">
-      <rect width="264" height="226" fill="white"/>
-      <g stroke="#33415c" stroke-width="2" stroke-linecap="round">
-      <line x1="128" y1="44" x2="128" y2="74"/>
-      <line x1="128" y1="74" x2="128" y2="89"/>
-      <line x1="148" y1="74" x2="224" y2="150"/>
-      <line x1="24" y1="74" x2="240" y2="74"/>
-      </g>
-      <g font-family="Verdana, 'DejaVu Sans', sans-serif" font-size="20" text-anchor="middle">
-      <g transform="translate(34 74) rotate(0)"><text x="40" y="-9">(you)</text></g>
-      <g transform="translate(173 99) rotate(45)"><text x="32" y="-9">here</text></g>
-      <g transform="translate(142 74) rotate(0)"><text x="34" y="-9">Sign</text></g>
-      </g>
-      </svg>
+    image = run_command("", input).stdout
 
-      """
+    // "here" found its owner, and no mark is left on "(you)".
+    expect texts_in(image) == ["(you)", "here", "Sign"]
+    expect image == expected("invisible_marks.svg")
   })
 }
 

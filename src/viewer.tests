@@ -84,3 +84,14 @@ pub fn blanks_in(image: Str) -> List<Int> {
 pub fn geometry_of(image: Str) -> List<Element> {
   elements_in(image).filter(element => element.name != "text" and not element.is_blank())
 }
+
+// A word's place starts at (x, y) and is turned by `degrees`. The word is centered `middle` along
+// it.
+pub data Place { x: Int, y: Int, degrees: Int, middle: Int }
+
+pub fn place_of(image: Str, word: Str) -> Place {
+  text = elements_in(image).first_where(element => element.text == word) else panic("no {word}")
+  numbers = "{text.get("transform")} {text.get("x")}".split_in(ascii_set("( )"))
+  [x, y, degrees, middle] = numbers.filter_map(it => it.to_int()) else panic("{word} has no place")
+  Place { x, y, degrees, middle }
+}
