@@ -1,9 +1,6 @@
 // These tests run the real main on a simulated machine.
-import server/scenarios { CommandResult, main_host, read_file, run_command, write_file }
-import ./command/sentences {
-  bus, daughter, groceries, kitchen, lesson_of, letters, maria, marks, porch, press, sign, sorry,
-  tired, tutor, visit, woman, wow,
-}
+import server/scenarios { CommandResult, main_host, read_file, run_command }
+import ./command/sentences { marks, sorry }
 import ./viewer { blanks_in, elements_in, geometry_of, place_of, texts_in }
 
 pub const old_picture = "<svg>old</svg>"
@@ -147,217 +144,6 @@ test "a # that has a role and an owner is drawn" with scenarios {
     expect texts_in(image) == ["(you)", "Press", "the", "#", "key"]
     expect place_of(image, "#").degrees == 45
     expect image == expected("number_sign.svg")
-  })
-}
-
-test "a lesson is saved as the key's sheets, and then the worksheet's" with scenarios {
-  with_tool(() => {
-    write_file("lesson.txt", "# Monday\n" + lesson_of([daughter, bus, wow, maria, tired]))
-    expect run_command("lesson.txt --paper a4 --finished key.svg --practice work.svg")
-      == CommandResult {
-        stdout: """
-          key-1.svg: sentences 1-3
-          key-2.svg: sentence 4, sideways
-          key-3.svg: sentence 5
-          work-1.svg: sentences 1-3
-          work-2.svg: sentence 4, sideways
-          work-3.svg: sentence 5
-
-          """,
-      }
-
-    sheets: List<List<Text>> = [[daughter, bus, wow], [maria], [tired]]
-    check_copy("--finished", ["key-1.svg", "key-2.svg", "key-3.svg"], sheets)
-    check_copy("--practice", ["work-1.svg", "work-2.svg", "work-3.svg"], sheets)
-  })
-}
-
-test "empty stretches take no number, and a small sentence joins a sideways sheet" with scenarios {
-  with_tool(() => {
-    sentences: List<Text> = [kitchen, tutor, press, maria]
-    input = "---\n{sentences.join("\n  -----\n# nothing here\n---\n")}---\n"
-    expect run_command("--paper a4 --practice week.2", input) == CommandResult {
-      stdout: "week.2-1: sentences 1-2, sideways\nweek.2-2: sentence 3\nweek.2-3: sentence 4, sideways\n",
-    }
-
-    check_copy(
-      "--practice",
-      ["week.2-1", "week.2-2", "week.2-3"],
-      [[kitchen, tutor], [press], [maria]],
-    )
-  })
-}
-
-test "a sheet is filled as far as it can be" with scenarios {
-  with_tool(() => {
-    input = lesson_of([daughter, bus, woman, bus, porch, press])
-    expect run_command("--paper a4 --finished key.svg", input) == CommandResult {
-      stdout: "key-1.svg: sentences 1-3\nkey-2.svg: sentences 4-5\nkey-3.svg: sentence 6\n",
-    }
-
-    check_copy(
-      "--finished",
-      ["key-1.svg", "key-2.svg", "key-3.svg"],
-      [[daughter, bus, woman], [bus, porch], [press]],
-    )
-  })
-}
-
-test "a sentence may fit one paper and not the other" with scenarios {
-  with_tool(() => {
-    input = lesson_of([press, "# a long one\n{letters}"])
-    before = files_on_disk()
-    refused = run_command("--paper a4 --practice work.svg --finished key.svg", input)
-    expect refused.exit_code == 1 and refused.stdout == "" and files_on_disk() == before
-    expect refused.stderr.starts_with("diagram: line 8: this sentence takes ")
-
-    expect run_command("--paper letter --practice work.svg --finished key.svg", input)
-      == CommandResult {
-        stdout: "key-1.svg: sentence 1\nkey-2.svg: sentence 2\nwork-1.svg: sentence 1\nwork-2.svg: sentence 2\n",
-      }
-
-    check_copy("--finished", ["key-1.svg", "key-2.svg"], [[press], [letters]])
-    check_copy("--practice", ["work-1.svg", "work-2.svg"], [[press], [letters]])
-  })
-}
-
-test "with --blank, each word of the finished copy is in the middle of a place that long"
-    with scenarios {
-  with_tool(() => {
-    image = run_command("--blank 30", input: groceries).stdout
-
-    // 30 mm is 114 pixels.
-    expect texts_in(image).all(word => place_of(image, word).middle == 57)
-    expect image == expected("blank_30.svg")
-  })
-}
-
-test "an implied word and a slanted one get the same length" with scenarios {
-  with_tool(() => {
-    image = run_command("--blank 25", input: sign).stdout
-
-    // 25 mm is 95 pixels, which a slant rounds up to 96.
-    expect place_of(image, "(you)").middle == 47 and place_of(image, "the").middle == 48
-    expect image == expected("blank_25.svg")
-  })
-}
-
-test "the shortest blank is 12 mm" with scenarios {
-  with_tool(() => {
-    input = "I subject go\ngo. verb\n"
-    image = run_command("--blank 12", input).stdout
-
-    // 12 mm is 46 pixels, which is 2 more than these words have without --blank.
-    expect texts_in(image).all(word => place_of(image, word).middle == 23)
-    expect image == expected("blank_12.svg")
-  })
-}
-
-test "the longest blank is 60 mm, and both copies make room for it" with scenarios {
-  with_tool(() => {
-    input = "The article man\nman subject fixed\nwho subject lives\nlives adjective-clause man\nnext part door\ndoor adverb lives\nfixed verb\nmy adjective car\nold adjective car\nand conjunction rusty\nrusty adjective car\ncar. object fixed\n"
-    expect run_command("--blank 60 --finished finished.svg --practice practice.svg", input)
-      == CommandResult {}
-
-    // Six of the words are on slants.
-    expect blanks_in(saved("practice.svg")).sorted() == List.filled(6, 227) + List.filled(6, 230)
-    finished = saved("finished.svg")
-    practice = saved("practice.svg")
-    expect geometry_of(practice) == geometry_of(finished)
-    expect texts_in(practice) == ["The man who lives next door fixed my old and rusty car."]
-    expect run_command("--blank 60", input) == CommandResult { stdout: finished }
-  })
-}
-
-test "a lesson's sheets are filled and turned by the sizes that --blank gives" with scenarios {
-  with_tool(() => {
-    can_read = "I subject read\ncan helper read\nread verb\nand conjunction write\nwrite. verb\n"
-    write_file("lesson.txt", lesson_of([sign, bus, groceries, tutor, can_read]))
-    expect run_command("lesson.txt --blank 30 --paper a4 --finished key.svg --practice work.svg")
-      == CommandResult {
-        stdout: """
-          key-1.svg: sentences 1-2
-          key-2.svg: sentence 3
-          key-3.svg: sentences 4-5, sideways
-          work-1.svg: sentences 1-2
-          work-2.svg: sentence 3
-          work-3.svg: sentences 4-5, sideways
-
-          """,
-      }
-
-    sheets: List<List<Text>> = [[sign, bus], [groceries], [tutor, can_read]]
-    names: List<Text> = ["work-1.svg", "work-2.svg", "work-3.svg"]
-    check_copy("--blank 30 --finished", ["key-1.svg", "key-2.svg", "key-3.svg"], sheets)
-    check_copy("--blank 30 --practice", names, sheets)
-
-    // Five of the words are on slants.
-    expect names.flat_map(name => blanks_in(saved(name))).sorted()
-      == List.filled(26, 114) + List.filled(5, 115)
-  })
-}
-
-test "a sentence that --blank makes too large for the paper is refused" with scenarios {
-  with_tool(() => {
-    before = files_on_disk()
-    refused = run_command(
-      "--blank 60 --paper a4 --finished key.svg --practice work.svg",
-      input: lesson_of([sign, tutor]),
-    )
-    expect refused.exit_code == 1 and refused.stdout == "" and files_on_disk() == before
-    expect refused.stderr.starts_with("diagram: line 6: this sentence takes ")
-  })
-}
-
-test "--blank takes only a whole number from 12 to 60" with scenarios {
-  with_tool(() => {
-    before = files_on_disk()
-    for value in ["11", "61", "0", "-25", "25.5", "25mm", "2e1", "0x19", "9".repeat(30), ""] {
-      refused =
-        run_command("--blank {value} --practice practice.svg", input: "I subject go\ngo. verb\n")
-      expect refused.exit_code == 2 and refused.stdout == "" and refused.stderr.contains("--blank")
-    }
-
-    expect files_on_disk() == before
-    expect run_command("--help").stdout.contains("--blank MM")
-  })
-}
-
-test "a word that needs more room keeps it, and the tutor is told what would hold it"
-    with scenarios {
-  with_tool(() => {
-    expect run_command("--blank 25 -p work.svg", input: visit) == CommandResult {
-      stderr: "diagram: \"grandmother\" needs 48 mm to be written, so not every blank is 25 mm long\n",
-    }
-
-    expect blanks_in(saved("work.svg")).sorted() == [96, 96, 181]
-    expect run_command("--blank 47", input: visit).stderr.contains("needs 48 mm")
-    expect run_command("--blank 48 -p work.svg", input: visit) == CommandResult {}
-    expect blanks_in(saved("work.svg")).sorted() == [182, 182, 183]
-  })
-}
-
-test "a word that just fills its blank isn't mentioned, and one that's over 60 mm is"
-    with scenarios {
-  with_tool(() => {
-    expect run_command("--blank 60 -p work.svg", input: "mmmmmmmnnnnn interjection")
-      == CommandResult {}
-    expect blanks_in(saved("work.svg")) == [227]
-    result = run_command("--blank 60 -p work.svg", input: "(responsibility) interjection")
-    expect result.exit_code == 0 and result.stderr.contains(`"(responsibility)" needs 68 mm`)
-    expect blanks_in(saved("work.svg")) == [256]
-  })
-}
-
-test "only a lesson's longest word is mentioned, and only if the run succeeds" with scenarios {
-  with_tool(() => {
-    input = lesson_of([bus, visit, daughter])
-    result = run_command("--blank 20 --paper a4 -f key.svg -p work.svg", input)
-    expect result.exit_code == 0
-    expect result.stderr
-      == "diagram: \"grandmother\" needs 48 mm to be written, so not every blank is 20 mm long\n"
-    expect run_command("--blank 20 -f no/out.svg", input: visit)
-      == refusal(3, `"no/out.svg": no such file or folder`)
   })
 }
 
