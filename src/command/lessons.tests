@@ -1,8 +1,9 @@
 // Which sheets a lesson's sentences go on, with --paper.
 import server/scenarios { CommandResult, run_command, write_file }
-import ../main { check_copy, files_on_disk, with_tool }
+import ../main { check_copy, files_on_disk, refusal, with_tool }
 import ./sentences {
-  bus, daughter, kitchen, lesson_of, letters, maria, porch, press, tired, tutor, woman, wow,
+  bus, daughter, dog, homework, kitchen, lesson_of, letters, maria, porch, press, tired, tutor,
+  woman, wow,
 }
 
 test "a lesson is saved as the key's sheets, and then the worksheet's" with scenarios {
@@ -73,5 +74,17 @@ test "a sentence may fit one paper and not the other" with scenarios {
 
     check_copy("--finished", ["key-1.svg", "key-2.svg"], [[press], [letters]])
     check_copy("--practice", ["work-1.svg", "work-2.svg"], [[press], [letters]])
+  })
+}
+
+test "a sentence that's too large is refused with its size, and the paper's room" with scenarios {
+  with_tool(() => {
+    before = files_on_disk()
+    expect run_command("--paper letter --finished key.svg", input: lesson_of([dog, homework]))
+      == refusal(
+        1,
+        "line 4: this sentence takes 335 × 142 mm with its number, but letter paper has room for 206 × 251 mm upright, or 269 × 187 mm sideways",
+      )
+    expect files_on_disk() == before
   })
 }

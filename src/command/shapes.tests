@@ -49,3 +49,24 @@ test "a link points at an implied (that), though it's marked after its verb" wit
     expect image == expected("implied_that.svg")
   })
 }
+
+test "an opening conjunction stands between two stilts, one of which has tied slants"
+    with scenarios {
+  with_tool(() => {
+    input = "But conjunction helps\nreading subject-gerund helps\nvery adverb slowly\nslowly adverb reading\nand conjunction aloud\naloud adverb reading\nhelps verb\nme indirect-object helps\nto marker spell\nspell. object-infinitive helps\n"
+    image = run_command("", input).stdout
+    expect ["reading", "aloud", "But", "to"].map(word => place_of(image, word).x).is_sorted()
+    expect ["slowly", "and", "aloud"].map(word => place_of(image, word).degrees) == [45, 0, 45]
+    expect image == expected("stilts.svg")
+  })
+}
+
+test "a fork of verbs closes for their objects, and two clauses hang from its stem" with scenarios {
+  with_tool(() => {
+    input = "My adjective son\nson, subject washes\nAl, appositive son\nwashes verb\nand conjunction dries\ndries verb\ncups object and#1\nand conjunction plates\nplates object and#1\nwhen subordinator work\nI subject work\nwork, adverb-clause and#1\nso conjunction rest\nwe subject rest\nrest. verb\n"
+    image = run_command("", input).stdout
+    expect place_of(image, "washes").y == place_of(image, "cups").y < place_of(image, "son").y
+    expect ["dries", "work", "so", "rest"].map(word => place_of(image, word).y).is_sorted()
+    expect image == expected("forks.svg")
+  })
+}
