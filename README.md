@@ -1,17 +1,30 @@
 # Sentence diagrams for tutors
 
-Draws a traditional schoolroom diagram of a sentence that you've marked. It makes two SVG pictures: a finished copy, and a practice copy with the same lines, a blank for each word and the sentence underneath. With `--paper`, it puts a whole lesson on sheets that are ready to print, and with `--blank`, it makes the blanks one length.
+This program draws a traditional schoolroom diagram of a sentence, for a tutor to use with a learner. You mark each word with its role, and it makes a finished copy and a practice copy with blanks.
 
-Build it with `stet build`, and then:
+## Your first diagram
 
-    tmp/main examples/dog.txt --finished tmp/dog.svg --practice tmp/dog-practice.svg
-    tmp/main examples/chores.txt > tmp/chores.svg
+The file examples/son.txt marks the sentence "My son reads books." Each line has a word, its role, and the word that it belongs to.
 
-With neither option, it prints the finished copy. With no file, it reads standard input. It exits with 1 for a mistake in the marks, 2 for a wrong command or marks that can't be read, and 3 if a picture can't be saved.
+    My       adjective  son
+    son      subject    reads
+    reads    verb
+    books.   object     reads
 
-A copy or a sheet only replaces a file that's empty or begins with `<svg`, even through a link. Any other file is named and refused, with 2, and nothing is saved. Devices and pipes are written as they are.
+From this folder, build the program once, and then draw both copies:
 
-Open a picture in a browser to print it. It prints whole on one page of A4 or letter, with the browser's defaults. One that's over 700 pixels wide or 950 tall may shrink to fit, both copies alike. Its blanks shrink too, even with `--blank`, so check that there's still room to write. A wide one shrinks less if you choose landscape.
+    stet build
+    tmp/main examples/son.txt --finished tmp/finished.svg --practice tmp/practice.svg
+
+The second command prints nothing, and saves two SVG pictures, which you can open in a browser. The finished copy has "son", "reads" and "books" on the baseline, and "My" on a slant under "son".
+
+![The finished copy](examples/pictures/son-finished.svg)
+
+The practice copy has the same lines, with a blank for each word and the sentence underneath.
+
+![The practice copy](examples/pictures/son-practice.svg)
+
+If you give neither option, the finished copy goes to standard output. If you name no file, the marks are read from standard input. The examples folder has longer sentences to try.
 
 ## Marking a sentence
 
@@ -130,6 +143,14 @@ A word needs a little over 4 mm for each letter, and more for a capital, an m or
 
 So `--blank 26` is the shortest that makes those blanks alike. A word that needs over 60 mm, as one of 15 letters does, always has a longer blank.
 
+## Printing and saving
+
+Open a picture in a browser to print it. It prints whole on one page of A4 or letter, with the browser's defaults. One that's over 700 pixels wide or 950 tall may shrink to fit, both copies alike. Its blanks shrink too, even with `--blank`, so check that there's still room to write. A wide one shrinks less if you choose landscape.
+
+A copy or a sheet only replaces a file that's empty or begins with `<svg`. If its name is a link, that goes for the file that the link leads to. Any other file is named and refused, and nothing is saved. Devices and pipes are written as they are.
+
+The program exits with 1 for a mistake in the marks, and with 3 if a picture can't be saved. It exits with 2 for a wrong command, marks that can't be read, or a file that it refuses to replace.
+
 ## Limits
 
 | The learner wrote | What happens | What to type instead |
@@ -138,7 +159,7 @@ So `--blank 26` is the shortest that makes those blanks alike. A word that needs
 | Single quotes, as in ‘Stop.’ | They look like apostrophes, so they stay on the word, and are part of its name. | Double quotes, as `“Stop.”`, which are left off the diagram and kept in the sentence |
 | A word that opens with `~`, as "~5" | That's taken as the sign, so "5" is drawn, and joins the word before. | `∼5`, with the look-alike U+223C. If the learner left no space before it, `~~5` |
 | A space before an ending, as in "do n't", or before one in double quotes, as in the “'s” | The ending rejoins in the practice copy's sentence. | Nothing keeps that space. |
-| A single quote after an ending that begins with an apostrophe, as in ‘It's Al's.’ | The ending stays apart, as in "Al 's.’", since "I forgot the 's'." has to keep its space. | `~'s.’`, with the sign |
+| A single quote, straight or curled, anywhere after an ending that begins with an apostrophe, as in ‘It's Al's.’ | The ending stays apart, as in "Al 's.’", since "I forgot the 's'." has to keep its space. | `~'s.’`, with the sign |
 | A space before punctuation, as in "I left ." | Punctuation can't have a line of its own. | `left.`, which loses that space |
 | A long dash or a low quote, as in "left—" or „Hallo“ | It stays on the word in the diagram, and is part of its name. | `left—` in the third column too. Leave it off the word if it mustn't be drawn, and the sentence loses it as well. |
 | A word that only some of the verbs share, as in "I wash and dry dishes and go home" | A word that's given to any of the conjunctions is shared by all the verbs, even "go". | Give it to one verb, and an implied copy to the other, as `(dishes) object wash` |
@@ -156,41 +177,27 @@ These slips in the marks get no warning, so look over both copies before you pri
 
 If a lesson takes fewer sheets than it did, the earlier run's last sheets stay beside the new ones. Remove them, or go by the feet. And with `--blank`, several words may keep longer blanks, though you're only told about the longest.
 
-## What's proved, checked and tested
+The room for a word is sized for a wide font, such as Verdana or DejaVu Sans, but the font is up to the viewer. A symbol that DejaVu Sans lacks can overrun its room, and two stacked accents, as on Ễ, can stand a pixel or so above it.
 
-Each word has a box, which is the space that's kept for it on its line. The checks and proofs are about those boxes, and about lines with no thickness. They stop before a picture is written as SVG. So it's only tested that the SVG shows what was checked, and that every copy and sheet is saved, under the right name.
+## What's proved, and what's only tested
 
-**Checked on every run,** before anything is written. It's proved that no diagram gets by without meeting these rules. If one ever broke them, the program would stop with an error and draw nothing. That this doesn't happen is only tested.
-- Each word that was read from the marks has exactly one box, at least as long as the program estimates that the word needs. That every marked line is read is only tested.
-- No box touches another box or a line.
-- Two lines only touch where one of them ends, at a point where the program meant to join lines. That it joins the right ones is only tested.
+A word's box is the space that's kept for it on its line. The proofs about pictures are about those boxes, and about lines with no thickness, before they're written as SVG.
 
-**Proved**
-- The finished copy and the practice copy are the same size, and have the checked lines and boxes in the same places.
-- Each box holds its own word on the finished copy, and a blank on the practice copy. Parentheses are added for implied words, and for no others. Telling which words you marked as implied is only tested.
-- Nothing in the middle of a word is changed. A `~` is taken as the sign only if it's the first character, and is then left off. That nothing else but punctuation comes off a word's ends is only tested.
-- No line or box comes within 24 pixels of the picture's edge. The practice copy's sentence is below them and fits, going by the program's estimate of its width. What that sentence says is only tested.
-- With `--blank`, a word's length is worked out as MM × 96 / 25.4 pixels, rounded up, or as its usual length if that's more. The millimeters that a word needs are worked out as the fewest that hold it, if that's 60 or less. That the blanks get those lengths, and that you're told about the longest word, are only tested.
-- If a mistake is found in the marks, no file is changed, even if it's in a lesson's last sentence. Finding the mistakes is only tested.
-- A picture or a sheet is only saved after a check that its file may be replaced, and no file is changed in any other way. The check itself is only tested.
-- Each of a lesson's pictures has a place on exactly one sheet, in order, and no sheet is empty. The key and the worksheet share those places. That every sentence in the file gets its picture is only tested.
-- On a sheet, each picture is centered, and its number's strip is below the picture before. Pictures and strips stay at least 10 mm from the top and the bottom, with room left for the foot. A picture's lines and boxes stay 10 mm from the sides. That the right sizes are used for the paper and the pictures, and where the numbers and the foot are printed, are only tested.
-- When one part of a diagram is slid past another, the distance that's worked out is enough to clear it. The checks above would catch a collision from any other cause.
+**Proved for every input**
+- The two copies are the same size, and have the same lines and boxes in the same places, at least 24 pixels from each edge.
+- Each box holds its own word on the finished copy, and a blank on the practice copy. Nothing in the middle of a word is changed, and parentheses are added just to the words that were read as implied.
+- With `--blank`, the room that's worked out for a word is the length that you asked for, rounded up to a pixel, or the word's usual room if that's more.
+- Each of a lesson's pictures has a place on exactly one sheet, in order. The key and the worksheet share those places.
+- A run that reports a mistake in the marks changes no file. No picture is saved without first passing the check on whether its file may be replaced.
 
-**Only tested,** on examples and on generated sentences that nest every shape
-- Each word has its role's shape and is attached to its owner, each dashed link points at the right word, a conjunction between slants joins two describing words, and a helper is only ever drawn with a verb. A test reads this back from the lines and boxes alone, accounts for every stroke, and compares what it finds with the marks. It also reads marks that were spoiled at random and still accepted.
-- Lines that aren't joined stay 9 pixels apart, and a dashed line never runs on into something that hangs below the line it meets.
-- Things that are raised from one line stay 14 pixels apart, with all that hangs from them. That includes what's raised from the line's forks, unless the two are on different branches of one, and the small line of an opening "But" or a raised "that".
-- Words keep their spelling and their owners among punctuation, capitals, repeats, contractions, the sign `~` and a lone `#`. The sign changes no line or box, and invisible marks between words change nothing. The practice copy's sentence is as it was written, and never breaks between joined words.
-- The SVG has the page's lines, and their ink misses every box. Each word's letters, or its blank, lie inside its box, a blank has 4 mm for each letter, and the sentence is on the page. Letters are measured as DejaVu Sans draws them, for ASCII, that font's widest characters and a few others.
-- With `--blank`, a diagram is laid out just as one is whose words take up that length, at 25 and 60 mm. At lengths from 12 to 60, each blank in the SVG is as long as was asked, or up to 3 pixels more on a slant, unless its word needs more. Spellings, shapes, owners and the distances above are tested at those lengths too.
-- A mistake is reported with its line. Generated sentences try a missing or unknown role or owner on every line, a `~` and a helper on every word, and every circle that one slip can make. A slip that turns a lone `#`'s line into a comment isn't reported. Other mistakes have examples.
-- Well-formed sentences pass the checks, including one of 2,500 words.
-- A single picture has the rule that fits it to a page just if it's over 700 pixels wide or 950 tall. Pictures of several sizes are printed from Chromium on both papers, if it's installed. Each is whole on one page, with both copies at one scale. No other browser was tried.
-- With generated files under the copies' or the sheets' names, a run replaces them all if each is empty or a picture, and otherwise changes nothing. Links, devices and pipes have examples.
-- A lesson's sentences are drawn as they are alone, and a mistake's line is counted from the top of the file. Sheets are filled and turned as a plain model of the rules says, including at an exact fit.
-- Read back from its SVG, a sheet has the paper's size and the rule for printing it. It has each picture unscaled, with its number, and the foot below them all. No ink comes within 10 mm of an edge. The largest lesson that's tested has 600 sentences.
+**Checked on every run.** It's proved that no diagram is drawn unless it passes these checks.
+- Each word that was read has exactly one box, which is at least as long as the program estimates that it needs.
+- No box touches another box or a line, and lines only touch where the program meant to join them.
 
-Each copy or sheet being saved whole, and never over the marks or another, is tested on examples. Printing a sheet on one page at full size was tried by hand, in Chromium alone.
-
-In another font, whether a word's letters fit its box is up to the viewer. The boxes are sized for a wide one, such as Verdana, but a symbol that DejaVu Sans lacks can overrun. Two stacked accents, as on Ễ, can stand a pixel or so above a box.
+**Only tested**
+- The marks are read as this page says, a mistake is reported on its line, and well-formed sentences pass the checks above.
+- Each word has its role's shape and is attached to its owner, and lines and raised clauses keep their distance.
+- The SVG shows what was laid out, the letters fit their boxes, the blanks have their lengths, and the practice copy's sentence is as the learner wrote it.
+- Every sentence of a lesson gets its picture, and the sheets are filled, turned and numbered as this page says, with nothing touching or near an edge.
+- The check on a file refuses the right ones, and every copy or sheet is saved whole, under its own name.
+- A single picture prints whole on one page in Chromium. Printing a sheet was only tried by hand, and no other browser was tried.

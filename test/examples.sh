@@ -12,7 +12,24 @@ check() {
   [ "$(grep '<line' finished.svg)" = "$(grep '<line' practice.svg)" ]
 }
 
-for example in "$(dirname "$0")"/../examples/*.txt; do check "$example"; done
+top="$(dirname "$0")/.."
+for example in "$top"/examples/*.txt; do check "$example"; done
+
+# Checks that the README shows each line of its input.
+is_in_readme() {
+  while IFS= read -r line; do grep -qxF "    $line" "$top/README.md"; done
+}
+
+# The README begins with this sentence, this command and the pictures that it saves.
+first='tmp/main examples/son.txt --finished tmp/finished.svg --practice tmp/practice.svg'
+is_in_readme < "$top/examples/son.txt"
+echo "$first" | is_in_readme
+mkdir tmp examples
+ln -s "$PROGRAM" tmp/main
+cp "$top/examples/son.txt" examples
+$first > printed.txt 2>&1
+[ ! -s printed.txt ]
+for copy in finished practice; do cmp "tmp/$copy.svg" "$top/examples/pictures/son-$copy.svg"; done
 
 # 500 clauses, each raised on the one before, and each with a fork and a slant.
 awk 'BEGIN {
@@ -40,11 +57,8 @@ check_lesson() {
 }
 
 # The README shows this lesson, and what it prints.
-top="$(dirname "$0")/.."
 check_lesson "$top/examples/lessons/monday.txt"
-cat "$top/examples/lessons/monday.txt" saved.txt | while IFS= read -r line; do
-  grep -qxF "    $line" "$top/README.md"
-done
+cat "$top/examples/lessons/monday.txt" saved.txt | is_in_readme
 
 # A year of lessons in one file.
 for _ in $(seq 200); do cat "$top/examples/lessons/monday.txt"; echo ---; done | sed '$d' > year.txt

@@ -1,0 +1,4 @@
+My       adjective  son
+son      subject    reads
+reads    verb
+books.   object     reads
